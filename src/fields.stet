@@ -1,0 +1,14 @@
+// The kinds of value that people enter. Each is checked as a request is read.
+
+// What a market, a recipe, a study or another record is called in paths and in other records. It
+// has one spelling, so that "US" and "us" can't become two markets.
+pub type Code = Text where is_code(it), "must be 1 to 64 of a-z, 0-9, - and _"
+
+pub type Words = Text where not it.is_blank() and it.size <= 2_000, "must be 1 to 2,000 bytes"
+
+fn is_code(text: Str) -> Bool {
+  1 <= text.size <= 64 and text.bytes.all(byte => byte is 'a'..='z' | '0'..='9' | '-' | '_')
+}
+
+expect is_code("powder-2_b") and is_code("a".repeat(64))
+expect not is_code(each("", "US", "a b", "a/b", "..", "é", "a".repeat(65)))
