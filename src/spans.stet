@@ -1,0 +1,53 @@
+// Runs of days, and the gaps between them. A day is a count from 1970-01-01, as in `day_number`.
+
+// The days from `first` through `last`, including both.
+pub data Span { first: Int, last: Int } where first <= last
+
+pub fn Span.has(self, day: Int) -> Bool { @first <= day <= @last }
+
+pub spec fn is_in_any(spans: [Span], day: Int) -> Bool {
+  any span in spans { span.first <= day <= span.last }
+}
+
+// In order, with at least one day between each span and the next.
+pub spec fn are_apart(spans: [Span]) -> Bool {
+  every i in 0..spans.size {
+    every j in i + 1..spans.size { spans[i].last + 1 < spans[j].first }
+  }
+}
+
+// Returns the days of `whole` that none of `spans` has. They may overlap, and come in any order.
+pub fn gaps(whole: Span, spans: [Span]) -> List<Span> {
+  claim every day: Int {
+    is_in_any(result, day) == (whole.first <= day <= whole.last and not is_in_any(spans, day))
+  }
+
+  claim are_apart(result)
+
+  in_order = spans.sorted_by(span => span.first)
+  var found = List<Span>(), next = whole.first
+  for at, span in in_order {
+    invariant whole.first <= next
+    invariant every day: Int {
+      is_in_any(found, day)
+        == (whole.first <= day <= whole.last and day < next and not is_in_any(in_order[..at], day))
+    }
+
+    invariant every earlier in in_order[..at] { earlier.last < next }
+    invariant every gap in found { gap.last + 1 < next }
+    invariant every gap in found {
+      every later in in_order[at..] { gap.last < later.first }
+    }
+
+    invariant are_apart(found)
+
+    if next < span.first and next <= whole.last {
+      found.push(Span { first: next, last: min(span.first - 1, whole.last) })
+    }
+
+    next = max(next, span.last + 1)
+  }
+
+  if next <= whole.last { found.push(Span { first: next, last: whole.last }) }
+  found
+}

@@ -1,0 +1,13 @@
+fn span(first: Int, last: Int) -> Span { Span { first, last } }
+
+test "with no spans, the whole is one gap" { expect gaps(span(1, 9), []) == [span(1, 9)] }
+
+test "spans that touch leave no gap, and one day between them does" {
+  expect gaps(span(1, 9), [span(1, 4), span(5, 9)]).is_empty()
+  expect gaps(span(1, 9), [span(1, 4), span(6, 9)]) == [span(5, 5)]
+}
+
+test "spans may be unsorted, nested, repeated or outside the whole" {
+  spans = [span(30, 40), span(4, 5), span(3, 8), span(-5, 0), span(3, 8), span(12, 12)]
+  expect gaps(span(1, 20), spans) == [span(1, 2), span(9, 11), span(13, 20)]
+}
