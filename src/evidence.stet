@@ -1,0 +1,44 @@
+// Studies, and which claims they support on which days.
+import json { Json }
+import ./fields { Code, Codes, Day, Words }
+import ./spans { Span, is_in_any }
+
+pub data Study is Json { title: Words, recipes: Codes, valid_from: Day, valid_through: Day }
+  where valid_from <= valid_through, "valid_through can't be before valid_from"
+
+// What needs evidence: one claim, made about one recipe, in one market.
+pub data Subject { claim_id: Code, market: Code, recipe: Code }
+
+// A study's backing for a subject. Only `support` can make one, so all that's worked out from
+// these rests on studies that cover their recipes.
+pub type Support { pub readonly subject: Subject, pub readonly valid: Span }
+
+// Returns none if the study doesn't cover the subject's recipe.
+pub fn support(subject: Subject, study: Study) -> Support? {
+  claim (result is not none) == study.recipes.has(subject.recipe)
+  claim if result is some(given) {
+    given.subject == subject
+      and given.valid.first == study.valid_from.day_number()
+      and given.valid.last == study.valid_through.day_number()
+  }
+
+  if not study.recipes.has(subject.recipe) { return none }
+  valid = Span { first: study.valid_from.day_number(), last: study.valid_through.day_number() }
+  Support { subject, valid }
+}
+
+pub spec fn is_backed(supports: [Support], subject: Subject, day: Int) -> Bool {
+  any given in supports {
+    given.subject == subject and given.valid.first <= day <= given.valid.last
+  }
+}
+
+// Returns the days of `whole` on which the subject has no valid evidence.
+pub fn lapses(supports: [Support], subject: Subject, whole: Span) -> List<Span> {
+  claim every day: Int {
+    is_in_any(result, day) == (whole.has(day) and not is_backed(supports, subject, day))
+  }
+
+  valid = supports.filter_map(given => if given.subject == subject { given.valid } else { none })
+  spans.gaps(whole, valid)
+}
