@@ -2,6 +2,7 @@
 import time { Date }
 import ./evidence { Study, Subject, Support }
 import ./fields { Code }
+import ./recipe_changes { Change }
 import ./spans { Span }
 
 pub fn date(text: Str) -> Date { Date.read(text) else panic("that's a date") }
@@ -24,3 +25,5 @@ pub fn backing(claim_id: Code, recipe: Code, first: Str, last: Str) -> Support {
   evidence.support(Subject { claim_id, market: "us", recipe }, study(recipe, first, last))
     else panic("the study covers that recipe")
 }
+
+pub fn change(from: Str, recipe: Code) -> Change { Change { from: date(from), recipe } }

@@ -1,0 +1,52 @@
+// Which recipe goes into a product's boxes on each day.
+import json { Json }
+import time { DayNumber }
+import ./fields { Code, Day }
+import ./spans { Span }
+import ./stops { Period }
+
+// Boxes are filled with `recipe` from this day until the next change.
+pub data Change is Json { from: Day, recipe: Code }
+
+pub type Changes = List<Change>
+  where 1 <= it.size <= 100
+      and every i in 1..it.size { it[i - 1].from.day_number() < it[i].from.day_number() },
+    "must list 1 to 100 recipes, each from a later day than the one before"
+
+// Plans look as far as 3000-01-01, which is the first day that no study can cover. So the last
+// recipe always ends in a lapse, and no last date is only the edge of the search.
+pub const horizon = 376_200
+
+// The change at this position is the latest one to have come by that day.
+pub spec fn is_in_force(changes: [Change], at: Int, day: Int) -> Bool {
+  0 <= at < changes.size
+    and changes[at].from.day_number() <= day
+    and (at + 1 == changes.size or day < changes[at + 1].from.day_number())
+}
+
+// Returns the days on which the change at this position is in force.
+pub fn period(changes: Changes, at: Size) -> Period {
+  require at < changes.size
+
+  claim result.recipe == changes[at].recipe
+  claim every day: Int {
+    result.days.has(day) == (is_in_force(changes, at, day) and day <= horizon)
+  }
+
+  last = if changes.get(at + 1) is some(next) { next.from.day_number() - 1 } else { horizon }
+  Period { recipe: changes[at].recipe, days: Span { first: changes[at].from.day_number(), last } }
+}
+
+// Returns none before the product's first recipe.
+pub fn recipe_on(changes: Changes, day: DayNumber) -> Code? {
+  claim if result is some(recipe) {
+    any at in 0..changes.size {
+      is_in_force(changes, at, day) and changes[at].recipe == recipe
+    }
+  } else {
+    every change in changes { day < change.from.day_number() }
+  }
+
+  at = try changes.find_last_where(change => change.from.day_number() <= day)
+  changes[at].recipe
+}
