@@ -1,0 +1,70 @@
+// The days on which a design's boxes may be filled and shipped for one market.
+import ./fields { Code, Days }
+import ./recipe_changes { Changes, horizon, is_in_force }
+import ./spans { Span, are_apart, is_in_any }
+import ./stops { Case, Period, Stop, is_blocked, is_safe }
+
+// How long each stage of a box's way takes: from the print order until it can be filled, from then
+// until it can be shipped, from then until it's on a shelf, and from then until it's sold.
+pub data Lead { print_days: Days, fill_days: Days, ship_days: Days, shelf_days: Days }
+
+// All that decides the dates of one design in one market.
+pub data Package { case: Case, changes: Changes, lead: Lead }
+
+// A box that's filled on this day, with that day's recipe, has evidence until it leaves the shelf.
+pub spec fn can_fill(package: Package, day: Int) -> Bool {
+  package.changes[0].from.day_number() <= day <= horizon
+    and every at in 0..package.changes.size { not fails_under(package, at, day) }
+}
+
+spec fn fails_under(package: Package, at: Int, day: Int) -> Bool {
+  life = package.lead.fill_days + package.lead.ship_days + package.lead.shelf_days
+  is_in_force(package.changes, at, day)
+    and not is_safe(package.case, package.changes[at].recipe, day, life)
+}
+
+pub spec fn can_ship(package: Package, recipe: Code, day: Int) -> Bool {
+  package.changes[0].from.day_number() <= day <= horizon
+    and is_safe(package.case, recipe, day, package.lead.ship_days + package.lead.shelf_days)
+}
+
+fn Package.lifetime(self) -> Span { Span { first: @changes[0].from.day_number(), last: horizon } }
+
+// Returns every lapse that stops the filling, under any of the product's recipes.
+pub fn Package.fill_stops(self) -> List<Stop> {
+  claim every day: Int {
+    is_blocked(result, day)
+      == (day <= horizon and any at in 0..@changes.size { fails_under(self, at, day) })
+  }
+
+  life = @lead.fill_days + @lead.ship_days + @lead.shelf_days
+  var found = List<Stop>()
+  for at in 0..@changes.size {
+    invariant every day: Int {
+      is_blocked(found, day)
+        == (day <= horizon and any done in 0..at { fails_under(self, done, day) })
+    }
+
+    found.append(stops.stops_in(@case, recipe_changes.period(@changes, at), life))
+  }
+
+  found
+}
+
+// Returns each unbroken run of days on which boxes may be filled.
+pub fn Package.fill_windows(self) -> List<Span> {
+  claim every day: Int { is_in_any(result, day) == can_fill(self, day) }
+  claim are_apart(result)
+
+  stops.open_days(@lifetime(), @fill_stops())
+}
+
+// The same for shipping boxes that hold this recipe. They can wait in a warehouse, so that goes on
+// after the product has changed to another.
+pub fn Package.ship_windows(self, recipe: Code) -> List<Span> {
+  claim every day: Int { is_in_any(result, day) == can_ship(self, recipe, day) }
+  claim are_apart(result)
+
+  period = Period { recipe, days: @lifetime() }
+  stops.open_days(period.days, stops.stops_in(@case, period, @lead.ship_days + @lead.shelf_days))
+}
