@@ -15,6 +15,7 @@ pub data Period { recipe: Code, days: Span }
 
 // A box that set out on one of the `blocked` days would still be around during the lapse.
 pub data Stop { printed: PrintedClaim, recipe: Code, lapse: Span, blocked: Span }
+  where blocked.first <= lapse.first and blocked.last <= lapse.last
 
 pub spec fn has_evidence(case: Case, claim_id: Code, recipe: Code, day: Int) -> Bool {
   is_backed(case.supports, Subject { claim_id, market: case.market, recipe }, day)
