@@ -1,0 +1,153 @@
+// All that the service says about one design in one market, as seen on one day.
+import json { Json }
+import time { Date, DayNumber }
+import ./deadlines { Deadline }
+import ./evidence { Subject }
+import ./fields { Code, Day }
+import ./recipe_changes { is_in_force }
+import ./schedule { Package, can_fill, can_ship }
+import ./spans { Span, are_apart, is_in_any }
+import ./stock { Projection, Stock }
+import ./stops { Case, has_evidence }
+
+// An unbroken run of days on which boxes may be filled, and the last day to order boxes for it.
+pub data FillWindow is Json { last_print: Date, first_fill: Date, last_fill: Date }
+
+pub data ShipWindow is Json { recipe: Code, first_ship: Date, last_ship: Date }
+
+pub data Plan {
+  on: Date,
+  recipe: Code?,
+  is_usable: Bool,
+  can_fill: Bool,
+  filling: FillWindow?,
+  shipping: List<ShipWindow>,
+  stock: Projection,
+  deadlines: List<Deadline>,
+}
+
+pub Plan is Json { writes_null = true }
+
+// Returns the window that's open today, or else the next to open, or else the last to have closed.
+fn nearest(windows: [Span], today: Int) -> Span? {
+  proved require are_apart(windows)
+
+  claim (result is none) == windows.is_empty()
+  claim if result is some(window) {
+    windows.has(window)
+      and not is_in_any(windows, window.last + 1)
+      and window.has(today) == is_in_any(windows, today)
+  }
+
+  windows.first_where(window => window.last >= today) else windows.last()
+}
+
+fn fill_window(package: Package, windows: [Span], today: Int) -> FillWindow? {
+  proved require are_apart(windows)
+  proved require every day: Int { is_in_any(windows, day) == can_fill(package, day) }
+
+  claim if result is some(window) {
+    is_exact(window, package)
+  } else {
+    every day: Int { not can_fill(package, day) }
+  }
+
+  span = try nearest(windows, today)
+  FillWindow {
+    last_print: Date.from_day_number(span.last - package.lead.print_days),
+    first_fill: Date.from_day_number(span.first),
+    last_fill: Date.from_day_number(span.last),
+  }
+}
+
+// Every day of the window is safe, the day after it isn't, and the last order arrives just in time.
+spec fn is_exact(window: FillWindow, package: Package) -> Bool {
+  (first, last) = (window.first_fill.day_number(), window.last_fill.day_number())
+  first <= last
+    and (every day in first..=last { can_fill(package, day) })
+    and not can_fill(package, last + 1)
+    and window.last_print.day_number() + package.lead.print_days == last
+}
+
+spec fn is_exact_to_ship(window: ShipWindow, package: Package) -> Bool {
+  (first, last) = (window.first_ship.day_number(), window.last_ship.day_number())
+  first <= last
+    and (every day in first..=last { can_ship(package, window.recipe, day) })
+    and not can_ship(package, window.recipe, last + 1)
+}
+
+fn ship_window(package: Package, recipe: Code, today: Int) -> ShipWindow? {
+  claim if result is some(window) {
+    window.recipe == recipe and is_exact_to_ship(window, package)
+  } else {
+    every day: Int { not can_ship(package, recipe, day) }
+  }
+
+  span = try nearest(package.ship_windows(recipe), today)
+  ShipWindow {
+    recipe,
+    first_ship: Date.from_day_number(span.first),
+    last_ship: Date.from_day_number(span.last),
+  }
+}
+
+// Returns a window for each of the product's recipes that has one.
+fn ship_windows(package: Package, today: Int) -> List<ShipWindow> {
+  claim every window in result { is_exact_to_ship(window, package) }
+
+  recipes = Set.of(package.changes.map(change => change.recipe)).keys()
+  recipes.filter_map(recipe => ship_window(package, recipe, today))
+}
+
+fn is_usable(case: Case, recipe: Code, day: Int) -> Bool {
+  claim result == every printed in case.claims { has_evidence(case, printed.id, recipe, day) }
+
+  case.claims.all(printed => {
+    subject = Subject { claim_id: printed.id, market: case.market, recipe }
+    case.supports.any(given => given.subject == subject and given.valid.has(day))
+  })
+}
+
+pub fn make(package: Package, counted: Stock, on: Day) -> Plan {
+  claim result.on == on
+  claim result.can_fill == can_fill(package, on.day_number())
+  claim if result.filling is some(window) {
+    is_exact(window, package)
+  } else {
+    every day: Int { not can_fill(package, day) }
+  }
+
+  claim every window in result.shipping { is_exact_to_ship(window, package) }
+  claim result.stock.used + result.stock.stranded == counted.boxes
+
+  // It's usable exactly when every claim has evidence for the recipe that's in force.
+  claim if result.recipe is some(recipe) {
+    (any at in 0..package.changes.size {
+      is_in_force(package.changes, at, on.day_number()) and package.changes[at].recipe == recipe
+    })
+      and result.is_usable == every printed in package.case.claims {
+        has_evidence(package.case, printed.id, recipe, on.day_number())
+      }
+  } else {
+    not result.is_usable and on.day_number() < package.changes[0].from.day_number()
+  }
+
+  // The harms: being told to fill a design that isn't usable, and counting on boxes that can never
+  // be filled.
+  claim if result.can_fill { result.is_usable }
+  claim if result.filling is none { result.stock.used == 0 }
+
+  today = on.day_number()
+  recipe = recipe_changes.recipe_on(package.changes, today)
+  windows = package.fill_windows()
+  Plan {
+    on,
+    recipe,
+    is_usable: recipe is some(filled) and is_usable(package.case, filled, today),
+    can_fill: windows.any(window => window.has(today)),
+    filling: fill_window(package, windows, today),
+    shipping: ship_windows(package, today),
+    stock: stock.project(counted, windows),
+    deadlines: deadlines.outstanding(package, today),
+  }
+}
