@@ -1,15 +1,32 @@
 // The routes for what legal reviewers enter.
+import error
 import server/http { Request, Response, SignedIn }
 import server/verbs { Verbs }
 import ./fields { Code }
+import ./records { Entry, Page, Paging }
 import ./state { database, Market }
 
-pub fn add_routes(edit router: http.Router<Text>) { router.write("PUT /markets/:id", put_market) }
+pub fn add_routes(edit router: http.Router<Text>) {
+  router.read("GET /markets", list_markets)
+  router.read("GET /markets/:id", show_market)
+
+  // allow(mass-assignment): a market has only fields that its reviewer is meant to set.
+  router.write("PUT /markets/:id", put_market)
+  router.write("DELETE /markets/:id", remove_market)
+}
+
+fn list_markets(_: SignedIn<Text>, request: Request, paging: Paging) -> Page<Entry<Market>> {
+  database.read(request, state => records.list(state.markets, paging))
+}
+
+fn show_market(_: SignedIn<Text>, id: Code) -> Entry<Market> {
+  Entry(id, error.found(database.state().markets.get(id)))
+}
 
 fn put_market(caller: SignedIn<Text>, request: Request, id: Code, market: Market) -> Response {
-  database.write(request, caller, (state, _) => {
-    status: u16 = if state.markets.has(id) { 200 } else { 201 }
-    state.markets.put(id, market)
-    http.json_of(status, market)
-  })
+  database.write(request, caller, (state, _) => records.put(edit state.markets, id, market))
+}
+
+fn remove_market(caller: SignedIn<Text>, request: Request, id: Code) -> Response {
+  database.write(request, caller, (state, _) => records.remove(edit state.markets, id))
 }

@@ -22,3 +22,23 @@ test "a market is checked, saved and survives a crash" {
     expect lee.put("/markets/us", `{"name":"United States"}`).status() == 200
   })
 }
+
+test "markets are shown, listed in pages and removed" {
+  with_server(() => {
+    lee = sign_up("lee")
+    for id in ["us", "ca", "de"] {
+      expect lee.put("/markets/{id}", `{"name":"A"}`).status() == 201
+    }
+
+    expect lee.get("/markets/us").body == `{"id":"us","name":"A"}`
+
+    first = lee.get("/markets?limit=2")
+    expect first.json_at("items") == `[{"id":"ca","name":"A"},{"id":"de","name":"A"}]`
+    expect lee.get("/markets?from={first.text_at("next")}").body
+      == `{"items":[{"id":"us","name":"A"}],"next":null}`
+
+    expect lee.delete("/markets/us").status() == 204
+    expect lee.delete("/markets/us").status() == 404
+    expect lee.get("/markets/us").status() == 404
+  })
+}

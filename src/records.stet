@@ -1,0 +1,48 @@
+// How the routes list, show, save and remove the rows of any table.
+import error
+import format { Flat }
+import json { Json }
+import server/http { Response }
+import server/store
+
+type PageSize = Int where 1 <= it <= 200
+
+// `from` is the `next` of the page before.
+pub data Paging is http.Query { from: Text = "", limit: PageSize = 50 }
+
+pub data Page<T> { items: List<T>, next: Text? }
+pub Page<T: Json> is Json { writes_null = true }
+
+// A row's fields, with its id beside them.
+pub data Entry<T> { id: Text, row: Flat<T> }
+pub Entry<T: Json> is Json
+
+pub fn Entry.new<T>(id: Str, take row: T) -> Entry<T> { Entry { id, row: Flat(row) } }
+
+pub fn list<K: store.SavedKey + Shown, V: Copy + Owned, By: store.Indexes<K, V>>(
+  rows: store.Table<K, V, store.InMemory, By>,
+  paging: Paging,
+) -> Page<Entry<V>> {
+  page = rows.all().page(paging.from, paging.limit, (id, row) => Entry("{id}", row))
+  Page { items: page.items, next: page.next }
+}
+
+// Responds with 201 if the row is new, and 200 if it replaces another.
+pub fn put<K: store.SavedKey + Shown, V: Copy + Owned + Json, By: store.Indexes<K, V>>(
+  edit rows: store.Table<K, V, store.InMemory, By>,
+  id: K,
+  row: V,
+) -> Response {
+  status: u16 = if rows.has(id) { 200 } else { 201 }
+  rows.put(id, row)
+  http.json_of(status, Entry("{id}", row))
+}
+
+pub fn remove<K: store.SavedKey, V: Copy + Owned, By: store.Indexes<K, V>>(
+  edit rows: store.Table<K, V, store.InMemory, By>,
+  id: K,
+) -> Response {
+  if not rows.has(id) { fail error.not_found() }
+  rows.remove(id)
+  http.empty(204)
+}
