@@ -1,28 +1,72 @@
-// Signing up and logging in.
-import server/http { Anyone, NoLimit, Request, Response, SignedIn }
+// Logging in and out, and the admin's routes for people. Nobody can sign themselves up.
+import error
+import json { Json }
+import server/account
+import server/http { Anyone, NoLimit, Request, Response, SignedIn, Staff }
 import server/members
 import server/verbs { Verbs }
-import ./state { database }
+import ./records { Entry, Page, Paging }
+import ./state { database, Person, Role }
 
 pub fn add_routes(edit router: http.Router<Text>) {
   router.write("POST /logout", log_out)
+  router.read("GET /people", list_people)
+  router.write("PUT /people/:id/role", set_role)
+  router.write("DELETE /people/:id", remove_person)
 
   // These hash a password, so they get a longer time limit.
   router.with(members.slow, group => {
-    group.write("POST /join", join)
     group.write("POST /login", log_in)
+    group.write("POST /password", change_password)
+    group.write("POST /people", add_person)
   })
 }
 
-// server/members limits these two itself.
-fn join(_: Anyone<NoLimit>, request: Request) -> Response {
-  members.sign_up_by_name(request, database)
-}
-
+// server/members limits the rate of these itself.
 fn log_in(_: Anyone<NoLimit>, request: Request) -> Response {
   members.log_in_by_name(request, database)
 }
 
 fn log_out(caller: SignedIn<Text>, request: Request) -> Response {
   members.log_out(request, caller, database)
+}
+
+data Passwords is Json { password: account.Password, new_password: account.Password }
+
+fn change_password(caller: SignedIn<Text>, request: Request, sent: Passwords) -> Response {
+  members.new_password(request, caller, sent.password, sent.new_password, database, (_, member) => {
+    member.to_response()
+  })
+}
+
+fn list_people(_: SignedIn<Text>, request: Request, paging: Paging) -> Page<Entry<Person>> {
+  database.read(request, state => records.list(state.people, paging))
+}
+
+data NewPerson is Json { name: Text, password: Text, role: Role }
+
+fn add_person(admin: Staff<Text>, request: Request, new: NewPerson) -> Response {
+  hash = members.hash_password(new.password, database)
+  database.write(request, admin, (state, tx) => {
+    member = members.add_account(edit tx, new.name, hash, database)
+    records.put(edit state.people, member.id, Person { name: member.name, role: new.role })
+  })
+}
+
+data NewRole is Json { role: Role }
+
+fn set_role(admin: Staff<Text>, request: Request, id: Text, new: NewRole) -> Response {
+  database.write(request, admin, (state, _) => {
+    person = error.found(state.people.get(id))
+    records.put(edit state.people, id, Person { ..person, role: new.role })
+  })
+}
+
+// What they entered belongs to the company, so it stays.
+fn remove_person(admin: Staff<Text>, request: Request, id: Text) -> Response {
+  database.write(request, admin, (state, tx) => {
+    response = records.remove(edit state.people, id)
+    members.remove_account(edit tx, id, members.as_staff(admin), database)
+    response
+  })
 }

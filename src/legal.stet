@@ -2,6 +2,7 @@
 import error
 import server/http { Request, Response, SignedIn }
 import server/verbs { Verbs }
+import ./access { write_as_legal }
 import ./fields { Code }
 import ./records { Entry, Page, Paging }
 import ./state { database, Market }
@@ -24,9 +25,9 @@ fn show_market(_: SignedIn<Text>, id: Code) -> Entry<Market> {
 }
 
 fn put_market(caller: SignedIn<Text>, request: Request, id: Code, market: Market) -> Response {
-  database.write(request, caller, (state, _) => records.put(edit state.markets, id, market))
+  write_as_legal(caller, request, (state, _) => records.put(edit state.markets, id, market))
 }
 
 fn remove_market(caller: SignedIn<Text>, request: Request, id: Code) -> Response {
-  database.write(request, caller, (state, _) => records.remove(edit state.markets, id))
+  write_as_legal(caller, request, (state, _) => records.remove(edit state.markets, id))
 }

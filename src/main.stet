@@ -11,7 +11,7 @@ import server/members
 import server/saved_state
 import ./accounts
 import ./legal
-import ./state { database }
+import ./state { admin_role, database }
 
 fn add_routes(edit router: http.Router<Text>) {
   accounts.add_routes(edit router)
@@ -31,12 +31,14 @@ fn main() {
 
   http_config = http.Config {
     max_body: 65_536,
+    staff_role: admin_role,
     logged_params: ["id"],  // The log shows each write's :id, so it mustn't be a secret.
   }
 
   // Check the settings first, since opening the data may upgrade it, and that can't be undone.
   http_config.validate(host)
   with saved_state.Store = database.open() {
+    members.add_admin_from_env("ADMIN_NAME", "ADMIN_PASSWORD", database, admin_role)
     cores.each(config.core_count(port), _ => {
       http.serve(
         host,

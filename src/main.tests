@@ -1,17 +1,66 @@
 // These tests run the real server on a simulated network, disk and clock.
-import server/scenarios { TestClient, anonymous, as_user, kill, start }
+import json
+import server/scenarios { Reply, TestClient, anonymous, as_user, kill, start }
 
 with scenarios
 
-fn with_server(scene: fn()) { scenarios.run(main, scene) }
+fn with_server(scene: fn()) {
+  scenarios.run(main, settings: ["ADMIN_NAME=admin", "ADMIN_PASSWORD=admin password"], scene)
+}
 
-fn sign_up(name: Str) -> TestClient {
-  as_user(name).with_login(anonymous().post("/join", "name={name}&password={name}+password", :form))
+fn try_password(name: Str, password: Str) -> Reply {
+  anonymous().post("/login", json.object().put("name", name).put("password", password).finish())
+}
+
+fn log_in(name: Str) -> TestClient {
+  as_user(name).with_login(try_password(name, "{name} password"))
+}
+
+fn new_person(name: Str, role: Str) -> Text {
+  json.object().put("name", name).put("password", "{name} password").put("role", role).finish()
+}
+
+fn hire(name: Str, role: Str) -> TestClient {
+  expect log_in("admin").post("/people", new_person(name, role)).status() == 201
+  log_in(name)
+}
+
+test "only the admin adds people, and a role decides what they may change" {
+  with_server(() => {
+    (admin, lee) = (log_in("admin"), hire("lee", "legal_reviewer"))
+    expect lee.post("/people", new_person("bo", "reader")).status() == 403
+    expect admin.post("/people", new_person("lee", "reader")).status() == 409
+    expect admin.put("/markets/us", `{"name":"USA"}`).status() == 403
+    expect lee.put("/markets/us", `{"name":"USA"}`).status() == 201
+
+    id = lee.get("/people").text_at("items.0.id")
+    expect admin.put("/people/{id}/role", `{"role":"brand_manager"}`).status() == 200
+    expect lee.delete("/markets/us").text_at("message") == "only a legal_reviewer may do that"
+    expect lee.get("/markets/us").status() == 200
+
+    expect admin.delete("/people/{id}").status() == 204
+    expect lee.get("/markets/us").status() == 401
+    expect admin.get("/markets/us").status() == 200
+  })
+}
+
+test "people replace the password that the admin gave them" {
+  with_server(() => {
+    lee = hire("lee", "reader")
+    expect lee.post("/password", `{"password":"wrong one","new_password":"only I know it"}`)
+        .status()
+      == 403
+    expect lee.post("/password", `{"password":"lee password","new_password":"only I know it"}`)
+        .status()
+      == 200
+    expect try_password("lee", "lee password").status() == 401
+    expect try_password("lee", "only I know it").status() == 200
+  })
 }
 
 test "a market is checked, saved and survives a crash" {
   with_server(() => {
-    lee = sign_up("lee")
+    lee = hire("lee", "legal_reviewer")
     expect anonymous().put("/markets/us", `{"name":"USA"}`).status() == 401
     expect lee.put("/markets/US", `{"name":"USA"}`).status() == 404
     expect lee.put("/markets/us", `{"name":" "}`).status() == 400
@@ -25,7 +74,7 @@ test "a market is checked, saved and survives a crash" {
 
 test "markets are shown, listed in pages and removed" {
   with_server(() => {
-    lee = sign_up("lee")
+    lee = hire("lee", "legal_reviewer")
     for id in ["us", "ca", "de"] {
       expect lee.put("/markets/{id}", `{"name":"A"}`).status() == 201
     }

@@ -1,0 +1,31 @@
+// These tests break each rule on purpose, as a route with a bug would.
+
+fn company() -> State {
+  var state = State {}
+  state.people.put("lee", Person { name: "lee", role: :legal_reviewer })
+  state.people.put("bo", Person { name: "bo", role: :brand_manager })
+  state.markets.put("us", Market { name: "USA" })
+  state
+}
+
+// Returns whether the rules let this person make this edit to `company()`.
+fn is_allowed(user_id: Str, make_edit: fn(edit State)) -> Bool {
+  before = company()
+  var after = copy before, tx = saved_state.fake_tx(user_id, Moment.epoch())
+  make_edit(edit after)
+  saved_state.run_rules(before, after, edit tx)
+  tx.broken_rule is none
+}
+
+test "nobody but the admin changes a role, even their own" {
+  expect not is_allowed("bo", state => state.people.put("bo", Person {
+    name: "bo",
+    role: :legal_reviewer,
+  }))
+}
+
+test "only legal reviewers change the evidence" {
+  who = each("lee", "bo", "")
+  expect is_allowed(who, state => state.markets.put("ca", Market { name: "Canada" }))
+    == (who == "lee")
+}
