@@ -20,3 +20,10 @@ pub inline fn write_as_legal(caller: SignedIn<Text>, request: Request, change: C
     change(edit state, edit tx)
   })
 }
+
+pub inline fn write_as_brand(caller: SignedIn<Text>, request: Request, change: Change) -> Response {
+  database.write(request, caller, (state, tx) => {
+    permit(state, tx, :brand_manager)
+    change(edit state, edit tx)
+  })
+}

@@ -11,7 +11,7 @@ pub fn add_routes(edit router: http.Router<Text>) {
   router.read("GET /markets", list_markets)
   router.read("GET /markets/:id", show_market)
 
-  // allow(mass-assignment): a market has only fields that its reviewer is meant to set.
+  // allow(mass-assignment): the sender is meant to set every field.
   router.write("PUT /markets/:id", put_market)
   router.write("DELETE /markets/:id", remove_market)
 }

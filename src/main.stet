@@ -10,12 +10,14 @@ import server/http
 import server/members
 import server/saved_state
 import ./accounts
+import ./brand
 import ./legal
 import ./state { admin_role, database }
 
 fn add_routes(edit router: http.Router<Text>) {
   accounts.add_routes(edit router)
   legal.add_routes(edit router)
+  brand.add_routes(edit router)
   router.health("/healthz", () => true)
 }
 

@@ -91,3 +91,28 @@ test "markets are shown, listed in pages and removed" {
     expect lee.get("/markets/us").status() == 404
   })
 }
+
+// Returns the message of a 409.
+fn conflict(reply: Reply) -> Text {
+  expect reply.status() == 409
+  reply.text_at("message")
+}
+
+const one_recipe = `{"name":"Suds","recipes":[{"from":"2027-01-01","recipe":"old"}]}`
+
+test "a product needs its recipes, which can't be altered" {
+  with_server(() => {
+    bo = hire("bo", "brand_manager")
+    expect conflict(bo.put("/products/suds", one_recipe)).contains("doesn't exist")
+    expect bo.put("/recipes/old", `{"formula":"12% soap"}`).status() == 201
+    expect bo.put("/recipes/old", `{"formula":"12% soap"}`).status() == 200
+    expect conflict(bo.put("/recipes/old", `{"formula":"9% soap"}`)).contains("can't be altered")
+
+    expect bo.put("/products/suds", `{"name":"Suds","recipes":[]}`).status() == 400
+    expect bo.put("/products/suds", one_recipe.replace("2027", "9999")).status() == 400
+    expect bo.put("/products/suds", one_recipe).status() == 201
+    expect conflict(bo.delete("/recipes/old")).contains("still has")
+    expect bo.delete("/products/suds").status() == 204
+    expect bo.delete("/recipes/old").status() == 204
+  })
+}

@@ -3,6 +3,7 @@ import json { Json }
 import server/saved_state { Tx }
 import server/store
 import ./fields { Code, Words }
+import ./recipe_changes { Changes }
 
 // The admin, who adds people, is a member with this role in server/members, and isn't a Person.
 pub const admin_role = 1
@@ -13,9 +14,25 @@ pub data Person is Json { name: Text, role: Role }
 
 pub data Market is Json { name: Words }
 
+// A recipe never changes, since its studies would then cover something that they didn't test.
+pub data Recipe is Json { formula: Words }
+
+// What goes into the boxes, and its recipes over time.
+pub data Product is Json { name: Words, recipes: Changes }
+
+pub data ProductIndexes { recipe: store.Index<Code> }
+
+pub ProductIndexes is store.Indexes<Code, Product> {
+  fn add_keys(edit self, _id: Code, product: Product) {
+    for change in product.recipes { @recipe.add(change.recipe) }
+  }
+}
+
 pub type State {
   pub people: store.Table<Text, Person> = store.Table(),
   pub markets: store.Table<Code, Market> = store.Table(),
+  pub recipes: store.Table<Code, Recipe> = store.Table(),
+  pub products: store.Table<Code, Product, store.InMemory, ProductIndexes> = store.Table(),
 }
 
 pub State is store.Tables
@@ -29,7 +46,7 @@ pub State is saved_state.Stored {
 
   fn rules(before: State, after: State, edit tx: Tx) {
     // A new table won't compile until it's listed here.
-    State { people, markets } = after
+    State { people, markets, recipes, products } = after
 
     is_admin = tx.role >= admin_role
     tx.guard_rule(
@@ -41,5 +58,49 @@ pub State is saved_state.Stored {
     by_legal = markets.all_changes(before.markets, (_, _, _) => is_legal)
     kept_by_legal = tx.keeps_rule("only legal reviewers change the evidence", by_legal)
     proved require kept_by_legal
+
+    is_brand = before.has_role(tx.user_id, :brand_manager)
+    by_brand = recipes.all_changes(before.recipes, (_, _, _) => is_brand)
+      and products.all_changes(before.products, (_, _, _) => is_brand)
+    kept_by_brand = tx.keeps_rule("only brand managers change designs and stock", by_brand)
+    proved require kept_by_brand
+
+    // The rest have messages, so a request that breaks one gets 409 and routes needn't test them.
+    guard_approved(before, after, edit tx)
+    guard_references(before, after, edit tx)
+    guard_removals(before, after, edit tx)
   }
+}
+
+fn guard_approved(before: State, after: State, edit tx: Tx) {
+  tx.guard_rule(
+    "a recipe is fixed",
+    after.recipes.all_changes(
+      before.recipes,
+      (_, was, now) => was is none or now is none or was == now,
+    ),
+    message: "A recipe can't be altered. Add a new one, and change the product to it.",
+  )
+}
+
+fn guard_references(before: State, after: State, edit tx: Tx) {
+  tx.guard_rule(
+    "a product's recipes exist",
+    after.products.all_new_values(
+      before.products,
+      it => it.recipes,
+      changes => changes.all(change => after.recipes.has(change.recipe)),
+    ),
+    message: "One of the product's recipes doesn't exist.",
+  )
+}
+
+fn guard_removals(before: State, after: State, edit tx: Tx) {
+  tx.guard_rule(
+    "a recipe that's in use stays",
+    after.recipes.all_changes(before.recipes, (id, _, now) => {
+      now is not none or after.products.count_by(it => it.recipe, id) == 0
+    }),
+    message: "A product still has this recipe.",
+  )
 }

@@ -29,3 +29,9 @@ test "only legal reviewers change the evidence" {
   expect is_allowed(who, state => state.markets.put("ca", Market { name: "Canada" }))
     == (who == "lee")
 }
+
+test "only brand managers change designs and stock" {
+  who = each("lee", "bo", "")
+  expect is_allowed(who, state => state.recipes.put("new", Recipe { formula: "B" }))
+    == (who == "bo")
+}
