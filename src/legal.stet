@@ -1,11 +1,13 @@
-// The routes for what legal reviewers enter.
+// The routes for what legal reviewers enter. The rules in state.stet refuse a change that doesn't
+// fit the other records.
 import error
 import server/http { Request, Response, SignedIn }
 import server/verbs { Verbs }
 import ./access { write_as_legal }
+import ./evidence { Study }
 import ./fields { Code }
 import ./records { Entry, Page, Paging }
-import ./state { database, Market }
+import ./state { Claim, database, Market }
 
 pub fn add_routes(edit router: http.Router<Text>) {
   router.read("GET /markets", list_markets)
@@ -14,6 +16,20 @@ pub fn add_routes(edit router: http.Router<Text>) {
   // allow(mass-assignment): the sender is meant to set every field.
   router.write("PUT /markets/:id", put_market)
   router.write("DELETE /markets/:id", remove_market)
+
+  router.read("GET /claims", list_claims)
+  router.read("GET /claims/:id", show_claim)
+
+  // allow(mass-assignment): the sender is meant to set every field.
+  router.write("PUT /claims/:id", put_claim)
+  router.write("DELETE /claims/:id", remove_claim)
+
+  router.read("GET /studies", list_studies)
+  router.read("GET /studies/:id", show_study)
+
+  // allow(mass-assignment): the sender is meant to set every field.
+  router.write("PUT /studies/:id", put_study)
+  router.write("DELETE /studies/:id", remove_study)
 }
 
 fn list_markets(_: SignedIn<Text>, request: Request, paging: Paging) -> Page<Entry<Market>> {
@@ -30,4 +46,36 @@ fn put_market(caller: SignedIn<Text>, request: Request, id: Code, market: Market
 
 fn remove_market(caller: SignedIn<Text>, request: Request, id: Code) -> Response {
   write_as_legal(caller, request, (state, _) => records.remove(edit state.markets, id))
+}
+
+fn list_claims(_: SignedIn<Text>, request: Request, paging: Paging) -> Page<Entry<Claim>> {
+  database.read(request, state => records.list(state.claims, paging))
+}
+
+fn show_claim(_: SignedIn<Text>, id: Code) -> Entry<Claim> {
+  Entry(id, error.found(database.state().claims.get(id)))
+}
+
+fn put_claim(caller: SignedIn<Text>, request: Request, id: Code, sent: Claim) -> Response {
+  write_as_legal(caller, request, (state, _) => records.put(edit state.claims, id, sent))
+}
+
+fn remove_claim(caller: SignedIn<Text>, request: Request, id: Code) -> Response {
+  write_as_legal(caller, request, (state, _) => records.remove(edit state.claims, id))
+}
+
+fn list_studies(_: SignedIn<Text>, request: Request, paging: Paging) -> Page<Entry<Study>> {
+  database.read(request, state => records.list(state.studies, paging))
+}
+
+fn show_study(_: SignedIn<Text>, id: Code) -> Entry<Study> {
+  Entry(id, error.found(database.state().studies.get(id)))
+}
+
+fn put_study(caller: SignedIn<Text>, request: Request, id: Code, sent: Study) -> Response {
+  write_as_legal(caller, request, (state, _) => records.put(edit state.studies, id, sent))
+}
+
+fn remove_study(caller: SignedIn<Text>, request: Request, id: Code) -> Response {
+  write_as_legal(caller, request, (state, _) => records.remove(edit state.studies, id))
 }

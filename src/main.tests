@@ -116,3 +116,38 @@ test "a product needs its recipes, which can't be altered" {
     expect bo.delete("/recipes/old").status() == 204
   })
 }
+
+const wash_trial =
+  `{"title":"Wash trial","recipes":["old"],"valid_from":"2026-01-01","valid_through":"2027-12-31"}`
+
+test "a claim keeps its wording" {
+  with_server(() => {
+    lee = hire("lee", "legal_reviewer")
+    expect lee.put("/claims/twice", `{"wording":"Lasts twice as long","study_days":60}`).status()
+      == 201
+    expect lee.put("/claims/twice", `{"wording":"Lasts twice as long","study_days":90}`).status()
+      == 200
+    expect conflict(lee.put("/claims/twice", `{"wording":"Lasts forever","study_days":90}`))
+      .contains("reworded")
+    expect lee.get("/claims/twice").text_at("wording") == "Lasts twice as long"
+  })
+}
+
+test "a study needs real recipes and dates, and keeps its recipes from being replaced" {
+  with_server(() => {
+    (lee, bo) = (hire("lee", "legal_reviewer"), hire("bo", "brand_manager"))
+    expect conflict(lee.put("/studies/wash", wash_trial)).contains("doesn't exist")
+    expect bo.put("/recipes/old", `{"formula":"12% soap"}`).status() == 201
+    for (good, bad) in [
+      ("2026", "2028"),
+      ("12-31", "02-30"),
+      (`"old"`, ""),
+      (`"old"`, `"old","old"`),
+    ] {
+      expect lee.put("/studies/wash", wash_trial.replace(good, bad)).status() == 400
+    }
+
+    expect lee.put("/studies/wash", wash_trial).status() == 201
+    expect conflict(bo.delete("/recipes/old")).contains("still has")
+  })
+}

@@ -2,7 +2,8 @@
 import json { Json }
 import server/saved_state { Tx }
 import server/store
-import ./fields { Code, Words }
+import ./evidence { Study }
+import ./fields { Code, Days, Words }
 import ./recipe_changes { Changes }
 
 // The admin, who adds people, is a member with this role in server/members, and isn't a Person.
@@ -13,6 +14,18 @@ pub type Role = legal_reviewer | brand_manager | reader
 pub data Person is Json { name: Text, role: Role }
 
 pub data Market is Json { name: Words }
+
+// The wording never changes, since that's what its studies were judged against. `study_days` is how
+// long a new study takes, from ordering it to linking it.
+pub data Claim is Json { wording: Words, study_days: Days }
+
+pub data StudyIndexes { recipe: store.Index<Code> }
+
+pub StudyIndexes is store.Indexes<Code, Study> {
+  fn add_keys(edit self, _id: Code, study: Study) {
+    for recipe in study.recipes { @recipe.add(recipe) }
+  }
+}
 
 // A recipe never changes, since its studies would then cover something that they didn't test.
 pub data Recipe is Json { formula: Words }
@@ -31,6 +44,8 @@ pub ProductIndexes is store.Indexes<Code, Product> {
 pub type State {
   pub people: store.Table<Text, Person> = store.Table(),
   pub markets: store.Table<Code, Market> = store.Table(),
+  pub claims: store.Table<Code, Claim> = store.Table(),
+  pub studies: store.Table<Code, Study, store.InMemory, StudyIndexes> = store.Table(),
   pub recipes: store.Table<Code, Recipe> = store.Table(),
   pub products: store.Table<Code, Product, store.InMemory, ProductIndexes> = store.Table(),
 }
@@ -46,7 +61,7 @@ pub State is saved_state.Stored {
 
   fn rules(before: State, after: State, edit tx: Tx) {
     // A new table won't compile until it's listed here.
-    State { people, markets, recipes, products } = after
+    State { people, markets, claims, studies, recipes, products } = after
 
     is_admin = tx.role >= admin_role
     tx.guard_rule(
@@ -56,6 +71,8 @@ pub State is saved_state.Stored {
 
     is_legal = before.has_role(tx.user_id, :legal_reviewer)
     by_legal = markets.all_changes(before.markets, (_, _, _) => is_legal)
+      and claims.all_changes(before.claims, (_, _, _) => is_legal)
+      and studies.all_changes(before.studies, (_, _, _) => is_legal)
     kept_by_legal = tx.keeps_rule("only legal reviewers change the evidence", by_legal)
     proved require kept_by_legal
 
@@ -74,6 +91,15 @@ pub State is saved_state.Stored {
 
 fn guard_approved(before: State, after: State, edit tx: Tx) {
   tx.guard_rule(
+    "a claim's wording is fixed",
+    after.claims.all_changes(
+      before.claims,
+      (_, was, now) => was is none or now is none or was?.wording == now?.wording,
+    ),
+    message: "A claim can't be reworded. Add a new one, and link it to its evidence.",
+  )
+
+  tx.guard_rule(
     "a recipe is fixed",
     after.recipes.all_changes(
       before.recipes,
@@ -84,6 +110,16 @@ fn guard_approved(before: State, after: State, edit tx: Tx) {
 }
 
 fn guard_references(before: State, after: State, edit tx: Tx) {
+  tx.guard_rule(
+    "a study's recipes exist",
+    after.studies.all_new_values(
+      before.studies,
+      it => it.recipes,
+      ids => ids.all(id => after.recipes.has(id)),
+    ),
+    message: "One of the study's recipes doesn't exist.",
+  )
+
   tx.guard_rule(
     "a product's recipes exist",
     after.products.all_new_values(
@@ -99,8 +135,10 @@ fn guard_removals(before: State, after: State, edit tx: Tx) {
   tx.guard_rule(
     "a recipe that's in use stays",
     after.recipes.all_changes(before.recipes, (id, _, now) => {
-      now is not none or after.products.count_by(it => it.recipe, id) == 0
+      users =
+        after.products.count_by(it => it.recipe, id) + after.studies.count_by(it => it.recipe, id)
+      now is not none or users == 0
     }),
-    message: "A product still has this recipe.",
+    message: "A product or a study still has this recipe.",
   )
 }
