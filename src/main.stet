@@ -12,11 +12,13 @@ import server/saved_state
 import ./accounts
 import ./brand
 import ./legal
+import ./links
 import ./state { admin_role, database }
 
 fn add_routes(edit router: http.Router<Text>) {
   accounts.add_routes(edit router)
   legal.add_routes(edit router)
+  links.add_routes(edit router)
   brand.add_routes(edit router)
   router.health("/healthz", () => true)
 }

@@ -1,5 +1,6 @@
 // These tests run the real server on a simulated network, disk and clock.
 import json
+import tasks
 import server/scenarios { Reply, TestClient, anonymous, as_user, kill, start }
 
 with scenarios
@@ -149,5 +150,53 @@ test "a study needs real recipes and dates, and keeps its recipes from being rep
 
     expect lee.put("/studies/wash", wash_trial).status() == 201
     expect conflict(bo.delete("/recipes/old")).contains("still has")
+  })
+}
+
+// Fails unless the record is new.
+fn add(client: TestClient, path: Str, body: Str) { expect client.put(path, body).status() == 201 }
+
+// Enters a claim, and a study of the recipe "old" that's not linked to it yet. Returns a legal
+// reviewer and a brand manager.
+fn set_up_evidence() -> (TestClient, TestClient) {
+  (lee, bo) = (hire("lee", "legal_reviewer"), hire("bo", "brand_manager"))
+  add(bo, "/recipes/old", `{"formula":"12% soap"}`)
+  add(bo, "/recipes/new", `{"formula":"9% soap"}`)
+  add(lee, "/markets/us", `{"name":"USA"}`)
+  add(lee, "/claims/twice", `{"wording":"Lasts twice as long","study_days":60}`)
+  add(lee, "/studies/wash", wash_trial)
+  (lee, bo)
+}
+
+const wash_link = "/claims/twice/links/us/old/wash"
+
+test "a link needs a study that covers its recipe, and holds on to what it names" {
+  with_server(() => {
+    (lee, bo) = set_up_evidence()
+    expect conflict(lee.put(wash_link.replace("old", "new"), "")).contains("doesn't cover")
+    for name in ["twice", "us", "wash"] {
+      expect conflict(lee.put(wash_link.replace(name, "other"), "")).contains("doesn't exist")
+    }
+
+    expect bo.put(wash_link, "").status() == 403
+    add(lee, wash_link, "")
+    expect hire("kim", "legal_reviewer").put(wash_link, "").status() == 200
+    expect bo.get("/claims/twice/links").text_at("items.0.reviewer") == "lee"
+
+    expect conflict(lee.put("/studies/wash", wash_trial.replace("old", "new"))).contains("Unlink")
+    named = ["/claims/twice", "/markets/us", "/studies/wash"]
+    for path in named { expect lee.delete(path).status() == 409 }
+    expect lee.delete(wash_link).status() == 204
+    for path in named { expect lee.delete(path).status() == 204 }
+  })
+}
+
+test "of a link and a narrowing of its study at the same time, only one is saved" {
+  with_server(() => {
+    (lee, _) = set_up_evidence()
+    sent = [(wash_link, ""), ("/studies/wash", wash_trial.replace("old", "new"))]
+    statuses =
+      simulate(only: [], () => tasks.map_index(2, i => lee.put(sent[i].0, sent[i].1).status()))
+    expect statuses == [201, 409] or statuses == [409, 200]
   })
 }

@@ -27,6 +27,23 @@ pub StudyIndexes is store.Indexes<Code, Study> {
   }
 }
 
+// The claim, the market, the recipe and the study.
+pub type LinkKey = (Code, Code, Code, Code)
+
+// A reviewer's judgment that the study backs the claim. It has their name, which outlasts their
+// account.
+pub data Link { reviewer: Text, linked_at: Moment }
+
+pub data LinkIndexes { market: store.Index<Code>, study: store.Index<Code> }
+
+pub LinkIndexes is store.Indexes<LinkKey, Link> {
+  fn add_keys(edit self, key: LinkKey, _link: Link) {
+    (_, market, _, study) = key
+    @market.add(market)
+    @study.add(study)
+  }
+}
+
 // A recipe never changes, since its studies would then cover something that they didn't test.
 pub data Recipe is Json { formula: Words }
 
@@ -46,6 +63,7 @@ pub type State {
   pub markets: store.Table<Code, Market> = store.Table(),
   pub claims: store.Table<Code, Claim> = store.Table(),
   pub studies: store.Table<Code, Study, store.InMemory, StudyIndexes> = store.Table(),
+  pub links: store.Table<LinkKey, Link, store.InMemory, LinkIndexes> = store.Table(),
   pub recipes: store.Table<Code, Recipe> = store.Table(),
   pub products: store.Table<Code, Product, store.InMemory, ProductIndexes> = store.Table(),
 }
@@ -61,7 +79,7 @@ pub State is saved_state.Stored {
 
   fn rules(before: State, after: State, edit tx: Tx) {
     // A new table won't compile until it's listed here.
-    State { people, markets, claims, studies, recipes, products } = after
+    State { people, markets, claims, studies, links, recipes, products } = after
 
     is_admin = tx.role >= admin_role
     tx.guard_rule(
@@ -73,6 +91,7 @@ pub State is saved_state.Stored {
     by_legal = markets.all_changes(before.markets, (_, _, _) => is_legal)
       and claims.all_changes(before.claims, (_, _, _) => is_legal)
       and studies.all_changes(before.studies, (_, _, _) => is_legal)
+      and links.all_changes(before.links, (_, _, _) => is_legal)
     kept_by_legal = tx.keeps_rule("only legal reviewers change the evidence", by_legal)
     proved require kept_by_legal
 
@@ -85,6 +104,7 @@ pub State is saved_state.Stored {
     // The rest have messages, so a request that breaks one gets 409 and routes needn't test them.
     guard_approved(before, after, edit tx)
     guard_references(before, after, edit tx)
+    guard_links(before, after, edit tx)
     guard_removals(before, after, edit tx)
   }
 }
@@ -131,7 +151,68 @@ fn guard_references(before: State, after: State, edit tx: Tx) {
   )
 }
 
+fn State.covers(self, study: Code, recipe: Code) -> Bool {
+  @studies.get(study) is some(found) and found.recipes.has(recipe)
+}
+
+fn guard_links(before: State, after: State, edit tx: Tx) {
+  tx.guard_rule(
+    "a link's claim, market and study exist",
+    after.links.all_changes(before.links, ((claim_id, market, _, study), _, now) => {
+      now is none
+        or (after.claims.has(claim_id) and after.markets.has(market) and after.studies.has(study))
+    }),
+    message: "The claim, the market or the study doesn't exist.",
+  )
+
+  tx.guard_rule(
+    "a link's study covers its recipe",
+    after.links.all_changes(
+      before.links,
+      ((_, _, recipe, study), _, now) => now is none or after.covers(study, recipe),
+    ),
+    message: "The study doesn't cover that recipe.",
+  )
+
+  tx.guard_rule(
+    "a study goes on covering its links' recipes",
+    after.studies.all_changes(before.studies, (id, _, _) => {
+      after.links
+        .all_with_key(it => it.study, id)
+        .keys()
+        .all(((_, _, recipe, _)) => after.covers(id, recipe))
+    }),
+    message: "A claim is linked to this study for a recipe that it would no longer cover. Unlink it first.",
+  )
+
+  // This bounds the work of one plan.
+  tx.guard_rule(
+    "a claim has at most 1,000 links in a market",
+    after.links.all_changes(
+      before.links,
+      ((claim_id, market, _, _), _, _) => after.links.count_under((claim_id, market)) <= 1_000,
+    ),
+    message: "A claim can have at most 1,000 links in one market.",
+  )
+}
+
 fn guard_removals(before: State, after: State, edit tx: Tx) {
+  tx.guard_rule(
+    "a market that's in use stays",
+    after.markets.all_changes(before.markets, (id, _, now) => {
+      now is not none or after.links.count_by(it => it.market, id) == 0
+    }),
+    message: "A link still has this market.",
+  )
+
+  tx.guard_rule(
+    "a claim that's in use stays",
+    after.claims.all_changes(before.claims, (id, _, now) => {
+      now is not none or after.links.count_under(id) == 0
+    }),
+    message: "A link still has this claim.",
+  )
+
   tx.guard_rule(
     "a recipe that's in use stays",
     after.recipes.all_changes(before.recipes, (id, _, now) => {

@@ -1,10 +1,12 @@
 // These tests break each rule on purpose, as a route with a bug would.
+import ./samples
 
 fn company() -> State {
   var state = State {}
   state.people.put("lee", Person { name: "lee", role: :legal_reviewer })
   state.people.put("bo", Person { name: "bo", role: :brand_manager })
   state.markets.put("us", Market { name: "USA" })
+  state.recipes.put("old", Recipe { formula: "A" })
   state
 }
 
@@ -34,4 +36,20 @@ test "only brand managers change designs and stock" {
   who = each("lee", "bo", "")
   expect is_allowed(who, state => state.recipes.put("new", Recipe { formula: "B" }))
     == (who == "bo")
+}
+
+fn add_links(edit state: State, count: Int) {
+  state.claims.put("twice", Claim { wording: "Lasts twice as long", study_days: 60 })
+  for i in 0..count {
+    state.studies.put("s{i}", samples.study("old", "2027-01-01", "2027-12-31"))
+    state.links.put(("twice", "us", "old", "s{i}"), Link {
+      reviewer: "lee",
+      linked_at: Moment.epoch(),
+    })
+  }
+}
+
+test "a claim has at most 1,000 links in a market" {
+  expect is_allowed("lee", state => add_links(edit state, 1_000))
+  expect not is_allowed("lee", state => add_links(edit state, 1_001))
 }
