@@ -6,7 +6,7 @@ import server/verbs { Verbs }
 import ./access { write_as_brand }
 import ./fields { Code }
 import ./records { Entry, Page, Paging }
-import ./state { database, Product, Recipe }
+import ./state { database, Design, Product, Recipe }
 
 pub fn add_routes(edit router: http.Router<Text>) {
   router.read("GET /recipes", list_recipes)
@@ -22,6 +22,13 @@ pub fn add_routes(edit router: http.Router<Text>) {
   // allow(mass-assignment): the sender is meant to set every field.
   router.write("PUT /products/:id", put_product)
   router.write("DELETE /products/:id", remove_product)
+
+  router.read("GET /designs", list_designs)
+  router.read("GET /designs/:id", show_design)
+
+  // allow(mass-assignment): the sender is meant to set every field.
+  router.write("PUT /designs/:id", put_design)
+  router.write("DELETE /designs/:id", remove_design)
 }
 
 fn list_recipes(_: SignedIn<Text>, request: Request, paging: Paging) -> Page<Entry<Recipe>> {
@@ -54,4 +61,20 @@ fn put_product(caller: SignedIn<Text>, request: Request, id: Code, sent: Product
 
 fn remove_product(caller: SignedIn<Text>, request: Request, id: Code) -> Response {
   write_as_brand(caller, request, (state, _) => records.remove(edit state.products, id))
+}
+
+fn list_designs(_: SignedIn<Text>, request: Request, paging: Paging) -> Page<Entry<Design>> {
+  database.read(request, state => records.list(state.designs, paging))
+}
+
+fn show_design(_: SignedIn<Text>, id: Code) -> Entry<Design> {
+  Entry(id, error.found(database.state().designs.get(id)))
+}
+
+fn put_design(caller: SignedIn<Text>, request: Request, id: Code, sent: Design) -> Response {
+  write_as_brand(caller, request, (state, _) => records.put(edit state.designs, id, sent))
+}
+
+fn remove_design(caller: SignedIn<Text>, request: Request, id: Code) -> Response {
+  write_as_brand(caller, request, (state, _) => records.remove(edit state.designs, id))
 }

@@ -200,3 +200,31 @@ test "of a link and a narrowing of its study at the same time, only one is saved
     expect statuses == [201, 409] or statuses == [409, 200]
   })
 }
+
+const big_box =
+  `{"name":"Big box","product":"suds","claims":["twice"],"print_days":20,"fill_days":5}`
+
+test "a design needs its product and its claims, and keeps them" {
+  with_server(() => {
+    (lee, bo) = set_up_evidence()
+    add(lee, "/claims/gentle", `{"wording":"Gentle on wool","study_days":30}`)
+    for id in ["suds", "foam"] { add(bo, "/products/{id}", one_recipe) }
+    for name in ["suds", "twice"] {
+      expect conflict(bo.put("/designs/big", big_box.replace(name, "other")))
+        .contains("doesn't exist")
+    }
+
+    expect bo.put("/designs/big", big_box.replace(`"twice"`, "")).status() == 400
+    add(bo, "/designs/big", big_box.replace(`"twice"`, `"twice","gentle"`))
+    reordered = big_box.replace(`"twice"`, `"gentle","twice"`)
+    expect bo.put("/designs/big", reordered.replace("20", "30")).status() == 200
+    for changed in [big_box, reordered.replace("suds", "foam")] {
+      expect conflict(bo.put("/designs/big", changed)).contains("can't be changed")
+    }
+
+    expect lee.delete("/claims/gentle").status() == 409
+    expect bo.delete("/products/suds").status() == 409
+    expect bo.delete("/designs/big").status() == 204
+    expect lee.delete("/claims/gentle").status() == 204
+  })
+}

@@ -3,7 +3,7 @@ import json { Json }
 import server/saved_state { Tx }
 import server/store
 import ./evidence { Study }
-import ./fields { Code, Days, Words }
+import ./fields { Code, Codes, Days, Words }
 import ./recipe_changes { Changes }
 
 // The admin, who adds people, is a member with this role in server/members, and isn't a Person.
@@ -58,6 +58,24 @@ pub ProductIndexes is store.Indexes<Code, Product> {
   }
 }
 
+// One artwork for a product's box. Its product and its claims never change, since they're printed.
+pub data Design is Json {
+  name: Words,
+  product: Code,
+  claims: Codes,
+  print_days: Days,
+  fill_days: Days,
+}
+
+pub data DesignIndexes { product: store.Index<Code>, claim_id: store.Index<Code> }
+
+pub DesignIndexes is store.Indexes<Code, Design> {
+  fn add_keys(edit self, _id: Code, design: Design) {
+    @product.add(design.product)
+    for id in design.claims { @claim_id.add(id) }
+  }
+}
+
 pub type State {
   pub people: store.Table<Text, Person> = store.Table(),
   pub markets: store.Table<Code, Market> = store.Table(),
@@ -66,6 +84,7 @@ pub type State {
   pub links: store.Table<LinkKey, Link, store.InMemory, LinkIndexes> = store.Table(),
   pub recipes: store.Table<Code, Recipe> = store.Table(),
   pub products: store.Table<Code, Product, store.InMemory, ProductIndexes> = store.Table(),
+  pub designs: store.Table<Code, Design, store.InMemory, DesignIndexes> = store.Table(),
 }
 
 pub State is store.Tables
@@ -79,7 +98,7 @@ pub State is saved_state.Stored {
 
   fn rules(before: State, after: State, edit tx: Tx) {
     // A new table won't compile until it's listed here.
-    State { people, markets, claims, studies, links, recipes, products } = after
+    State { people, markets, claims, studies, links, recipes, products, designs } = after
 
     is_admin = tx.role >= admin_role
     tx.guard_rule(
@@ -98,6 +117,7 @@ pub State is saved_state.Stored {
     is_brand = before.has_role(tx.user_id, :brand_manager)
     by_brand = recipes.all_changes(before.recipes, (_, _, _) => is_brand)
       and products.all_changes(before.products, (_, _, _) => is_brand)
+      and designs.all_changes(before.designs, (_, _, _) => is_brand)
     kept_by_brand = tx.keeps_rule("only brand managers change designs and stock", by_brand)
     proved require kept_by_brand
 
@@ -127,6 +147,16 @@ fn guard_approved(before: State, after: State, edit tx: Tx) {
     ),
     message: "A recipe can't be altered. Add a new one, and change the product to it.",
   )
+
+  tx.guard_rule(
+    "a design's product and claims are fixed",
+    after.designs.all_changes(before.designs, (_, was, now) => match (was, now) {
+      (some(printed), some(edited)) =>
+        printed.product == edited.product and Set.of(printed.claims) == Set.of(edited.claims)
+      else => true
+    }),
+    message: "A design's product and claims can't be changed. Add a new design.",
+  )
 }
 
 fn guard_references(before: State, after: State, edit tx: Tx) {
@@ -148,6 +178,22 @@ fn guard_references(before: State, after: State, edit tx: Tx) {
       changes => changes.all(change => after.recipes.has(change.recipe)),
     ),
     message: "One of the product's recipes doesn't exist.",
+  )
+
+  tx.guard_rule(
+    "a design's product exists",
+    after.designs.all_new_values(before.designs, it => it.product, id => after.products.has(id)),
+    message: "The design's product doesn't exist.",
+  )
+
+  tx.guard_rule(
+    "a design's claims exist",
+    after.designs.all_new_values(
+      before.designs,
+      it => it.claims,
+      ids => ids.all(id => after.claims.has(id)),
+    ),
+    message: "One of the design's claims doesn't exist.",
   )
 }
 
@@ -208,9 +254,10 @@ fn guard_removals(before: State, after: State, edit tx: Tx) {
   tx.guard_rule(
     "a claim that's in use stays",
     after.claims.all_changes(before.claims, (id, _, now) => {
-      now is not none or after.links.count_under(id) == 0
+      now is not none
+        or after.links.count_under(id) + after.designs.count_by(it => it.claim_id, id) == 0
     }),
-    message: "A link still has this claim.",
+    message: "A link or a design still has this claim.",
   )
 
   tx.guard_rule(
@@ -221,5 +268,13 @@ fn guard_removals(before: State, after: State, edit tx: Tx) {
       now is not none or users == 0
     }),
     message: "A product or a study still has this recipe.",
+  )
+
+  tx.guard_rule(
+    "a product that's in use stays",
+    after.products.all_changes(before.products, (id, _, now) => {
+      now is not none or after.designs.count_by(it => it.product, id) == 0
+    }),
+    message: "A design still has this product.",
   )
 }
