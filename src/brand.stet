@@ -6,7 +6,7 @@ import server/verbs { Verbs }
 import ./access { write_as_brand }
 import ./fields { Code }
 import ./records { Entry, Page, Paging }
-import ./state { database, Design, Product, Recipe }
+import ./state { database, Design, Listing, Product, Recipe }
 
 pub fn add_routes(edit router: http.Router<Text>) {
   router.read("GET /recipes", list_recipes)
@@ -29,6 +29,13 @@ pub fn add_routes(edit router: http.Router<Text>) {
   // allow(mass-assignment): the sender is meant to set every field.
   router.write("PUT /designs/:id", put_design)
   router.write("DELETE /designs/:id", remove_design)
+
+  router.read("GET /designs/:id/markets", list_listings)
+  router.read("GET /designs/:id/markets/:market", show_listing)
+
+  // allow(mass-assignment): the sender is meant to set every field.
+  router.write("PUT /designs/:id/markets/:market", put_listing)
+  router.write("DELETE /designs/:id/markets/:market", remove_listing)
 }
 
 fn list_recipes(_: SignedIn<Text>, request: Request, paging: Paging) -> Page<Entry<Recipe>> {
@@ -77,4 +84,41 @@ fn put_design(caller: SignedIn<Text>, request: Request, id: Code, sent: Design) 
 
 fn remove_design(caller: SignedIn<Text>, request: Request, id: Code) -> Response {
   write_as_brand(caller, request, (state, _) => records.remove(edit state.designs, id))
+}
+
+// A listing's id is its market's.
+fn list_listings(
+  _: SignedIn<Text>,
+  request: Request,
+  id: Code,
+  paging: Paging,
+) -> Page<Entry<Listing>> {
+  database.read(request, state => {
+    if not state.designs.has(id) { fail error.not_found() }
+    rows = state.listings.all().under(id)
+    page = rows.page(paging.from, paging.limit, ((_, market), row) => Entry(market, row))
+    Page { items: page.items, next: page.next }
+  })
+}
+
+fn show_listing(_: SignedIn<Text>, id: Code, market: Code) -> Entry<Listing> {
+  Entry(market, error.found(database.state().listings.get((id, market))))
+}
+
+fn put_listing(
+  caller: SignedIn<Text>,
+  request: Request,
+  id: Code,
+  market: Code,
+  sent: Listing,
+) -> Response {
+  write_as_brand(caller, request, (state, _) => {
+    status: u16 = if state.listings.has((id, market)) { 200 } else { 201 }
+    state.listings.put((id, market), sent)
+    http.json_of(status, Entry(market, sent))
+  })
+}
+
+fn remove_listing(caller: SignedIn<Text>, request: Request, id: Code, market: Code) -> Response {
+  write_as_brand(caller, request, (state, _) => records.remove(edit state.listings, (id, market)))
 }

@@ -228,3 +228,30 @@ test "a design needs its product and its claims, and keeps them" {
     expect lee.delete("/claims/gentle").status() == 204
   })
 }
+
+const us_sales = `{"ship_days":15,"shelf_days":80,"stock":{"boxes":50000,"counted_on":"2027-03-01","sales_per_week":700}}`
+
+// Also enters a design, and its stock for the market "us".
+fn set_up_design() -> (TestClient, TestClient) {
+  (lee, bo) = set_up_evidence()
+  add(bo, "/products/suds", one_recipe)
+  add(bo, "/designs/big", big_box)
+  add(bo, "/designs/big/markets/us", us_sales)
+  (lee, bo)
+}
+
+test "a design has stock and sales in each of its markets" {
+  with_server(() => {
+    (lee, bo) = set_up_design()
+    expect conflict(bo.put("/designs/big/markets/ca", us_sales)).contains("doesn't exist")
+    expect conflict(bo.put("/designs/small/markets/us", us_sales)).contains("doesn't exist")
+    expect bo.put("/designs/big/markets/us", us_sales.replace("700", "-1")).status() == 400
+    expect bo.put("/designs/big/markets/us", us_sales.replace("700", "350")).status() == 200
+    expect lee.get("/designs/big/markets/us").int_at("stock.sales_per_week") == 350
+    expect lee.get("/designs/big/markets").text_at("items.0.id") == "us"
+
+    expect bo.delete("/designs/big").status() == 409 and lee.delete("/markets/us").status() == 409
+    expect bo.delete("/designs/big/markets/us").status() == 204
+    expect bo.delete("/designs/big").status() == 204 and lee.delete("/markets/us").status() == 204
+  })
+}

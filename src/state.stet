@@ -5,6 +5,7 @@ import server/store
 import ./evidence { Study }
 import ./fields { Code, Codes, Days, Words }
 import ./recipe_changes { Changes }
+import ./stock { Stock }
 
 // The admin, who adds people, is a member with this role in server/members, and isn't a Person.
 pub const admin_role = 1
@@ -76,6 +77,21 @@ pub DesignIndexes is store.Indexes<Code, Design> {
   }
 }
 
+// The design and the market.
+pub type ListingKey = (Code, Code)
+
+// How a design is sold in one market.
+pub data Listing is Json { ship_days: Days, shelf_days: Days, stock: Stock }
+
+pub data ListingIndexes { market: store.Index<Code> }
+
+pub ListingIndexes is store.Indexes<ListingKey, Listing> {
+  fn add_keys(edit self, key: ListingKey, _listing: Listing) {
+    (_, market) = key
+    @market.add(market)
+  }
+}
+
 pub type State {
   pub people: store.Table<Text, Person> = store.Table(),
   pub markets: store.Table<Code, Market> = store.Table(),
@@ -85,6 +101,7 @@ pub type State {
   pub recipes: store.Table<Code, Recipe> = store.Table(),
   pub products: store.Table<Code, Product, store.InMemory, ProductIndexes> = store.Table(),
   pub designs: store.Table<Code, Design, store.InMemory, DesignIndexes> = store.Table(),
+  pub listings: store.Table<ListingKey, Listing, store.InMemory, ListingIndexes> = store.Table(),
 }
 
 pub State is store.Tables
@@ -98,7 +115,7 @@ pub State is saved_state.Stored {
 
   fn rules(before: State, after: State, edit tx: Tx) {
     // A new table won't compile until it's listed here.
-    State { people, markets, claims, studies, links, recipes, products, designs } = after
+    State { people, markets, claims, studies, links, recipes, products, designs, listings } = after
 
     is_admin = tx.role >= admin_role
     tx.guard_rule(
@@ -118,6 +135,7 @@ pub State is saved_state.Stored {
     by_brand = recipes.all_changes(before.recipes, (_, _, _) => is_brand)
       and products.all_changes(before.products, (_, _, _) => is_brand)
       and designs.all_changes(before.designs, (_, _, _) => is_brand)
+      and listings.all_changes(before.listings, (_, _, _) => is_brand)
     kept_by_brand = tx.keeps_rule("only brand managers change designs and stock", by_brand)
     proved require kept_by_brand
 
@@ -195,6 +213,14 @@ fn guard_references(before: State, after: State, edit tx: Tx) {
     ),
     message: "One of the design's claims doesn't exist.",
   )
+
+  tx.guard_rule(
+    "a listing's design and market exist",
+    after.listings.all_changes(before.listings, ((design, market), _, now) => {
+      now is none or (after.designs.has(design) and after.markets.has(market))
+    }),
+    message: "The design or the market doesn't exist.",
+  )
 }
 
 fn State.covers(self, study: Code, recipe: Code) -> Bool {
@@ -246,9 +272,11 @@ fn guard_removals(before: State, after: State, edit tx: Tx) {
   tx.guard_rule(
     "a market that's in use stays",
     after.markets.all_changes(before.markets, (id, _, now) => {
-      now is not none or after.links.count_by(it => it.market, id) == 0
+      users =
+        after.links.count_by(it => it.market, id) + after.listings.count_by(it => it.market, id)
+      now is not none or users == 0
     }),
-    message: "A link still has this market.",
+    message: "A link or a design still has this market.",
   )
 
   tx.guard_rule(
@@ -276,5 +304,13 @@ fn guard_removals(before: State, after: State, edit tx: Tx) {
       now is not none or after.designs.count_by(it => it.product, id) == 0
     }),
     message: "A design still has this product.",
+  )
+
+  tx.guard_rule(
+    "a design that's on sale stays",
+    after.designs.all_changes(before.designs, (id, _, now) => {
+      now is not none or after.listings.count_under(id) == 0
+    }),
+    message: "The design is still listed in a market.",
   )
 }
