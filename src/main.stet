@@ -13,6 +13,7 @@ import ./accounts
 import ./brand
 import ./legal
 import ./links
+import ./reports
 import ./state { admin_role, database }
 
 fn add_routes(edit router: http.Router<Text>) {
@@ -20,6 +21,7 @@ fn add_routes(edit router: http.Router<Text>) {
   legal.add_routes(edit router)
   links.add_routes(edit router)
   brand.add_routes(edit router)
+  reports.add_routes(edit router)
   router.health("/healthz", () => true)
 }
 
