@@ -343,3 +343,27 @@ test "a plan ages with the clock" {
     expect found.text_at("on") == "2027-09-23" and found.json_at("can_fill") == "false"
   })
 }
+
+test "plans are listed by design, and deadlines by when their studies must start" {
+  with_server(() => {
+    (lee, bo) = set_up_design()
+    add(lee, wash_link, "")
+    for (id, print_days) in [("c", 10), ("d", 40), ("e", 20), ("f", 5), ("g", 30), ("h", 40)] {
+      add(bo, "/designs/{id}", big_box.replace("20", "{print_days}"))
+      add(bo, "/designs/{id}/markets/us", us_sales)
+    }
+
+    plans = lee.get("/plans?limit=2&on=2027-04-01")
+    expect plans.json_at("items.0") == lee.get("{us_plan}?on=2027-04-01").body
+    expect lee.get("/plans?from={plans.text_at("next")}").text_at("items.0.design") == "d"
+
+    for at, design in ["d", "h", "g", "big", "e", "c", "f"] {
+      page = lee.get("/deadlines?limit=1&from={at}")
+      expect page.int_at("items.size") == 1 and page.text_at("items.0.design") == design
+      expect page.json_at("next") == if at < 6 { json.quote("{at + 1}") } else { "null" }
+    }
+
+    expect lee.get("/deadlines?from=").text_at("items.0.start_by") == "2027-06-15"
+    expect lee.get("/deadlines?from=99").body == `{"items":[],"next":null}`
+  })
+}

@@ -5,7 +5,7 @@ import json { Json }
 import server/http { Response }
 import server/store
 
-type PageSize = Int where 1 <= it <= 200
+pub type PageSize = Int where 1 <= it <= 200
 
 // `from` is the `next` of the page before.
 pub data Paging is http.Query { from: Text = "", limit: PageSize = 50 }

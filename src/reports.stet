@@ -1,17 +1,21 @@
-// The routes that answer with plans.
+// The routes that answer with plans and deadlines.
 import error
 import format { Flat }
 import json { Json }
 import time
 import server/http { Request, SignedIn }
 import server/verbs { Verbs }
+import ./deadlines { Deadline }
 import ./fields { Code, Day }
 import ./gather
 import ./plan { Plan }
-import ./state { database }
+import ./records { Page, PageSize, Paging }
+import ./state { database, Listing, ListingKey, State }
 
 pub fn add_routes(edit router: http.Router<Text>) {
   router.read("GET /designs/:id/markets/:market/plan", show_plan)
+  router.read("GET /plans", list_plans)
+  router.read("GET /deadlines", list_deadlines)
 }
 
 // The day to look from, which is today in UTC unless the caller names another.
@@ -19,21 +23,75 @@ fn day_to_use(asked: Day?) -> Day {
   asked else Day.of(time.date(Clock.now())) else panic("the clock is in the years 1900 to 2999")
 }
 
-data PlanQuery is http.Query { on: Day? }
-
 data PlanView is Json { design: Code, market: Code, plan: Flat<Plan> }
 
-fn show_plan(
+fn plan_view(state: State, key: ListingKey, listing: Listing, on: Day) -> PlanView {
+  (design, market) = key
+  found = plan.make(gather.package(state, design, market, listing), listing.stock, on)
+  PlanView { design, market, plan: Flat(found) }
+}
+
+data AsOf is http.Query { on: Day? }
+
+fn show_plan(_: SignedIn<Text>, request: Request, id: Code, market: Code, as_of: AsOf) -> PlanView {
+  on = day_to_use(as_of.on)
+  database.read(request, state => {
+    plan_view(state, (id, market), error.found(state.listings.get((id, market))), on)
+  })
+}
+
+fn list_plans(_: SignedIn<Text>, request: Request, as_of: AsOf, paging: Paging) -> Page<PlanView> {
+  on = day_to_use(as_of.on)
+  database.read(request, state => {
+    page = state.listings.all()
+      .page(paging.from, paging.limit, (key, listing) => plan_view(state, key, listing, on))
+    Page { items: page.items, next: page.next }
+  })
+}
+
+type Position = Int where 0 <= it <= 1_000_000_000
+
+// Deadlines aren't stored, so a page starts at a position in the list and not at a key.
+data Ranks is http.Query { from: Position?, limit: PageSize = 50 }
+
+data DeadlineView is Json { design: Code, market: Code, deadline: Flat<Deadline> }
+
+// Returns the first `count` deadlines of all designs and markets, by when their studies must start.
+fn most_urgent(state: State, on: Day, count: Size) -> List<DeadlineView> {
+  var found = List<DeadlineView>()
+  for row in state.listings.all() {
+    (design, market) = row.key()
+    package = gather.package(state, design, market, row.value())
+    for deadline in deadlines.outstanding(package, on.day_number()) {
+      found.push(DeadlineView { design, market, deadline: Flat(deadline) })
+    }
+
+    if found.size > 2 * count { keep_most_urgent(edit found, count) }
+  }
+
+  keep_most_urgent(edit found, count)
+  found
+}
+
+// The sort is stable, so ties stay in the order of their designs and markets on every page.
+fn keep_most_urgent(edit found: List<DeadlineView>, count: Size) {
+  found.sort_by(view => view.deadline.value.start_by)
+  found.truncate(count)
+}
+
+fn list_deadlines(
   _: SignedIn<Text>,
   request: Request,
-  id: Code,
-  market: Code,
-  query: PlanQuery,
-) -> PlanView {
-  on = day_to_use(query.on)
+  as_of: AsOf,
+  ranks: Ranks,
+) -> Page<DeadlineView> {
+  on = day_to_use(as_of.on)
+  start = ranks.from else 0
+  end = start + ranks.limit
   database.read(request, state => {
-    listing = error.found(state.listings.get((id, market)))
-    found = plan.make(gather.package(state, id, market, listing), listing.stock, on)
-    PlanView { design: id, market, plan: Flat(found) }
+    // One more than the page needs shows whether there's another page.
+    found = most_urgent(state, on, end + 1)
+    items = found.first_items(end)[min(start, found.size)..]
+    Page { items: copy items, next: if found.size > end { "{end}" } else { none } }
   })
 }
