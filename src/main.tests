@@ -1,6 +1,8 @@
 // These tests run the real server on a simulated network, disk and clock.
 import json
 import tasks
+import server/access_test { Customer }
+import server/request_search
 import server/scenarios { Reply, TestClient, anonymous, as_user, day, kill, move_clock, start }
 
 with scenarios
@@ -366,4 +368,65 @@ test "plans are listed by design, and deadlines by when their studies must start
     expect lee.get("/deadlines?from=").text_at("items.0.start_by") == "2027-06-15"
     expect lee.get("/deadlines?from=99").body == `{"items":[],"next":null}`
   })
+}
+
+test "whatever fails, an acknowledged withdrawal of evidence is kept" {
+  with_server(() => {
+    (lee, bo) = set_up_design()
+    add(lee, wash_link, "")
+    withdrawal = lee.with_header("idempotency-key", "withdrawal")
+    reply = simulate(() => withdrawal.delete(wash_link))
+    if reply.end is :status(204) { expect bo.get(us_plan).json_at("is_usable") == "false" }
+
+    // Whether or not the first try was saved, a retry succeeds.
+    expect withdrawal.delete(wash_link).status() == 204
+    expect bo.get(us_plan).int_at("stock.stranded") == 50_000
+  })
+}
+
+// Adds a team with a person in each role, and a record of every kind, for the two searches below.
+// All teams work for one company, so they share everything.
+fn set_up_team(name: Str) -> Customer {
+  admin = log_in("admin")
+  (lee, bo) = (hire("{name}-lee", "legal_reviewer"), hire("{name}-bo", "brand_manager"))
+  reader = hire("{name}-reader", "reader")
+  spare_id = admin.post("/people", new_person("{name}-spare", "reader")).text_at("id")
+  expect admin.put("/people/{spare_id}/role", `{"role":"legal_reviewer"}`).status() == 200
+
+  for id in ["{name}", "{name}-2"] { add(bo, "/recipes/{id}", `{"formula":"12% soap"}`) }
+  add(bo, "/products/{name}", one_recipe.replace("old", name))
+  add(lee, "/markets/{name}", `{"name":"USA"}`)
+  for id in ["{name}", "{name}-2", "{name}-3"] {
+    add(lee, "/claims/{id}", `{"wording":"Lasts twice as long","study_days":60}`)
+  }
+
+  expect lee.delete("/claims/{name}-3").status() == 204
+  both = json.encode(["{name}", "{name}-2"])
+  add(lee, "/studies/{name}", wash_trial.replace(`["old"]`, both))
+  add(lee, "/claims/{name}/links/{name}/{name}/{name}", "")
+  add(bo, "/designs/{name}", big_box.replace("suds", name).replace(`["twice"]`, both))
+  add(bo, "/designs/{name}/markets/{name}", us_sales)
+
+  evidence_routes = "PUT DELETE /markets/* /claims/* /studies/*"
+  brand_routes = "PUT DELETE /recipes/* /products/* /designs/*"
+  Customer {
+    people: [lee, bo, reader],
+    staff: [admin],
+    staff_only: ["POST PUT DELETE /people/*"],
+    refused: [
+      (lee, brand_routes),
+      (bo, evidence_routes),
+      (reader, "POST PUT DELETE /* except /login /logout /password"),
+    ],
+  }
+}
+
+test "each route refuses strangers and the wrong roles" {
+  set_time_limit(5m)
+  access_test.run(with_server, set_up_team, [:shared("/*")])
+}
+
+test "no sequence of requests causes a panic or a 500" (seed: request_search.Seed) {
+  set_time_limit(3m)
+  request_search.run(with_server, seed, set_up_team)
 }
