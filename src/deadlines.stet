@@ -30,7 +30,7 @@ spec fn warns_of(deadline: Deadline, day: Int) -> Bool {
 }
 
 fn deadline_for(stop: Stop, print_days: Days, today: DayNumber) -> Deadline {
-  claim result.claim_id == stop.printed.id and result.recipe == stop.recipe
+  claim result.claim_id == stop.claim_id and result.recipe == stop.recipe
   claim result.needed_from.day_number() == stop.lapse.first
   claim result.filling_stops_on.day_number() == stop.blocked.first
   claim every day: Int {
@@ -38,14 +38,14 @@ fn deadline_for(stop: Stop, print_days: Days, today: DayNumber) -> Deadline {
   }
 
   // A study that's started in time is in on the day that the first stopped boxes are to be ordered.
-  claim result.start_by.day_number() + stop.printed.study_days == result.due_on.day_number()
+  claim result.start_by.day_number() + stop.study_days == result.due_on.day_number()
   claim result.due_on.day_number() + print_days == result.filling_stops_on.day_number()
   claim result.is_late == (result.start_by.day_number() < today)
 
   due = stop.blocked.first - print_days
-  start = due - stop.printed.study_days
+  start = due - stop.study_days
   Deadline {
-    claim_id: stop.printed.id,
+    claim_id: stop.claim_id,
     recipe: stop.recipe,
     needed_from: Date.from_day_number(stop.lapse.first),
     needed_through: if stop.lapse.last < horizon {

@@ -3,7 +3,7 @@
 import ./evidence { Subject, Support }
 import ./fields { Code }
 import ./schedule { Lead, Package }
-import ./state { Design, Listing, State }
+import ./state { Listing, State }
 import ./stops { Case, PrintedClaim }
 
 // A reviewer has linked this study for just this claim, market and recipe. The study covers that
@@ -30,9 +30,10 @@ fn supports_for(state: State, claim_id: Code, market: Code) -> List<Support> {
       .keys() {
     invariant every given in found { is_on_record(state, given) }
 
-    study = state.studies.get(study_id) else panic("a link's study exists")
     subject = Subject { claim_id: linked_claim, market: linked_market, recipe }
-    given = evidence.support(subject, study) else panic("a link's study covers its recipe")
+    if_covered = state.studies.read(study_id, study => evidence.support(subject, study))
+      else panic("a link's study exists")
+    given = if_covered else panic("a link's study covers its recipe")
     prove rests_on(state, given, study_id)
     found.push(given)
   }
@@ -40,26 +41,22 @@ fn supports_for(state: State, claim_id: Code, market: Code) -> List<Support> {
   found
 }
 
-fn case_for(state: State, design: Design, market: Code) -> Case {
-  claim result.market == market and result.claims.map(printed => printed.id) == design.claims
-  claim every given in result.supports { is_on_record(state, given) }
+// The claim has its stored study time, and no evidence that isn't on record.
+spec fn is_as_stored(state: State, printed: PrintedClaim) -> Bool {
+  state.claims.row(printed.id)?.study_days == printed.study_days
+    and every given in printed.supports { is_on_record(state, given) }
+}
 
-  var claims = List<PrintedClaim>(), supports = List<Support>()
-  for at, id in design.claims {
-    invariant claims.map(printed => printed.id) == design.claims[..at]
-    invariant every given in supports { is_on_record(state, given) }
+fn printed_claim(state: State, id: Code, market: Code) -> PrintedClaim {
+  claim result.id == id and is_as_stored(state, result)
 
-    stored = state.claims.get(id) else panic("a design's claims exist")
-    claims.push(PrintedClaim { id, study_days: stored.study_days })
-    supports.append(supports_for(state, id, market))
-  }
-
-  Case { claims, market, supports }
+  stored = state.claims.get(id) else panic("a design's claims exist")
+  PrintedClaim { id, study_days: stored.study_days, supports: supports_for(state, id, market) }
 }
 
 pub fn package(state: State, design_id: Code, market: Code, listing: Listing) -> Package {
   claim result.case.market == market
-  claim every given in result.case.supports { is_on_record(state, given) }
+  claim every printed in result.case.claims { is_as_stored(state, printed) }
   claim state.designs.row(design_id) is some(design)
     and result.case.claims.map(printed => printed.id) == design.claims
     and state.products.row(design.product)?.recipes == result.changes
@@ -76,5 +73,6 @@ pub fn package(state: State, design_id: Code, market: Code, listing: Listing) ->
     shelf_days: listing.shelf_days,
   }
 
-  Package { case: case_for(state, design, market), changes: product.recipes, lead }
+  claims = design.claims.map(id => printed_claim(state, id, market))
+  Package { case: Case { claims, market }, changes: product.recipes, lead }
 }

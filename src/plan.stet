@@ -100,11 +100,11 @@ fn ship_windows(package: Package, today: Int) -> List<ShipWindow> {
 }
 
 fn is_usable(case: Case, recipe: Code, day: Int) -> Bool {
-  claim result == every printed in case.claims { has_evidence(case, printed.id, recipe, day) }
+  claim result == every printed in case.claims { has_evidence(case, printed, recipe, day) }
 
   case.claims.all(printed => {
     subject = Subject { claim_id: printed.id, market: case.market, recipe }
-    case.supports.any(given => given.subject == subject and given.valid.has(day))
+    printed.supports.any(given => given.subject == subject and given.valid.has(day))
   })
 }
 
@@ -126,7 +126,7 @@ pub fn make(package: Package, counted: Stock, on: Day) -> Plan {
       is_in_force(package.changes, at, on.day_number()) and package.changes[at].recipe == recipe
     })
       and result.is_usable == every printed in package.case.claims {
-        has_evidence(package.case, printed.id, recipe, on.day_number())
+        has_evidence(package.case, printed, recipe, on.day_number())
       }
   } else {
     not result.is_usable and on.day_number() < package.changes[0].from.day_number()

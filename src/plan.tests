@@ -154,14 +154,16 @@ fn World.real_plan(self, today: Int) -> Plan {
     )
   })
 
-  var claims: List<stops.PrintedClaim> = [stops.PrintedClaim { id: "twice", study_days: 9 }]
+  var claims: List<stops.PrintedClaim> = [
+    stops.PrintedClaim { id: "twice", study_days: 9, supports },
+  ]
   if @says_gentle {
-    claims.push(stops.PrintedClaim { id: "gentle", study_days: 4 })
+    claims.push(stops.PrintedClaim { id: "gentle", study_days: 4, supports })
   }
 
   (print_days, fill_days, ship_days, shelf_days) = @lead
   box = Package {
-    case: Case { claims, market: "us", supports },
+    case: Case { claims, market: "us" },
     changes: [change("2027-01-01", "old"), change("{on_day(@changes_on + 1)}", "new")],
     lead: schedule.Lead { print_days, fill_days, ship_days, shelf_days },
   }

@@ -14,8 +14,12 @@ import ./state { database, Listing, ListingKey, State }
 
 pub fn add_routes(edit router: http.Router<Text>) {
   router.read("GET /designs/:id/markets/:market/plan", show_plan)
-  router.read("GET /plans", list_plans)
-  router.read("GET /deadlines", list_deadlines)
+
+  // These work out many plans, and give other requests their turns as they do.
+  router.with(http.Options { cpu: 30s }, group => {
+    group.read("GET /plans", list_plans)
+    group.read("GET /deadlines", list_deadlines)
+  })
 }
 
 // The day to look from, which is today in UTC unless the caller names another.

@@ -33,7 +33,9 @@ pub fn change(from: Str, recipe: Code) -> Change { Change { from: date(from), re
 // A design with the one claim "twice", for which a study takes 60 days. A box takes 20 days to
 // print, and leaves the shelf 100 days after it's filled, and 95 after it's shipped.
 pub fn package(changes: Changes, supports: [Support]) -> Package {
-  claims: List<PrintedClaim> = [PrintedClaim { id: "twice", study_days: 60 }]
+  claims: List<PrintedClaim> = [
+    PrintedClaim { id: "twice", study_days: 60, supports: copy supports },
+  ]
   lead = Lead { print_days: 20, fill_days: 5, ship_days: 15, shelf_days: 80 }
-  Package { case: Case { claims, market: "us", supports: copy supports }, changes, lead }
+  Package { case: Case { claims, market: "us" }, changes, lead }
 }

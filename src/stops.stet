@@ -4,31 +4,32 @@ import ./evidence { Subject, Support, is_backed }
 import ./fields { Code, Days }
 import ./spans { Span, are_apart, is_in_any }
 
-// A claim as a design makes it. `study_days` is how long a new study for it takes.
-pub data PrintedClaim { id: Code, study_days: Days }
+// A claim that a design makes, with the evidence that there is for it. `study_days` is how long a
+// new study takes.
+pub data PrintedClaim { id: Code, study_days: Days, supports: List<Support> }
 
-// What a design says in one market, and the evidence that there is for it.
-pub data Case { claims: List<PrintedClaim>, market: Code, supports: List<Support> }
+// What a design says in one market.
+pub data Case { claims: List<PrintedClaim>, market: Code }
 
 // The days on which boxes of one recipe might set out, by being filled or shipped.
 pub data Period { recipe: Code, days: Span }
 
 // A box that set out on one of the `blocked` days would still be around during the lapse.
-pub data Stop { printed: PrintedClaim, recipe: Code, lapse: Span, blocked: Span }
+pub data Stop { claim_id: Code, study_days: Days, recipe: Code, lapse: Span, blocked: Span }
   where blocked.first <= lapse.first and blocked.last <= lapse.last
 
-pub spec fn has_evidence(case: Case, claim_id: Code, recipe: Code, day: Int) -> Bool {
-  is_backed(case.supports, Subject { claim_id, market: case.market, recipe }, day)
+pub spec fn has_evidence(case: Case, printed: PrintedClaim, recipe: Code, day: Int) -> Bool {
+  is_backed(printed.supports, Subject { claim_id: printed.id, market: case.market, recipe }, day)
 }
 
 // The claim has evidence from `day` until a box that sets out then leaves the shelf, `life` days
 // on.
-pub spec fn lasts(case: Case, claim_id: Code, recipe: Code, day: Int, life: Int) -> Bool {
-  every later in day..=day + life { has_evidence(case, claim_id, recipe, later) }
+pub spec fn lasts(case: Case, printed: PrintedClaim, recipe: Code, day: Int, life: Int) -> Bool {
+  every later in day..=day + life { has_evidence(case, printed, recipe, later) }
 }
 
 pub spec fn is_safe(case: Case, recipe: Code, day: Int, life: Int) -> Bool {
-  every printed in case.claims { lasts(case, printed.id, recipe, day, life) }
+  every printed in case.claims { lasts(case, printed, recipe, day, life) }
 }
 
 pub spec fn is_blocked(stops: [Stop], day: Int) -> Bool {
@@ -38,12 +39,12 @@ pub spec fn is_blocked(stops: [Stop], day: Int) -> Bool {
 fn stops_for_claim(case: Case, printed: PrintedClaim, period: Period, life: Size) -> List<Stop> {
   claim every day: Int {
     is_blocked(result, day)
-      == (period.days.has(day) and not lasts(case, printed.id, period.recipe, day, life))
+      == (period.days.has(day) and not lasts(case, printed, period.recipe, day, life))
   }
 
   subject = Subject { claim_id: printed.id, market: case.market, recipe: period.recipe }
   reach = Span { first: period.days.first, last: period.days.last + life }
-  lapses = evidence.lapses(case.supports, subject, reach)
+  lapses = evidence.lapses(printed.supports, subject, reach)
   prove every lapse in lapses {
     is_in_any(lapses, lapse.first) and is_in_any(lapses, lapse.last)
   }
@@ -54,13 +55,19 @@ fn stops_for_claim(case: Case, printed: PrintedClaim, period: Period, life: Size
       last: min(lapse.last, period.days.last),
     }
 
-    Stop { printed, recipe: period.recipe, lapse, blocked }
+    Stop {
+      claim_id: printed.id,
+      study_days: printed.study_days,
+      recipe: period.recipe,
+      lapse,
+      blocked,
+    }
   })
 
   prove every day: Int {
     every lapse in lapses {
       if lapse.first - life <= day <= lapse.last {
-        not has_evidence(case, printed.id, period.recipe, max(day, lapse.first))
+        not has_evidence(case, printed, period.recipe, max(day, lapse.first))
       }
     }
   }
@@ -80,7 +87,7 @@ pub fn stops_in(case: Case, period: Period, life: Size) -> List<Stop> {
     invariant every day: Int {
       is_blocked(found, day)
         == (period.days.has(day)
-          and any done in case.claims[..at] { not lasts(case, done.id, period.recipe, day, life) })
+          and any done in case.claims[..at] { not lasts(case, done, period.recipe, day, life) })
     }
 
     found.append(stops_for_claim(case, printed, period, life))

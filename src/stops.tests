@@ -1,8 +1,8 @@
 import ./samples { backing, days }
 
 fn case_of(claim_ids: [Code], supports: [Support]) -> Case {
-  claims = claim_ids.map(id => PrintedClaim { id, study_days: 0 })
-  Case { claims, market: "us", supports: copy supports }
+  claims = claim_ids.map(id => PrintedClaim { id, study_days: 0, supports: copy supports })
+  Case { claims, market: "us" }
 }
 
 fn open_in_2027(case: Case, life: Size) -> List<Span> {
