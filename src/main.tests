@@ -396,16 +396,28 @@ fn set_up_team(name: Str) -> Customer {
   for id in ["{name}", "{name}-2"] { add(bo, "/recipes/{id}", `{"formula":"12% soap"}`) }
   add(bo, "/products/{name}", one_recipe.replace("old", name))
   add(lee, "/markets/{name}", `{"name":"USA"}`)
-  for id in ["{name}", "{name}-2", "{name}-3"] {
+  for id in ["{name}", "{name}-2"] {
     add(lee, "/claims/{id}", `{"wording":"Lasts twice as long","study_days":60}`)
   }
 
-  expect lee.delete("/claims/{name}-3").status() == 204
   both = json.encode(["{name}", "{name}-2"])
   add(lee, "/studies/{name}", wash_trial.replace(`["old"]`, both))
   add(lee, "/claims/{name}/links/{name}/{name}/{name}", "")
   add(bo, "/designs/{name}", big_box.replace("suds", name).replace(`["twice"]`, both))
   add(bo, "/designs/{name}/markets/{name}", us_sales)
+
+  // The search seldom removes a record by chance, since most are in use.
+  for (client, kind, body) in [
+    (lee, "markets", `{"name":"USA"}`),
+    (lee, "claims", `{"wording":"Gentle on wool","study_days":30}`),
+    (lee, "studies", wash_trial.replace("old", name)),
+    (bo, "recipes", `{"formula":"9% soap"}`),
+    (bo, "products", one_recipe.replace("old", name)),
+    (bo, "designs", big_box.replace("suds", name).replace("twice", name)),
+  ] {
+    add(client, "/{kind}/{name}-spare", body)
+    expect client.delete("/{kind}/{name}-spare").status() == 204
+  }
 
   evidence_routes = "PUT DELETE /markets/* /claims/* /studies/*"
   brand_routes = "PUT DELETE /recipes/* /products/* /designs/*"
