@@ -52,12 +52,18 @@ fn fill_window(package: Package, windows: [Span], today: Int) -> FillWindow? {
     every day: Int { not can_fill(package, day) }
   }
 
+  claim if result is some(window) { window.has(today) == can_fill(package, today) }
+
   span = try nearest(windows, today)
   FillWindow {
     last_print: Date.from_day_number(span.last - package.lead.print_days),
     first_fill: Date.from_day_number(span.first),
     last_fill: Date.from_day_number(span.last),
   }
+}
+
+spec fn FillWindow.has(self, day: Int) -> Bool {
+  @first_fill.day_number() <= day <= @last_fill.day_number()
 }
 
 // Every day of the window is safe, the day after it isn't, and the last order arrives just in time.
@@ -119,6 +125,11 @@ pub fn make(package: Package, counted: Stock, on: Day) -> Plan {
 
   claim every window in result.shipping { is_exact_to_ship(window, package) }
   claim result.stock.used + result.stock.stranded == counted.boxes
+  claim result.stock == stock.project(counted, package.fill_windows())
+  claim result.deadlines == deadlines.outstanding(package, on.day_number())
+
+  // While filling is open, the last dates are this window's, and not those of one after a gap.
+  claim if result.filling is some(window) { result.can_fill == window.has(on.day_number()) }
 
   // It's usable exactly when every claim has evidence for the recipe that's in force.
   claim if result.recipe is some(recipe) {
