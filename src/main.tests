@@ -419,6 +419,12 @@ fn set_up_team(name: Str) -> Customer {
     expect client.delete("/{kind}/{name}-spare").status() == 204
   }
 
+  spare_link = "/claims/{name}-2/links/{name}/{name}/{name}"
+  add(lee, spare_link, "")
+  expect lee.delete(spare_link).status() == 204
+  expect bo.delete("/designs/{name}/markets/{name}").status() == 204
+  add(bo, "/designs/{name}/markets/{name}", us_sales)
+
   evidence_routes = "PUT DELETE /markets/* /claims/* /studies/*"
   brand_routes = "PUT DELETE /recipes/* /products/* /designs/*"
   Customer {
