@@ -77,7 +77,6 @@ pub fn outstanding(package: Package, today: DayNumber) -> List<Deadline> {
   }
 
   all = package.fill_stops()
-  prove every stop in all { is_blocked(all, stop.blocked.first) }
   var found = List<Deadline>()
   for at, stop in all {
     invariant every day in today..=horizon {

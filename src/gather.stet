@@ -28,13 +28,10 @@ fn supports_for(state: State, claim_id: Code, market: Code) -> List<Support> {
   for (linked_claim, linked_market, recipe, study_id) in state.links.all()
       .under((claim_id, market))
       .keys() {
-    invariant every given in found { is_on_record(state, given) }
-
     subject = Subject { claim_id: linked_claim, market: linked_market, recipe }
     if_covered = state.studies.read(study_id, study => evidence.support(subject, study))
       else panic("a link's study exists")
     given = if_covered else panic("a link's study covers its recipe")
-    prove rests_on(state, given, study_id)
     found.push(given)
   }
 

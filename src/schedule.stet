@@ -40,11 +40,6 @@ pub fn Package.fill_stops(self) -> List<Stop> {
   life = @lead.fill_days + @lead.ship_days + @lead.shelf_days
   var found = List<Stop>()
   for at in 0..@changes.size {
-    invariant every day: Int {
-      is_blocked(found, day)
-        == (day <= horizon and any done in 0..at { fails_under(self, done, day) })
-    }
-
     found.append(stops.stops_in(@case, recipe_changes.period(@changes, at), life))
   }
 

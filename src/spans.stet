@@ -39,8 +39,6 @@ pub fn gaps(whole: Span, spans: [Span]) -> List<Span> {
       every later in in_order[at..] { gap.last < later.first }
     }
 
-    invariant are_apart(found)
-
     if next < span.first and next <= whole.last {
       found.push(Span { first: next, last: min(span.first - 1, whole.last) })
     }

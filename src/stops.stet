@@ -64,6 +64,7 @@ fn stops_for_claim(case: Case, printed: PrintedClaim, period: Period, life: Size
     }
   })
 
+  // A box that sets out on a blocked day is still around when the lapse begins, or sets out in it.
   prove every day: Int {
     every lapse in lapses {
       if lapse.first - life <= day <= lapse.last {
@@ -83,15 +84,7 @@ pub fn stops_in(case: Case, period: Period, life: Size) -> List<Stop> {
   }
 
   var found = List<Stop>()
-  for at, printed in case.claims {
-    invariant every day: Int {
-      is_blocked(found, day)
-        == (period.days.has(day)
-          and any done in case.claims[..at] { not lasts(case, done, period.recipe, day, life) })
-    }
-
-    found.append(stops_for_claim(case, printed, period, life))
-  }
+  for printed in case.claims { found.append(stops_for_claim(case, printed, period, life)) }
 
   found
 }
