@@ -21,3 +21,23 @@ SPEC.md is a short brief. These are the readings that were chosen, for the owner
 6. Only legal reviewers change the evidence, and only brand managers change designs and stock.
 7. What was approved stays what it was: nobody can reword a claim, alter a recipe or take a claim
    off a printed design.
+
+## Other rules that a user would notice
+- Today is the date in UTC. A study is valid on both its first and its last day.
+- Evidence counts only through a link, and a link is for one market and one recipe. Studies that
+  follow each other without a day's gap carry a box between them.
+- `?on=` looks at another day with today's records. No earlier version of a record is kept, and of
+  two edits the later wins, including one to a study's dates or a product's past recipes.
+- Stock is projected from its `counted_on`, so `used` includes what has been filled since then.
+- A lapse that has already begun keeps its true dates, so its deadline may be long past.
+- A design has at least one claim, since one with none has nothing to expire.
+- A record can't be removed while another names it, and a study can't drop a recipe that it's
+  linked for. To withdraw a study, unlink it or bring its `valid_through` forward.
+- Repeating a link keeps its first reviewer and time. What someone entered stays when they leave.
+- The admin has no role, so they can read the records but need another account to change them.
+- `/deadlines` is paged by position, so an edit between two pages may skip or repeat an item.
+- Ids are 1 to 64 of a-z, 0-9, - and _. Any other id in a path gets 404.
+- Dates are in the years 1900 to 2999, lead times are up to 3,650 days, stock and weekly sales are
+  up to a trillion boxes, and texts are up to 2,000 bytes. A study, a product and a design list up
+  to 100 recipes or claims, and a claim has up to 1,000 links in a market.
+- An answer that has to hold hundreds of thousands of deadlines at once gets 507.

@@ -1,4 +1,101 @@
 # Package Claim Expirations
 
 An HTTP service that follows the expiring evidence behind advertising claims to the last dates when
-each package can be printed, filled and shipped.
+each package can be printed, filled and shipped. It also says when new studies are due, and how
+many printed boxes are likely to be stranded. Each answer is worked out from the records as they
+are, so it follows a new study, a recipe change or the passing of a day at once.
+
+    order ─ print_days → fill ─ fill_days → ship ─ ship_days → shelf ─ shelf_days → sold
+                         └──── every claim needs evidence for the recipe in the box ────┘
+
+## Running it
+
+    stet build
+    ADMIN_NAME=admin ADMIN_PASSWORD='a long password' tmp/main
+
+It listens on `HOST` and `PORT` (127.0.0.1:8080), and keeps its data in the folder `DATA` (data/).
+In another shell, add a legal reviewer and a brand manager, enter a design, and ask for its plan:
+
+```sh
+token() { curl -s 127.0.0.1:8080/login -d "name=$1&password=a+long+password" | sed 's/.*"token":"\([^"]*\)".*/\1/'; }
+call() { curl -s -w '\n' -H "Authorization: Bearer $1" -X "$2" "127.0.0.1:8080$3" ${4:+--json} ${4:+"$4"}; }
+
+admin=$(token admin)
+call $admin POST /people '{"name":"lee","password":"a long password","role":"legal_reviewer"}'
+call $admin POST /people '{"name":"bo","password":"a long password","role":"brand_manager"}'
+legal=$(token lee) brand=$(token bo)
+
+call $brand PUT /recipes/powder-1 '{"formula":"12% surfactant"}'
+call $brand PUT /products/suds '{"name":"Suds","recipes":[{"from":"2027-01-01","recipe":"powder-1"}]}'
+call $legal PUT /markets/us '{"name":"United States"}'
+call $legal PUT /claims/twice '{"wording":"Lasts twice as long","study_days":60}'
+call $legal PUT /studies/wash '{"title":"Wash trial","recipes":["powder-1"],"valid_from":"2026-01-01","valid_through":"2027-12-31"}'
+call $legal PUT /claims/twice/links/us/powder-1/wash
+call $brand PUT /designs/big '{"name":"Big box","product":"suds","claims":["twice"],"print_days":20,"fill_days":5}'
+call $brand PUT /designs/big/markets/us '{"ship_days":15,"shelf_days":80,"stock":{"boxes":50000,"counted_on":"2027-03-01","sales_per_week":700}}'
+call $brand GET '/designs/big/markets/us/plan?on=2027-03-01'
+```
+```json
+{"design":"big","market":"us","on":"2027-03-01","recipe":"powder-1","is_usable":true,"can_fill":true,
+ "filling":{"last_print":"2027-09-02","first_fill":"2027-01-01","last_fill":"2027-09-22"},
+ "shipping":[{"recipe":"powder-1","first_ship":"2027-01-01","last_ship":"2027-09-27"}],
+ "stock":{"boxes":50000,"used":20600,"stranded":29400},
+ "deadlines":[{"claim":"twice","recipe":"powder-1","needed_from":"2028-01-01","needed_through":null,
+   "filling_stops_on":"2027-09-23","due_on":"2027-09-03","start_by":"2027-07-05","is_late":false}]}
+```
+
+## Reading a plan
+
+| Field | Meaning |
+|-|-|
+| `is_usable` | Every claim has valid evidence on the day `on`, for that day's `recipe`. |
+| `can_fill` | A box that's filled on that day also has it until it leaves the shelf. |
+| `filling` | The run of days for filling that's open, or else the next, or else the last that was. It's null if there's none. `last_print` is the last day to order boxes for it, whether or not you need more. |
+| `shipping` | The same for shipping, for each recipe that a box may hold. A recipe that isn't listed can't be shipped. |
+| `stock` | Of the boxes that were counted, how many get filled at the sales rate, and how many never do. |
+| `deadlines` | Each lapse in evidence that isn't over. A study has to be valid on the `needed` days, linked by `due_on` so that printing can go on, and so started by `start_by`. |
+
+## Routes
+
+Everyone who is signed in may read everything. `PUT` adds or replaces a record, and `GET` and
+`DELETE` work at the same path. The example above shows every body.
+
+| Path | Who may change it | List |
+|-|-|-|
+| `/markets/:id`, `/claims/:id`, `/studies/:id` | `legal_reviewer` | `/markets`, `/claims`, `/studies` |
+| `/claims/:id/links/:market/:recipe/:study` (no `GET`) | `legal_reviewer` | `/claims/:id/links` |
+| `/recipes/:id`, `/products/:id`, `/designs/:id` | `brand_manager` | `/recipes`, `/products`, `/designs` |
+| `/designs/:id/markets/:market` | `brand_manager` | `/designs/:id/markets` |
+| `POST /people`, `PUT /people/:id/role` with `role`, `DELETE /people/:id` | the admin | `/people` |
+
+- `GET /designs/:id/markets/:market/plan` is one plan, `GET /plans` lists them all, and
+  `GET /deadlines` lists all deadlines, most urgent first. Add `?on=` for a day other than today.
+- To change a recipe, add the new one, and put it in the product's `recipes` with its first day.
+- A list has `items` and `next`. Pass that as `?from=` for the next page, and up to 200 as `?limit=`.
+- `POST /login` takes `name` and `password`, `POST /password` takes `password` and `new_password`,
+  and `POST /logout` ends a session. The third role, `reader`, changes nothing.
+- An error has `error` and `message`. A change that doesn't fit the other records gets 409.
+
+## What's proved, and what isn't
+
+**Proved,** for any request that gets an answer, and trusting the store:
+- A plan calls a design usable only if each of its claims has a study that's valid on that day,
+  that's linked for that market and that day's recipe, and that covers the recipe.
+- A box that's filled or shipped within a plan's dates has such evidence until it leaves the shelf.
+  With the evidence that was found, the day after a last date is too late. An order on the last
+  print date arrives on the last fill date.
+- Used and stranded boxes add up exactly to the stock, and the used ones are the whole boxes that
+  sell on the days when filling is allowed, up to the stock.
+- Every coming day on which a lapse stops the filling has a deadline, and no deadline is a false
+  alarm.
+- No route lets anyone but a legal reviewer change markets, claims, studies or links, or anyone but
+  a brand manager change recipes, products, designs or stock.
+
+**Checked at every change:** a link's study covers its recipe, no record names one that doesn't
+exist, only the admin changes people, and nobody alters a claim's wording, a recipe, or a design's
+product and claims.
+
+**Only tested:** that every link is found, which run of days a plan shows when none is open, which
+study a deadline asks for and its `start_by`, the routes' choice of listing and day, their lists and
+their JSON, signing in, and that saved changes survive crashes. Plans are also compared with a model
+that follows each day's boxes forward.
