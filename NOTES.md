@@ -10,6 +10,9 @@ SPEC.md is a short brief. These are the readings that were chosen, for the owner
 - **Which is the last date, if evidence stops and later starts again?** The one before the gap.
   Stock may wait through the gap, so it isn't stranded if it can be used afterward.
 - **When is a new study due?** On the first day that a print order would otherwise come too late.
+- **May the id of a removed claim, recipe or design be used again?** Only for the same wording,
+  formula, or product and claims, even if it was entered by mistake. So the server keeps each of
+  those records for good, out of sight.
 - **Who uses one server?** One company. Everyone who has an account may read everything.
 
 ## Rules that must always hold
@@ -20,7 +23,9 @@ SPEC.md is a short brief. These are the readings that were chosen, for the owner
 5. Every coming stop for lack of evidence has a study deadline that warns me of it.
 6. Only legal reviewers change the evidence, and only brand managers change designs and stock.
 7. What was approved stays what it was: nobody can reword a claim, alter a recipe or take a claim
-   off a printed design.
+   off a printed design, even by removing it and adding it again. The rule is about ids. It can't
+   tell if someone enters the same boxes under a new design, or removes their stock, and it knows
+   nothing of what was removed before the server began to keep removed records.
 
 ## Other rules that a user would notice
 - Today is the date in UTC. A study is valid on both its first and its last day.

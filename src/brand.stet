@@ -51,7 +51,11 @@ fn put_recipe(caller: SignedIn<Text>, request: Request, id: Code, sent: Recipe) 
 }
 
 fn remove_recipe(caller: SignedIn<Text>, request: Request, id: Code) -> Response {
-  write_as_brand(caller, request, (state, _) => records.remove(edit state.recipes, id))
+  write_as_brand(
+    caller,
+    request,
+    (state, _) => records.retire(edit state.recipes, edit state.removed_recipes, id),
+  )
 }
 
 fn list_products(_: SignedIn<Text>, request: Request, paging: Paging) -> Page<Entry<Product>> {
@@ -83,7 +87,11 @@ fn put_design(caller: SignedIn<Text>, request: Request, id: Code, sent: Design) 
 }
 
 fn remove_design(caller: SignedIn<Text>, request: Request, id: Code) -> Response {
-  write_as_brand(caller, request, (state, _) => records.remove(edit state.designs, id))
+  write_as_brand(
+    caller,
+    request,
+    (state, _) => records.retire(edit state.designs, edit state.removed_designs, id),
+  )
 }
 
 // A listing's id is its market's.

@@ -61,7 +61,11 @@ fn put_claim(caller: SignedIn<Text>, request: Request, id: Code, sent: Claim) ->
 }
 
 fn remove_claim(caller: SignedIn<Text>, request: Request, id: Code) -> Response {
-  write_as_legal(caller, request, (state, _) => records.remove(edit state.claims, id))
+  write_as_legal(
+    caller,
+    request,
+    (state, _) => records.retire(edit state.claims, edit state.removed_claims, id),
+  )
 }
 
 fn list_studies(_: SignedIn<Text>, request: Request, paging: Paging) -> Page<Entry<Study>> {

@@ -258,6 +258,42 @@ test "a design has stock and sales in each of its markets" {
   })
 }
 
+test "a design that's removed and added again still has its product and its claims" {
+  with_server(() => {
+    (lee, bo) = set_up_design()
+    add(lee, "/claims/gentle", `{"wording":"Gentle on wool","study_days":30}`)
+    add(bo, "/products/foam", one_recipe)
+    with_both = big_box.replace(`"twice"`, `"twice","gentle"`)
+    add(bo, "/designs/both", with_both)
+    add(bo, "/designs/both/markets/us", us_sales)
+    expect bo.delete("/designs/both/markets/us").status() == 204
+    expect bo.delete("/designs/both").status() == 204
+
+    kill()
+    start([])
+    for changed in [big_box, with_both.replace("suds", "foam")] {
+      expect conflict(bo.put("/designs/both", changed)).contains("can't be changed")
+    }
+
+    expect bo.get("/designs/both").status() == 404
+    add(bo, "/designs/both", with_both.replace("20", "30"))
+  })
+}
+
+test "a claim or a recipe that's removed and added again still says the same" {
+  with_server(() => {
+    (lee, bo) = set_up_evidence()
+    expect lee.delete("/claims/twice").status() == 204
+    expect conflict(lee.put("/claims/twice", `{"wording":"Lasts forever","study_days":60}`))
+      .contains("reworded")
+    add(lee, "/claims/twice", `{"wording":"Lasts twice as long","study_days":90}`)
+
+    expect bo.delete("/recipes/new").status() == 204
+    expect conflict(bo.put("/recipes/new", `{"formula":"1% soap"}`)).contains("can't be altered")
+    add(bo, "/recipes/new", `{"formula":"9% soap"}`)
+  })
+}
+
 const us_plan = "/designs/big/markets/us/plan"
 
 // Every scene begins on 2027-03-01.

@@ -46,3 +46,13 @@ pub fn remove<K: store.SavedKey, V: Copy + Owned, By: store.Indexes<K, V>>(
   rows.remove(id)
   http.empty(204)
 }
+
+// Removes a row, and keeps it in `removed`.
+pub fn retire<K: store.SavedKey, V: Copy + Owned, By: store.Indexes<K, V>>(
+  edit rows: store.Table<K, V, store.InMemory, By>,
+  edit removed: store.Table<K, V>,
+  id: K,
+) -> Response {
+  removed.put(id, error.found(rows.get(id)))
+  remove(edit rows, id)
+}

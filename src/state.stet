@@ -102,6 +102,12 @@ pub type State {
   pub products: store.Table<Code, Product, store.InMemory, ProductIndexes> = store.Table(),
   pub designs: store.Table<Code, Design, store.InMemory, DesignIndexes> = store.Table(),
   pub listings: store.Table<ListingKey, Listing, store.InMemory, ListingIndexes> = store.Table(),
+
+  // These keep what was last removed under each id, so that the id can't come back as something
+  // else. No route shows them.
+  pub removed_claims: store.Table<Code, Claim> = store.Table(),
+  pub removed_recipes: store.Table<Code, Recipe> = store.Table(),
+  pub removed_designs: store.Table<Code, Design> = store.Table(),
 }
 
 pub State is store.Tables
@@ -115,7 +121,20 @@ pub State is saved_state.Stored {
 
   fn rules(before: State, after: State, edit tx: Tx) {
     // A new table won't compile until it's listed here.
-    State { people, markets, claims, studies, links, recipes, products, designs, listings } = after
+    State {
+      people,
+      markets,
+      claims,
+      studies,
+      links,
+      recipes,
+      products,
+      designs,
+      listings,
+      removed_claims,
+      removed_recipes,
+      removed_designs,
+    } = after
 
     is_admin = tx.role >= admin_role
     tx.guard_rule(
@@ -128,6 +147,7 @@ pub State is saved_state.Stored {
       and claims.all_changes(before.claims, (_, _, _) => is_legal)
       and studies.all_changes(before.studies, (_, _, _) => is_legal)
       and links.all_changes(before.links, (_, _, _) => is_legal)
+      and removed_claims.all_changes(before.removed_claims, (_, _, _) => is_legal)
     kept_by_legal = tx.keeps_rule("only legal reviewers change the evidence", by_legal)
     proved require kept_by_legal
 
@@ -136,6 +156,8 @@ pub State is saved_state.Stored {
       and products.all_changes(before.products, (_, _, _) => is_brand)
       and designs.all_changes(before.designs, (_, _, _) => is_brand)
       and listings.all_changes(before.listings, (_, _, _) => is_brand)
+      and removed_recipes.all_changes(before.removed_recipes, (_, _, _) => is_brand)
+      and removed_designs.all_changes(before.removed_designs, (_, _, _) => is_brand)
     kept_by_brand = tx.keeps_rule("only brand managers change designs and stock", by_brand)
     proved require kept_by_brand
 
@@ -147,34 +169,87 @@ pub State is saved_state.Stored {
   }
 }
 
-fn guard_approved(before: State, after: State, edit tx: Tx) {
+// What an id stands for, whether or not its record has been removed.
+fn State.known_claim(self, id: Code) -> Claim? { @claims.get(id) else @removed_claims.get(id) }
+fn State.known_recipe(self, id: Code) -> Recipe? { @recipes.get(id) else @removed_recipes.get(id) }
+fn State.known_design(self, id: Code) -> Design? { @designs.get(id) else @removed_designs.get(id) }
+
+fn keeps_wording(before: State, after: State, id: Code) -> Bool {
+  approved = before.known_claim(id) else return true
+  after.known_claim(id)?.wording == approved.wording
+}
+
+fn keeps_formula(before: State, after: State, id: Code) -> Bool {
+  approved = before.known_recipe(id) else return true
+  after.known_recipe(id) == approved
+}
+
+fn keeps_artwork(before: State, after: State, id: Code) -> Bool {
+  printed = before.known_design(id) else return true
+  after.known_design(id) is some(edited)
+    and edited.product == printed.product
+    and printed.claims.all(claim_id => edited.claims.has(claim_id))
+    and edited.claims.all(claim_id => printed.claims.has(claim_id))
+}
+
+inline fn guard_approved(before: State, after: State, edit tx: Tx) {
+  same_wordings = after.claims.all_changes(
+    before.claims,
+    (id, _, _) => keeps_wording(before, after, id),
+  )
+    and after.removed_claims.all_changes(
+      before.removed_claims,
+      (id, _, _) => keeps_wording(before, after, id),
+    )
   tx.guard_rule(
     "a claim's wording is fixed",
-    after.claims.all_changes(
-      before.claims,
-      (_, was, now) => was is none or now is none or was?.wording == now?.wording,
-    ),
-    message: "A claim can't be reworded. Add a new one, and link it to its evidence.",
+    same_wordings,
+    message: "A claim can't be reworded, even after it's removed. Add one with a new id, and link it to its evidence.",
   )
 
+  same_formulas = after.recipes.all_changes(
+    before.recipes,
+    (id, _, _) => keeps_formula(before, after, id),
+  )
+    and after.removed_recipes.all_changes(
+      before.removed_recipes,
+      (id, _, _) => keeps_formula(before, after, id),
+    )
   tx.guard_rule(
     "a recipe is fixed",
-    after.recipes.all_changes(
-      before.recipes,
-      (_, was, now) => was is none or now is none or was == now,
-    ),
-    message: "A recipe can't be altered. Add a new one, and change the product to it.",
+    same_formulas,
+    message: "A recipe can't be altered, even after it's removed. Add one with a new id, and change the product to it.",
   )
 
+  same_artwork = after.designs.all_changes(
+    before.designs,
+    (id, _, _) => keeps_artwork(before, after, id),
+  )
+    and after.removed_designs.all_changes(
+      before.removed_designs,
+      (id, _, _) => keeps_artwork(before, after, id),
+    )
   tx.guard_rule(
     "a design's product and claims are fixed",
-    after.designs.all_changes(before.designs, (_, was, now) => match (was, now) {
-      (some(printed), some(edited)) =>
-        printed.product == edited.product and Set.of(printed.claims) == Set.of(edited.claims)
-      else => true
-    }),
-    message: "A design's product and claims can't be changed. Add a new design.",
+    same_artwork,
+    message: "A design's product and claims can't be changed, even after it's removed. Add one with a new id.",
   )
+
+  // Those tests read only the rows that changed, but no id at all loses or changes its meaning. So
+  // what holds of one change holds of any number of them.
+  if not tx.skips_proof {
+    proved require if same_wordings {
+      every id: Code { keeps_wording(before, after, id) }
+    }
+
+    proved require if same_formulas {
+      every id: Code { keeps_formula(before, after, id) }
+    }
+
+    proved require if same_artwork {
+      every id: Code { keeps_artwork(before, after, id) }
+    }
+  }
 }
 
 fn guard_references(before: State, after: State, edit tx: Tx) {

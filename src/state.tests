@@ -7,6 +7,7 @@ fn company() -> State {
   state.people.put("bo", Person { name: "bo", role: :brand_manager })
   state.markets.put("us", Market { name: "USA" })
   state.recipes.put("old", Recipe { formula: "A" })
+  state.removed_recipes.put("gone", Recipe { formula: "B" })
   state
 }
 
@@ -52,4 +53,15 @@ fn add_links(edit state: State, count: Int) {
 test "a claim has at most 1,000 links in a market" {
   expect is_allowed("lee", state => add_links(edit state, 1_000))
   expect not is_allowed("lee", state => add_links(edit state, 1_001))
+}
+
+test "no change forgets what an id stood for" {
+  expect is_allowed("bo", state => {
+    state.removed_recipes.put("old", Recipe { formula: "A" })
+    state.recipes.remove("old")
+  })
+
+  expect not is_allowed("bo", state => state.recipes.remove("old"))
+  expect not is_allowed("bo", state => state.removed_recipes.remove("gone"))
+  expect not is_allowed("bo", state => state.removed_recipes.put("gone", Recipe { formula: "C" }))
 }
