@@ -6,7 +6,7 @@ import ./evidence { Subject }
 import ./fields { Code, Day }
 import ./recipe_changes { is_in_force }
 import ./schedule { Package, can_fill, can_ship }
-import ./spans { Span, are_apart, is_in_any }
+import ./spans { Span, are_apart, is_in_any, is_nearest_run }
 import ./stock { Projection, Stock }
 import ./stops { Case, has_evidence }
 
@@ -35,8 +35,7 @@ fn nearest(windows: [Span], today: Int) -> Span? {
   claim (result is none) == windows.is_empty()
   claim if result is some(window) {
     windows.has(window)
-      and not is_in_any(windows, window.last + 1)
-      and window.has(today) == is_in_any(windows, today)
+      and is_nearest_run(window.first, window.last, today, day => is_in_any(windows, day))
   }
 
   windows.first_where(window => window.last >= today) else windows.last()
@@ -47,7 +46,7 @@ fn fill_window(package: Package, windows: [Span], today: Int) -> FillWindow? {
   proved require every day: Int { is_in_any(windows, day) == can_fill(package, day) }
 
   claim if result is some(window) {
-    is_exact(window, package)
+    is_exact(window, package, today)
   } else {
     every day: Int { not can_fill(package, day) }
   }
@@ -66,25 +65,33 @@ spec fn FillWindow.has(self, day: Int) -> Bool {
   @first_fill.day_number() <= day <= @last_fill.day_number()
 }
 
-// Every day of the window is safe, the day after it isn't, and the last order arrives just in time.
-spec fn is_exact(window: FillWindow, package: Package) -> Bool {
+// It's the nearest run of safe days, and the last order arrives just in time.
+spec fn is_exact(window: FillWindow, package: Package, today: Int) -> Bool {
   (first, last) = (window.first_fill.day_number(), window.last_fill.day_number())
-  first <= last
-    and (every day in first..=last { can_fill(package, day) })
-    and not can_fill(package, last + 1)
+  is_nearest_run(first, last, today, day => can_fill(package, day))
     and window.last_print.day_number() + package.lead.print_days == last
 }
 
-spec fn is_exact_to_ship(window: ShipWindow, package: Package) -> Bool {
+spec fn is_exact_to_ship(window: ShipWindow, package: Package, today: Int) -> Bool {
   (first, last) = (window.first_ship.day_number(), window.last_ship.day_number())
-  first <= last
-    and (every day in first..=last { can_ship(package, window.recipe, day) })
-    and not can_ship(package, window.recipe, last + 1)
+  is_nearest_run(first, last, today, day => can_ship(package, window.recipe, day))
+}
+
+// Each of the product's recipes that can ever be shipped is listed once, and no other is.
+spec fn lists_each_recipe(windows: [ShipWindow], package: Package) -> Bool {
+  windows.all_distinct(window => window.recipe)
+    and (every window in windows {
+      any change in package.changes { change.recipe == window.recipe }
+    })
+    and every change in package.changes {
+      (any window in windows { window.recipe == change.recipe })
+        or every day: Int { not can_ship(package, change.recipe, day) }
+    }
 }
 
 fn ship_window(package: Package, recipe: Code, today: Int) -> ShipWindow? {
   claim if result is some(window) {
-    window.recipe == recipe and is_exact_to_ship(window, package)
+    window.recipe == recipe and is_exact_to_ship(window, package, today)
   } else {
     every day: Int { not can_ship(package, recipe, day) }
   }
@@ -99,10 +106,25 @@ fn ship_window(package: Package, recipe: Code, today: Int) -> ShipWindow? {
 
 // Returns a window for each of the product's recipes that has one.
 fn ship_windows(package: Package, today: Int) -> List<ShipWindow> {
-  claim every window in result { is_exact_to_ship(window, package) }
+  claim every window in result { is_exact_to_ship(window, package, today) }
+  claim lists_each_recipe(result, package)
 
   recipes = Set.of(package.changes.map(change => change.recipe)).keys()
-  recipes.filter_map(recipe => ship_window(package, recipe, today))
+  prove recipes.all_distinct(recipe => recipe)
+  prove every change in package.changes { recipes.has(change.recipe) }
+  var found = List<ShipWindow>()
+  for at, recipe in recipes {
+    invariant every window in found { recipes[..at].has(window.recipe) }
+    invariant found.all_distinct(window => window.recipe)
+    invariant every earlier in recipes[..at] {
+      (any window in found { window.recipe == earlier })
+        or every day: Int { not can_ship(package, earlier, day) }
+    }
+
+    if ship_window(package, recipe, today) is some(window) { found.push(window) }
+  }
+
+  found
 }
 
 fn is_usable(case: Case, recipe: Code, day: Int) -> Bool {
@@ -118,12 +140,13 @@ pub fn make(package: Package, counted: Stock, on: Day) -> Plan {
   claim result.on == on
   claim result.can_fill == can_fill(package, on.day_number())
   claim if result.filling is some(window) {
-    is_exact(window, package)
+    is_exact(window, package, on.day_number())
   } else {
     every day: Int { not can_fill(package, day) }
   }
 
-  claim every window in result.shipping { is_exact_to_ship(window, package) }
+  claim every window in result.shipping { is_exact_to_ship(window, package, on.day_number()) }
+  claim lists_each_recipe(result.shipping, package)
   claim result.stock.used + result.stock.stranded == counted.boxes
   claim result.stock == stock.project(counted, package.fill_windows())
   claim result.deadlines == deadlines.outstanding(package, on.day_number())

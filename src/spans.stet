@@ -16,6 +16,19 @@ pub spec fn are_apart(spans: [Span]) -> Bool {
   }
 }
 
+// The days from `first` through `last` are a whole run of open days. It's the run that has today,
+// or else the next, or else the last that there was.
+pub spec fn is_nearest_run(first: Int, last: Int, today: Int, is_open: fn(Int) -> Bool) -> Bool {
+  first <= last
+    and (every day in first..=last { is_open(day) })
+    and not is_open(first - 1)
+    and not is_open(last + 1)
+    and (every day in today..first { not is_open(day) })
+    and if last < today {
+      every day: Int { day <= last or not is_open(day) }
+    }
+}
+
 // Returns the days of `whole` that none of `spans` has. They may overlap, and come in any order.
 pub fn gaps(whole: Span, spans: [Span]) -> List<Span> {
   claim every day: Int {
