@@ -1,10 +1,12 @@
 // When a new study has to be started and finished, so that printing and filling can go on.
+part proofs/deadlines
+
 import json { Json }
 import time { Date, DayNumber }
 import ./fields { Code, Days }
-import ./recipe_changes { horizon }
-import ./schedule { Package, can_fill }
-import ./stops { Stop, is_blocked }
+import ./recipe_changes { Change, horizon, is_in_force }
+import ./schedule { Lead, Package, can_fill }
+import ./stops { PrintedClaim, Stop, has_evidence, is_blocked, is_stop_for }
 
 // The new study has to cover `recipe`, and be valid on the needed days. They have no end if the
 // product is to keep this recipe, and no later study is on record.
@@ -29,18 +31,100 @@ spec fn warns_of(deadline: Deadline, day: Int) -> Bool {
     and if deadline.needed_through is some(last) { day <= last.day_number() }
 }
 
+// It asks for a study of this claim and recipe that's valid on `day`, in time for the box that's
+// filled on `filled`.
+pub spec fn Deadline.saves(self, claim_id: Code, recipe: Code, filled: Int, day: Int) -> Bool {
+  @claim_id == claim_id
+    and @recipe == recipe
+    and @filling_stops_on.day_number() <= filled
+    and @needed_from.day_number() <= day
+    and if @needed_through is some(last) { day <= last.day_number() }
+}
+
+// Its needed days are a whole lapse that isn't over, among the days on which boxes of the change at
+// this position are out. Filling stops with the first box that the lapse would catch.
+pub spec fn Deadline.is_for_lapse(
+  self,
+  changes: [Change],
+  at: Int,
+  lead: Lead,
+  today: Int,
+  is_supported: fn(Int) -> Bool,
+) -> Bool {
+  (first, stops_on) = (@needed_from.day_number(), @filling_stops_on.day_number())
+  last = @needed_through?.day_number() else max(first, horizon)
+  is_in_force(changes, at, stops_on)
+    and @recipe == changes[at].recipe
+    and stops_on == max(first - lead.life(), changes[at].from.day_number())
+    and stops_on <= first <= last
+    and (every day in first..=last { not is_supported(day) })
+    and (first == changes[at].from.day_number() or is_supported(first - 1))
+    and (at + 1 == changes.size or last - lead.life() < changes[at + 1].from.day_number())
+    and if @needed_through is not none {
+      today <= last
+        and (is_supported(last + 1)
+          or changes.get(at + 1)?.from.day_number() == last + 1 - lead.life())
+    }
+}
+
+// A study that's started in time is in on the day that the first stopped boxes are to be ordered.
+pub spec fn Deadline.counts_back(self, print_days: Int, study_days: Int, today: Int) -> Bool {
+  @due_on.day_number() + print_days == @filling_stops_on.day_number()
+    and @start_by.day_number() + study_days == @due_on.day_number()
+    and @is_late == (@start_by.day_number() < today)
+}
+
+// It's for one of the design's claims, which does lack that evidence, and uses its study time.
+pub spec fn is_real(deadline: Deadline, package: Package, today: Int) -> Bool {
+  any printed in package.case.claims {
+    deadline.claim_id == printed.id
+      and deadline.counts_back(package.lead.print_days, printed.study_days, today)
+      and any at in 0..package.changes.size {
+        deadline.is_for_lapse(
+          package.changes,
+          at,
+          package.lead,
+          today,
+          day => has_evidence(package.case, printed, deadline.recipe, day),
+        )
+      }
+  }
+}
+
+// On each day from today on that a box would be out, each claim has evidence or a deadline.
+pub spec fn is_complete(found: [Deadline], package: Package, today: Int) -> Bool {
+  every printed in package.case.claims {
+    every at, change in package.changes {
+      every filled in change.from.day_number()..=horizon {
+        every day in max(filled, today)..=filled + package.lead.life() {
+          not is_in_force(package.changes, at, filled)
+            or has_evidence(package.case, printed, change.recipe, day)
+            or any deadline in found { deadline.saves(printed.id, change.recipe, filled, day) }
+        }
+      }
+    }
+  }
+}
+
+// It says what the stop says.
+spec fn Deadline.is_for(self, stop: Stop, print_days: Int, today: Int) -> Bool {
+  @claim_id == stop.claim_id
+    and @recipe == stop.recipe
+    and @needed_from.day_number() == stop.lapse.first
+    and (if @needed_through is some(last) {
+      last.day_number() == stop.lapse.last < horizon
+    } else {
+      stop.lapse.last >= horizon
+    })
+    and @filling_stops_on.day_number() == stop.blocked.first
+    and @counts_back(print_days, stop.study_days, today)
+}
+
 fn deadline_for(stop: Stop, print_days: Days, today: DayNumber) -> Deadline {
-  claim result.claim_id == stop.claim_id and result.recipe == stop.recipe
-  claim result.needed_from.day_number() == stop.lapse.first
-  claim result.filling_stops_on.day_number() == stop.blocked.first
+  claim result.is_for(stop, print_days, today)
   claim every day: Int {
     if stop.blocked.has(day) { warns_of(result, day) }
   }
-
-  // A study that's started in time is in on the day that the first stopped boxes are to be ordered.
-  claim result.start_by.day_number() + stop.study_days == result.due_on.day_number()
-  claim result.due_on.day_number() + print_days == result.filling_stops_on.day_number()
-  claim result.is_late == (result.start_by.day_number() < today)
 
   due = stop.blocked.first - print_days
   start = due - stop.study_days
@@ -76,6 +160,12 @@ pub fn outstanding(package: Package, today: DayNumber) -> List<Deadline> {
     deadline.due_on.day_number() + package.lead.print_days == deadline.filling_stops_on.day_number()
   }
 
+  claim every deadline in result { is_real(deadline, package, today) }
+  claim is_complete(result, package, today)
+  claim every j in 0..result.size {
+    every i in 0..j { result[i].start_by <= result[j].start_by }
+  }
+
   all = package.fill_stops()
   var found = List<Deadline>()
   for at, stop in all {
@@ -85,8 +175,17 @@ pub fn outstanding(package: Package, today: DayNumber) -> List<Deadline> {
       }
     }
 
+    invariant every deadline in found { is_real(deadline, package, today) }
+    invariant every deadline in found { is_blocked(all, deadline.filling_stops_on.day_number()) }
+    invariant every each in all[..at] {
+      each.lapse.last < today
+        or any deadline in found { deadline.is_for(each, package.lead.print_days, today) }
+    }
+
     if stop.lapse.last >= today {
-      found.push(deadline_for(stop, package.lead.print_days, today))
+      deadline = deadline_for(stop, package.lead.print_days, today)
+      proof stop_gives_real_deadline(deadline, stop, package, today)
+      found.push(deadline)
     }
   }
 
@@ -94,5 +193,6 @@ pub fn outstanding(package: Package, today: DayNumber) -> List<Deadline> {
     can_fill(package, day) or is_blocked(all, day)
   }
 
+  prove is_complete(found, package, today)
   found.sorted_by(deadline => deadline.start_by)
 }

@@ -1,7 +1,7 @@
 // Studies, and which claims they support on which days.
 import json { Json }
 import ./fields { Code, Codes, Day, Words }
-import ./spans { Span, is_in_any }
+import ./spans { Span, is_in_any, is_whole_run }
 
 pub data Study is Json { title: Words, recipes: Codes, valid_from: Day, valid_through: Day }
   where valid_from <= valid_through, "valid_through can't be before valid_from"
@@ -39,6 +39,26 @@ pub fn lapses(supports: [Support], subject: Subject, whole: Span) -> List<Span> 
     is_in_any(result, day) == (whole.has(day) and not is_backed(supports, subject, day))
   }
 
+  claim every lapse in result {
+    is_whole_run(lapse, whole.first, whole.last, day => not is_backed(supports, subject, day))
+  }
+
   valid = supports.filter_map(given => if given.subject == subject { given.valid } else { none })
-  spans.gaps(whole, valid)
+  found = spans.gaps(whole, valid)
+  prove every day: Int {
+    is_in_any(found, day) == (whole.has(day) and not is_backed(supports, subject, day))
+  }
+
+  prove every lapse in found {
+    is_in_any(found, lapse.first)
+      and is_in_any(found, lapse.last)
+      and not is_in_any(found, lapse.first - 1)
+      and not is_in_any(found, lapse.last + 1)
+  }
+
+  prove every lapse in found {
+    every day in lapse.first..=lapse.last { is_in_any(found, day) }
+  }
+
+  found
 }

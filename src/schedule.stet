@@ -2,11 +2,14 @@
 import ./fields { Code, Days }
 import ./recipe_changes { Changes, horizon, is_in_force }
 import ./spans { Span, are_apart, is_in_any }
-import ./stops { Case, Period, Stop, is_blocked, is_safe }
+import ./stops { Case, Period, Stop, has_every_stop, is_blocked, is_safe, is_stop_for }
 
 // How long each stage of a box's way takes: from the print order until it can be filled, from then
 // until it can be shipped, from then until it's on a shelf, and from then until it's sold.
 pub data Lead { print_days: Days, fill_days: Days, ship_days: Days, shelf_days: Days }
+
+// The days from a box's filling until it leaves the shelf.
+pub spec fn Lead.life(self) -> Int { @fill_days + @ship_days + @shelf_days }
 
 // All that decides the dates of one design in one market.
 pub data Package { case: Case, changes: Changes, lead: Lead }
@@ -18,9 +21,8 @@ pub spec fn can_fill(package: Package, day: Int) -> Bool {
 }
 
 spec fn fails_under(package: Package, at: Int, day: Int) -> Bool {
-  life = package.lead.fill_days + package.lead.ship_days + package.lead.shelf_days
   is_in_force(package.changes, at, day)
-    and not is_safe(package.case, package.changes[at].recipe, day, life)
+    and not is_safe(package.case, package.changes[at].recipe, day, package.lead.life())
 }
 
 pub spec fn can_ship(package: Package, recipe: Code, day: Int) -> Bool {
@@ -30,11 +32,26 @@ pub spec fn can_ship(package: Package, recipe: Code, day: Int) -> Bool {
 
 fn Package.lifetime(self) -> Span { Span { first: @changes[0].from.day_number(), last: horizon } }
 
+pub spec fn Package.is_fill_stop(self, stop: Stop) -> Bool {
+  any at in 0..@changes.size {
+    any printed in @case.claims {
+      is_stop_for(stop, @case, printed, recipe_changes.period(@changes, at), @lead.life())
+    }
+  }
+}
+
 // Returns every lapse that stops the filling, under any of the product's recipes.
 pub fn Package.fill_stops(self) -> List<Stop> {
   claim every day: Int {
     is_blocked(result, day)
       == (day <= horizon and any at in 0..@changes.size { fails_under(self, at, day) })
+  }
+
+  claim every stop in result { @is_fill_stop(stop) }
+  claim every at in 0..@changes.size {
+    every printed in @case.claims {
+      has_every_stop(result, @case, printed, recipe_changes.period(@changes, at), @lead.life())
+    }
   }
 
   life = @lead.fill_days + @lead.ship_days + @lead.shelf_days

@@ -16,6 +16,15 @@ pub spec fn are_apart(spans: [Span]) -> Bool {
   }
 }
 
+// The span has only such days, and can't grow without going before `first` or after `last`.
+pub spec fn is_whole_run(span: Span, first: Int, last: Int, is_such: fn(Int) -> Bool) -> Bool {
+  first <= span.first
+    and span.last <= last
+    and (every day in span.first..=span.last { is_such(day) })
+    and (span.first == first or not is_such(span.first - 1))
+    and (span.last == last or not is_such(span.last + 1))
+}
+
 // The days from `first` through `last` are a whole run of open days. It's the run that has today,
 // or else the next, or else the last that there was.
 pub spec fn is_nearest_run(first: Int, last: Int, today: Int, is_open: fn(Int) -> Bool) -> Bool {

@@ -2,7 +2,7 @@
 // its way to the shelf.
 import ./evidence { Subject, Support, is_backed }
 import ./fields { Code, Days }
-import ./spans { Span, are_apart, is_in_any }
+import ./spans { Span, are_apart, is_in_any, is_whole_run }
 
 // A claim that a design makes, with the evidence that there is for it. `study_days` is how long a
 // new study takes.
@@ -36,11 +36,53 @@ pub spec fn is_blocked(stops: [Stop], day: Int) -> Bool {
   any stop in stops { stop.blocked.first <= day <= stop.blocked.last }
 }
 
+// The stop names this claim and the period's recipe, and its lapse is one of theirs.
+pub spec fn is_stop_for(
+  stop: Stop,
+  case: Case,
+  printed: PrintedClaim,
+  period: Period,
+  life: Int,
+) -> Bool {
+  stop.claim_id == printed.id
+    and stop.study_days == printed.study_days
+    and stop.recipe == period.recipe
+    and stop.blocked.first == max(stop.lapse.first - life, period.days.first)
+    and stop.blocked.last == min(stop.lapse.last, period.days.last)
+    and is_whole_run(
+      stop.lapse,
+      period.days.first,
+      period.days.last + life,
+      day => not has_evidence(case, printed, period.recipe, day),
+    )
+}
+
+// There's a stop for each day on which this claim lacks evidence while the period's boxes are out.
+pub spec fn has_every_stop(
+  stops: [Stop],
+  case: Case,
+  printed: PrintedClaim,
+  period: Period,
+  life: Int,
+) -> Bool {
+  every day in period.days.first..=period.days.last + life {
+    has_evidence(case, printed, period.recipe, day) or any stop in stops {
+      stop.claim_id == printed.id
+        and stop.recipe == period.recipe
+        and stop.lapse.first <= day <= stop.lapse.last
+        and stop.blocked.first <= max(day - life, period.days.first)
+    }
+  }
+}
+
 fn stops_for_claim(case: Case, printed: PrintedClaim, period: Period, life: Size) -> List<Stop> {
   claim every day: Int {
     is_blocked(result, day)
       == (period.days.has(day) and not lasts(case, printed, period.recipe, day, life))
   }
+
+  claim every stop in result { is_stop_for(stop, case, printed, period, life) }
+  claim has_every_stop(result, case, printed, period, life)
 
   subject = Subject { claim_id: printed.id, market: case.market, recipe: period.recipe }
   reach = Span { first: period.days.first, last: period.days.last + life }
@@ -82,6 +124,12 @@ pub fn stops_in(case: Case, period: Period, life: Size) -> List<Stop> {
     is_blocked(result, day)
       == (period.days.has(day) and not is_safe(case, period.recipe, day, life))
   }
+
+  claim every stop in result {
+    any printed in case.claims { is_stop_for(stop, case, printed, period, life) }
+  }
+
+  claim every printed in case.claims { has_every_stop(result, case, printed, period, life) }
 
   var found = List<Stop>()
   for printed in case.claims { found.append(stops_for_claim(case, printed, period, life)) }
