@@ -7,7 +7,7 @@ import ./fields { Code, Day }
 import ./recipe_changes { is_in_force }
 import ./schedule { Package, can_fill, can_ship }
 import ./spans { Span, are_apart, is_in_any, is_nearest_run }
-import ./stock { Projection, Stock }
+import ./stock { Projection, Stock, filling_days }
 import ./stops { Case, has_evidence }
 
 // An unbroken run of days on which boxes may be filled, and the last day to order boxes for it.
@@ -149,6 +149,7 @@ pub fn make(package: Package, counted: Stock, on: Day) -> Plan {
   claim lists_each_recipe(result.shipping, package)
   claim result.stock.used + result.stock.stranded == counted.boxes
   claim result.stock == stock.project(counted, package.fill_windows())
+  claim result.stock.is_right_for(counted, filling_days(counted, day => can_fill(package, day)))
   claim result.deadlines == deadlines.outstanding(package, on.day_number())
 
   // While filling is open, the last dates are this window's, and not those of one after a gap.
@@ -174,6 +175,12 @@ pub fn make(package: Package, counted: Stock, on: Day) -> Plan {
   today = on.day_number()
   recipe = recipe_changes.recipe_on(package.changes, today)
   windows = package.fill_windows()
+  prove every window in windows { is_in_any(windows, window.last) }
+  proof count_same(
+    range_list(counted.counted_on.day_number(), recipe_changes.horizon + 1),
+    day => is_in_any(windows, day),
+    day => can_fill(package, day),
+  )
   Plan {
     on,
     recipe,

@@ -1,7 +1,10 @@
 // How many printed boxes will be used, and how many will be stranded.
+part proofs/stock
+
 import json { Json }
 import ./fields { Day }
-import ./spans { Span }
+import ./recipe_changes { horizon }
+import ./spans { Span, are_apart, is_in_any }
 
 pub type Boxes = Int where 0 <= it <= 1_000_000_000_000
 
@@ -17,6 +20,19 @@ pub spec fn sevenths_sold(stock: Stock, windows: [Span]) -> Int {
   )
 }
 
+// The number of days from the count on when boxes may be filled.
+pub spec fn filling_days(stock: Stock, can_fill: fn(Int) -> Bool) -> Int {
+  range_list(stock.counted_on.day_number(), horizon + 1).count(can_fill)
+}
+
+// The used boxes are the whole ones that sell in that many days, up to the stock. The rest are
+// stranded.
+pub spec fn Projection.is_right_for(self, stock: Stock, days: Int) -> Bool {
+  @boxes == stock.boxes
+    and @used + @stranded == stock.boxes
+    and @used == min(stock.sales_per_week * days / 7, stock.boxes)
+}
+
 // Boxes are filled as fast as they sell, on the days of `windows`, and wait on the others.
 pub fn project(stock: Stock, windows: [Span]) -> Projection {
   claim result.boxes == stock.boxes and result.used + result.stranded == stock.boxes
@@ -24,6 +40,13 @@ pub fn project(stock: Stock, windows: [Span]) -> Projection {
   // No box is counted as used that wouldn't sell, and none is stranded that would.
   claim 7 * result.used <= sevenths_sold(stock, windows)
   claim if result.stranded > 0 { sevenths_sold(stock, windows) < 7 * (result.used + 1) }
+
+  // Adding up the windows counts each of their days once.
+  claim if are_apart(windows) and every window in windows { window.last <= horizon } {
+    result.is_right_for(stock, filling_days(stock, day => is_in_any(windows, day)))
+  } by {
+    windows_add_up(windows, stock.counted_on.day_number(), horizon + 1)
+  }
 
   counted = stock.counted_on.day_number()
   days = windows.sum(window => max(window.last + 1 - max(window.first, counted), 0))

@@ -1,0 +1,30 @@
+// Why the lengths of the windows add up to the number of days that are in one.
+part of stock
+
+proof fn one_window(window: Span, from: Int, to: Int) {
+  claim range_list(from, to).count(day => window.first <= day <= window.last)
+    == max(min(window.last + 1, to) - max(window.first, from), 0)
+}
+
+proof fn one_more_window(windows: [Span], days: [Int]) {
+  require are_apart(windows) and windows.size > 0
+
+  spec last = windows[windows.size - 1]
+  claim days.count(day => is_in_any(windows, day))
+    == days.count(day => is_in_any(windows[..windows.size - 1], day))
+      + days.count(day => last.first <= day <= last.last)
+}
+
+proof fn windows_add_up(windows: [Span], from: Int, to: Int) {
+  require are_apart(windows)
+  require every window in windows { window.last < to }
+
+  claim windows.sum(window => max(window.last + 1 - max(window.first, from), 0))
+    == range_list(from, to).count(day => is_in_any(windows, day))
+
+  if windows.last() is some(last) {
+    windows_add_up(windows[..windows.size - 1], from, to)
+    one_window(last, from, to)
+    one_more_window(windows, range_list(from, to))
+  }
+}
