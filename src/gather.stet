@@ -1,7 +1,8 @@
 // Collects from the stored rows all that one plan depends on. Nothing is cached, so a plan can't
 // lag behind a change to a study or a recipe.
-import ./evidence { Subject, Support }
+import ./evidence { Subject, Support, is_backed }
 import ./fields { Code }
+import ./promises { is_supported }
 import ./schedule { Lead, Package }
 import ./state { Listing, State }
 import ./stops { Case, PrintedClaim }
@@ -21,13 +22,36 @@ spec fn is_on_record(state: State, given: Support) -> Bool {
   any study_id: Code { rests_on(state, given, study_id) }
 }
 
+// The supports back this claim in this market for just the recipes and days that the records do.
+spec fn matches_records(state: State, supports: [Support], claim_id: Code, market: Code) -> Bool {
+  every recipe: Code {
+    every day: Int {
+      is_backed(supports, Subject { claim_id, market, recipe }, day)
+        == is_supported(state, claim_id, market, recipe, day)
+    }
+  }
+}
+
 fn supports_for(state: State, claim_id: Code, market: Code) -> List<Support> {
   claim every given in result { is_on_record(state, given) }
+  claim matches_records(state, result, claim_id, market)
+
+  keys = state.links.all().under((claim_id, market)).keys()
+  prove every recipe: Code {
+    every study_id: Code {
+      state.links.row((claim_id, market, recipe, study_id)) is none
+        or keys.has((claim_id, market, recipe, study_id))
+    }
+  }
 
   var found = List<Support>()
-  for (linked_claim, linked_market, recipe, study_id) in state.links.all()
-      .under((claim_id, market))
-      .keys() {
+  for at, (linked_claim, linked_market, recipe, study_id) in keys {
+    invariant found.size == at
+    invariant every i in 0..at {
+      found[i].subject == Subject { claim_id: keys[i].0, market: keys[i].1, recipe: keys[i].2 }
+        and rests_on(state, found[i], keys[i].3)
+    }
+
     subject = Subject { claim_id: linked_claim, market: linked_market, recipe }
     if_covered = state.studies.read(study_id, study => evidence.support(subject, study))
       else panic("a link's study exists")
@@ -38,14 +62,15 @@ fn supports_for(state: State, claim_id: Code, market: Code) -> List<Support> {
   found
 }
 
-// The claim has its stored study time, and no evidence that isn't on record.
-spec fn is_as_stored(state: State, printed: PrintedClaim) -> Bool {
+// The claim has its stored study time, all of its evidence, and none that isn't on record.
+spec fn is_as_stored(state: State, printed: PrintedClaim, market: Code) -> Bool {
   state.claims.row(printed.id)?.study_days == printed.study_days
+    and matches_records(state, printed.supports, printed.id, market)
     and every given in printed.supports { is_on_record(state, given) }
 }
 
 fn printed_claim(state: State, id: Code, market: Code) -> PrintedClaim {
-  claim result.id == id and is_as_stored(state, result)
+  claim result.id == id and is_as_stored(state, result, market)
 
   stored = state.claims.get(id) else panic("a design's claims exist")
   PrintedClaim { id, study_days: stored.study_days, supports: supports_for(state, id, market) }
@@ -53,7 +78,7 @@ fn printed_claim(state: State, id: Code, market: Code) -> PrintedClaim {
 
 pub fn package(state: State, design_id: Code, market: Code, listing: Listing) -> Package {
   claim result.case.market == market
-  claim every printed in result.case.claims { is_as_stored(state, printed) }
+  claim every printed in result.case.claims { is_as_stored(state, printed, market) }
   claim state.designs.row(design_id) is some(design)
     and result.case.claims.map(printed => printed.id) == design.claims
     and state.products.row(design.product)?.recipes == result.changes
