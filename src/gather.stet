@@ -1,10 +1,15 @@
 // Collects from the stored rows all that one plan depends on. Nothing is cached, so a plan can't
 // lag behind a change to a study or a recipe.
+part proofs/gather
+
+import ./deadlines { Deadline }
 import ./evidence { Subject, Support, is_backed }
-import ./fields { Code }
-import ./promises { is_supported }
+import ./fields { Code, Day }
+import ./promises { Offer, is_supported, offer_for }
+import ./plan { Plan }
+import ./recipe_changes { horizon, is_in_force }
 import ./schedule { Lead, Package }
-import ./state { Listing, State }
+import ./state { Listing, ListingKey, State }
 import ./stops { Case, PrintedClaim }
 
 // A reviewer has linked this study for just this claim, market and recipe. The study covers that
@@ -76,6 +81,14 @@ fn printed_claim(state: State, id: Code, market: Code) -> PrintedClaim {
   PrintedClaim { id, study_days: stored.study_days, supports: supports_for(state, id, market) }
 }
 
+spec fn is_package_for(state: State, offer: Offer, box: Package) -> Bool {
+  box.case.market == offer.market
+    and box.case.claims.map(printed => printed.id) == offer.claims
+    and (every printed in box.case.claims { is_as_stored(state, printed, offer.market) })
+    and box.changes == offer.changes
+    and box.lead == offer.lead
+}
+
 pub fn package(state: State, design_id: Code, market: Code, listing: Listing) -> Package {
   claim result.case.market == market
   claim every printed in result.case.claims { is_as_stored(state, printed, market) }
@@ -97,4 +110,42 @@ pub fn package(state: State, design_id: Code, market: Code, listing: Listing) ->
 
   claims = design.claims.map(id => printed_claim(state, id, market))
   Package { case: Case { claims, market }, changes: product.recipes, lead }
+}
+
+pub fn plan_for(state: State, key: ListingKey, listing: Listing, on: Day) -> Plan {
+  claim offer_for(state, key, listing) is some(offer)
+    and promises.is_right_plan(state, offer, result, on)
+
+  box = package(state, key.0, key.1, listing)
+  found = plan.make(box, listing.stock, on)
+  prove offer_for(state, key, listing) is some(offer) and is_package_for(state, offer, box)
+  proof if offer_for(state, key, listing) is some(offer) {
+    same_evidence(state, offer, box)
+    same_days(state, offer, box)
+    count_same(
+      range_list(listing.stock.counted_on.day_number(), horizon + 1),
+      day => schedule.can_fill(box, day),
+      day => promises.may_fill(state, offer, day),
+    )
+    same_deadlines(state, offer, box, found.deadlines, on.day_number())
+    prove promises.has_right_status(state, offer, found, on.day_number())
+    prove promises.has_right_stock(state, offer, found)
+    prove promises.has_right_filling(state, offer, found, on.day_number())
+    prove promises.has_right_shipping(state, offer, found, on.day_number())
+  }
+
+  found
+}
+
+pub fn deadlines_for(state: State, key: ListingKey, listing: Listing, on: Day) -> List<Deadline> {
+  claim offer_for(state, key, listing) is some(offer)
+    and promises.are_right_deadlines(state, offer, result, on.day_number())
+
+  box = package(state, key.0, key.1, listing)
+  found = deadlines.outstanding(box, on.day_number())
+  proof if offer_for(state, key, listing) is some(offer) {
+    same_deadlines(state, offer, box, found, on.day_number())
+  }
+
+  found
 }

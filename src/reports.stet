@@ -31,7 +31,7 @@ data PlanView is Json { design: Code, market: Code, plan: Flat<Plan> }
 
 fn plan_view(state: State, key: ListingKey, listing: Listing, on: Day) -> PlanView {
   (design, market) = key
-  found = plan.make(gather.package(state, design, market, listing), listing.stock, on)
+  found = gather.plan_for(state, key, listing, on)
   PlanView { design, market, plan: Flat(found) }
 }
 
@@ -65,8 +65,7 @@ fn most_urgent(state: State, on: Day, count: Size) -> List<DeadlineView> {
   var found = List<DeadlineView>()
   for row in state.listings.all() {
     (design, market) = row.key()
-    package = gather.package(state, design, market, row.value())
-    for deadline in deadlines.outstanding(package, on.day_number()) {
+    for deadline in gather.deadlines_for(state, (design, market), row.value(), on) {
       found.push(DeadlineView { design, market, deadline: Flat(deadline) })
     }
 
