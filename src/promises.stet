@@ -154,6 +154,7 @@ pub spec fn are_right_deadlines(state: State, offer: Offer, found: [Deadline], t
 }
 
 pub spec fn is_right_plan(state: State, offer: Offer, found: Plan, on: Day) -> Bool {
+  opaque
   today = on.day_number()
   found.on == on
     and has_right_status(state, offer, found, today)
