@@ -5,7 +5,7 @@ import json { Json }
 import time
 import server/http { Request, SignedIn }
 import server/verbs { Verbs }
-import ./deadlines { Deadline }
+import ./agenda { DeadlineView, Position }
 import ./fields { Code, Day }
 import ./gather
 import ./plan { Plan }
@@ -103,34 +103,8 @@ fn list_plans(_: SignedIn<Text>, request: Request, as_of: AsOf, paging: Paging) 
   database.read(request, state => page_of_plans(state, paging, on))
 }
 
-type Position = Int where 0 <= it <= 1_000_000_000
-
 // Deadlines aren't stored, so a page starts at a position in the list and not at a key.
 data Ranks is http.Query { from: Position?, limit: PageSize = 50 }
-
-data DeadlineView is Json { design: Code, market: Code, deadline: Flat<Deadline> }
-
-// Returns the first `count` deadlines of all designs and markets, by when their studies must start.
-fn most_urgent(state: State, on: Day, count: Size) -> List<DeadlineView> {
-  var found = List<DeadlineView>()
-  for row in state.listings.all() {
-    (design, market) = row.key()
-    for deadline in gather.deadlines_for(state, (design, market), row.value(), on) {
-      found.push(DeadlineView { design, market, deadline: Flat(deadline) })
-    }
-
-    if found.size > 2 * count { keep_most_urgent(edit found, count) }
-  }
-
-  keep_most_urgent(edit found, count)
-  found
-}
-
-// The sort is stable, so ties stay in the order of their designs and markets on every page.
-fn keep_most_urgent(edit found: List<DeadlineView>, count: Size) {
-  found.sort_by(view => view.deadline.value.start_by)
-  found.truncate(count)
-}
 
 fn list_deadlines(
   _: SignedIn<Text>,
@@ -138,13 +112,15 @@ fn list_deadlines(
   as_of: AsOf,
   ranks: Ranks,
 ) -> Page<DeadlineView> {
+  claim if succeeds {
+    any agenda.page(_, day, start, limit) returned found {
+      found == result
+        and start == (ranks.from else 0)
+        and limit == ranks.limit
+        and day_to_use(as_of.on) returned day
+    }
+  }
+
   on = day_to_use(as_of.on)
-  start = ranks.from else 0
-  end = start + ranks.limit
-  database.read(request, state => {
-    // One more than the page needs shows whether there's another page.
-    found = most_urgent(state, on, end + 1)
-    items = found.first_items(end)[min(start, found.size)..]
-    Page { items: copy items, next: if found.size > end { "{end}" } else { none } }
-  })
+  database.read(request, state => agenda.page(state, on, ranks.from else 0, ranks.limit))
 }
