@@ -1,9 +1,13 @@
 // These tests run the real server on a simulated network, disk and clock.
 import json
 import tasks
+import time
 import server/access_test { Customer }
 import server/request_search
 import server/scenarios { Reply, TestClient, anonymous, as_user, day, kill, move_clock, start }
+import ./fields
+import ./model { Today, World, on_day }
+import ./state { Claim, Design, Listing, Product }
 
 with scenarios
 
@@ -403,6 +407,88 @@ test "plans are listed by design, and deadlines by when their studies must start
 
     expect lee.get("/deadlines?from=").text_at("items.0.start_by") == "2027-06-15"
     expect lee.get("/deadlines?from=99").body == `{"items":[],"next":null}`
+  })
+}
+
+// Enters the world's design as "big", in both of its markets. Returns a legal reviewer.
+fn enter(world: World) -> TestClient {
+  (lee, bo) = (hire("lee", "legal_reviewer"), hire("bo", "brand_manager"))
+  for recipe in model.Recipe.all { add(bo, "/recipes/{recipe}", `{"formula":"12% soap"}`) }
+  for wording in model.Wording.all {
+    add(lee, "/claims/{wording}", json.encode(Claim {
+      wording: wording.name,
+      study_days: wording.study_days,
+    }))
+  }
+
+  (print_days, fill_days, ship_days, shelf_days) = world.lead
+  claims: fields.Codes = if world.says_gentle { ["twice", "gentle"] } else { ["twice"] }
+  add(bo, "/products/suds", json.encode(Product { name: "Suds", recipes: world.changes() }))
+  add(bo, "/designs/big", json.encode(Design {
+    name: "Big box",
+    product: "suds",
+    claims,
+    print_days,
+    fill_days,
+  }))
+
+  for market in ["us", "ca"] {
+    add(lee, "/markets/{market}", `{"name":"A"}`)
+    add(bo, "/designs/big/markets/{market}", json.encode(Listing {
+      ship_days,
+      shelf_days,
+      stock: world.stock(),
+    }))
+  }
+
+  for id, link in world.links {
+    add(lee, "/studies/{id}", json.encode(link.study()))
+    reply = lee.put("/claims/{link.wording}/links/{link.market()}/{link.linked_to}/{id}", "")
+    expect reply.status()
+      == if link.covers_both or link.covers == link.linked_to { 201 } else { 409 }
+  }
+
+  lee
+}
+
+// Puts the design and the market before an object's own fields.
+fn under(market: Str, object: Str) -> Text {
+  `{"design":"big","market":` + json.quote(market) + "," + object[1..]
+}
+
+// Follows `next` to the end of a list, and returns each item's JSON.
+fn all_pages(client: TestClient, path: Str) -> List<Text> {
+  var found = List<Text>(), from = ""
+  loop {
+    page = client.get("{path}&from={from}")
+    for at in 0..page.int_at("items.size") { found.push(page.json_at("items.{at}")) }
+    if page.json_at("next") == "null" { return found }
+    from = page.text_at("next")
+  }
+}
+
+type SmallPage = Int where 1 <= it <= 4
+
+test "the server's plans and deadlines agree with the model" (
+  world: World,
+  today: Today,
+  limit: SmallPage,
+) {
+  set_time_limit(2m)
+  with_server(() => {
+    lee = enter(world)
+    var plans = List<Text>(), deadlines = List<(time.Date, Text)>()
+    for (market, expected) in [("ca", world.abroad().plan(today)), ("us", world.plan(today))] {
+      plans.push(under(market, json.encode(expected)))
+      expect lee.get("/designs/big/markets/{market}/plan?on={on_day(today)}").body == plans.last()
+      for it in expected.deadlines {
+        deadlines.push((it.start_by, under(market, json.encode(it))))
+      }
+    }
+
+    query = "on={on_day(today)}&limit={limit}"
+    expect all_pages(lee, "/plans?{query}") == plans
+    expect all_pages(lee, "/deadlines?{query}") == deadlines.sorted_by(it => it.0).map(it => it.1)
   })
 }
 

@@ -61,6 +61,11 @@ pub fn Linked.study(self) -> Study {
   }
 }
 
+// Swaps the two markets, so that its plan is this world's for "ca".
+pub fn World.abroad(self) -> World {
+  World { ..self, links: @links.map(link => Linked { ..link, is_abroad: not link.is_abroad }) }
+}
+
 pub fn World.wordings(self) -> List<Wording> {
   if @says_gentle { [:twice, :gentle] } else { [:twice] }
 }
