@@ -224,7 +224,12 @@ test "a design needs its product and its claims, and keeps them" {
     add(bo, "/designs/big", big_box.replace(`"twice"`, `"twice","gentle"`))
     reordered = big_box.replace(`"twice"`, `"gentle","twice"`)
     expect bo.put("/designs/big", reordered.replace("20", "30")).status() == 200
-    for changed in [big_box, reordered.replace("suds", "foam")] {
+    add(lee, "/claims/green", `{"wording":"Kind to rivers","study_days":30}`)
+    for changed in [
+      big_box,
+      reordered.replace("suds", "foam"),
+      reordered.replace("]", `,"green"]`),
+    ] {
       expect conflict(bo.put("/designs/big", changed)).contains("can't be changed")
     }
 
@@ -281,6 +286,24 @@ test "a design that's removed and added again still has its product and its clai
 
     expect bo.get("/designs/both").status() == 404
     add(bo, "/designs/both", with_both.replace("20", "30"))
+  })
+}
+
+test "removing a design doesn't make way for another that's sent at the same time" {
+  with_server(() => {
+    (_, bo) = set_up_design()
+    add(bo, "/products/foam", one_recipe)
+    expect bo.delete("/designs/big/markets/us").status() == 204
+    changed = big_box.replace("suds", "foam")
+    statuses = simulate(only: [], () => tasks.map_index(3, i => {
+      if i == 1 {
+        bo.delete("/designs/big").status()
+      } else {
+        bo.put("/designs/big", changed).status()
+      }
+    }))
+
+    expect statuses == [409, 204, 409]
   })
 }
 

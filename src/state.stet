@@ -137,10 +137,9 @@ pub State is saved_state.Stored {
     } = after
 
     is_admin = tx.role >= admin_role
-    tx.guard_rule(
-      "only the admin changes people",
-      people.all_changes(before.people, (_, _, _) => is_admin),
-    )
+    by_admin = people.all_changes(before.people, (_, _, _) => is_admin)
+    kept_by_admin = tx.keeps_rule("only the admin changes people", by_admin)
+    proved require kept_by_admin
 
     is_legal = before.has_role(tx.user_id, :legal_reviewer)
     by_legal = markets.all_changes(before.markets, (_, _, _) => is_legal)

@@ -1,13 +1,30 @@
 // These tests break each rule on purpose, as a route with a bug would.
 import ./samples
 
+fn gentle() -> Claim { Claim { wording: "Gentle on wool", study_days: 30 } }
+fn wash_trial() -> Study { samples.study("old", "2027-01-01", "2027-12-31") }
+
+fn suds() -> Product {
+  Product { name: "Suds", recipes: [samples.change("2027-01-01", "old")] }
+}
+
+fn big_box() -> Design {
+  Design { name: "Big box", product: "suds", claims: ["gentle"], print_days: 20, fill_days: 5 }
+}
+
 fn company() -> State {
   var state = State {}
   state.people.put("lee", Person { name: "lee", role: :legal_reviewer })
   state.people.put("bo", Person { name: "bo", role: :brand_manager })
   state.markets.put("us", Market { name: "USA" })
-  state.recipes.put("old", Recipe { formula: "A" })
+  for id in ["old", "spare"] { state.recipes.put(id, Recipe { formula: "A" }) }
+  state.claims.put("gentle", gentle())
+  state.studies.put("wash", wash_trial())
+  state.products.put("suds", suds())
+  state.designs.put("big", big_box())
+  state.removed_claims.put("gone", gentle())
   state.removed_recipes.put("gone", Recipe { formula: "B" })
+  state.removed_designs.put("gone", big_box())
   state
 }
 
@@ -27,16 +44,38 @@ test "nobody but the admin changes a role, even their own" {
   }))
 }
 
+type Evidence = markets | claims | studies | links | removed_claims
+
 test "only legal reviewers change the evidence" {
-  who = each("lee", "bo", "")
-  expect is_allowed(who, state => state.markets.put("ca", Market { name: "Canada" }))
-    == (who == "lee")
+  (who, kind) = (each("lee", "bo", ""), each(Evidence.all))
+  link = Link { reviewer: "lee", linked_at: Moment.epoch() }
+  was_allowed = is_allowed(who, state => match kind {
+    :markets => state.markets.put("ca", Market { name: "Canada" })
+    :claims => state.claims.put("soft", gentle())
+    :studies => state.studies.put("rinse", wash_trial())
+    :links => state.links.put(("gentle", "us", "old", "wash"), link)
+    :removed_claims => state.removed_claims.put("soft", gentle())
+  })
+
+  expect was_allowed == (who == "lee")
 }
 
+type Packaging = recipes | products | designs | listings | removed_recipes | removed_designs
+
 test "only brand managers change designs and stock" {
-  who = each("lee", "bo", "")
-  expect is_allowed(who, state => state.recipes.put("new", Recipe { formula: "B" }))
-    == (who == "bo")
+  (who, kind) = (each("lee", "bo", ""), each(Packaging.all))
+  counted = Stock { boxes: 9, counted_on: samples.date("2027-03-01"), sales_per_week: 7 }
+  listing = Listing { ship_days: 15, shelf_days: 80, stock: counted }
+  was_allowed = is_allowed(who, state => match kind {
+    :recipes => state.recipes.put("new", Recipe { formula: "B" })
+    :products => state.products.put("foam", suds())
+    :designs => state.designs.put("small", big_box())
+    :listings => state.listings.put(("big", "us"), listing)
+    :removed_recipes => state.removed_recipes.put("new", Recipe { formula: "B" })
+    :removed_designs => state.removed_designs.put("small", big_box())
+  })
+
+  expect was_allowed == (who == "bo")
 }
 
 fn add_links(edit state: State, count: Int) {
@@ -57,11 +96,19 @@ test "a claim has at most 1,000 links in a market" {
 
 test "no change forgets what an id stood for" {
   expect is_allowed("bo", state => {
-    state.removed_recipes.put("old", Recipe { formula: "A" })
-    state.recipes.remove("old")
+    state.removed_designs.put("big", big_box())
+    state.designs.remove("big")
   })
 
-  expect not is_allowed("bo", state => state.recipes.remove("old"))
+  expect is_allowed("bo", state => {
+    state.removed_recipes.put("spare", Recipe { formula: "A" })
+    state.recipes.remove("spare")
+  })
+
+  expect not is_allowed("bo", state => state.designs.remove("big"))
+  expect not is_allowed("bo", state => state.recipes.remove("spare"))
+  expect not is_allowed("bo", state => state.removed_designs.remove("gone"))
+  expect not is_allowed("lee", state => state.removed_claims.remove("gone"))
   expect not is_allowed("bo", state => state.removed_recipes.remove("gone"))
   expect not is_allowed("bo", state => state.removed_recipes.put("gone", Recipe { formula: "C" }))
 }
