@@ -240,6 +240,43 @@ test "a design needs its product and its claims, and keeps them" {
   })
 }
 
+test "a record needs each item that it lists, and holds on to it, wherever it is in the list" {
+  with_server(() => {
+    (lee, bo) = set_up_evidence()
+    add(bo, "/products/suds", one_recipe)
+    formula = `{"formula":"1% soap"}`
+    wording = `{"wording":"Gentle on wool","study_days":30}`
+    for (client, path, body, item_owner, item, item_body) in [
+      (
+        bo,
+        "/products/foam",
+        one_recipe.replace("}]", `},{"from":"2027-06-01","recipe":"a"}]`),
+        bo,
+        "/recipes/a",
+        formula,
+      ),
+      (lee, "/studies/rinse", wash_trial.replace(`"old"`, `"old","b"`), bo, "/recipes/b", formula),
+      (bo, "/designs/big", big_box.replace(`"twice"`, `"twice","c"`), lee, "/claims/c", wording),
+    ] {
+      expect conflict(client.put(path, body)).contains("doesn't exist")
+      add(item_owner, item, item_body)
+      add(client, path, body)
+      expect conflict(item_owner.delete(item)).contains("still has")
+    }
+  })
+}
+
+test "a study can't drop any of the recipes that it's linked for" {
+  with_server(() => {
+    (lee, _) = set_up_evidence()
+    expect lee.put("/studies/wash", wash_trial.replace(`"old"`, `"old","new"`)).status() == 200
+    for recipe in ["old", "new"] { add(lee, wash_link.replace("old", recipe), "") }
+    for kept in ["old", "new"] {
+      expect conflict(lee.put("/studies/wash", wash_trial.replace("old", kept))).contains("Unlink")
+    }
+  })
+}
+
 const us_sales = `{"ship_days":15,"shelf_days":80,"stock":{"boxes":50000,"counted_on":"2027-03-01","sales_per_week":700}}`
 
 // Also enters a design, and its stock for the market "us".
