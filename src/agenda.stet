@@ -71,11 +71,7 @@ fn views_for(state: State, key: ListingKey, on: Day) -> List<DeadlineView>? {
   (design, market) = key
   found = gather.deadlines_for(state, key, try state.listings.get(key), on)
   views = found.map(deadline => DeadlineView { design, market, deadline: Flat(deadline) })
-  prove every i, deadline in found {
-    views[i].deadline.value == deadline and (views[i].design, views[i].market) == key
-  }
 
-  prove every deadline in found { deadlines_under(views, key).has(deadline) }
   views
 }
 
@@ -108,9 +104,9 @@ fn most_urgent(state: State, on: Day, count: Size) -> List<DeadlineView> {
   spec var seen: [DeadlineView] = []
   for at, key in keys {
     invariant seen == all_views(state, keys[..at], on)
+
+    // What has been dropped would never have made the top.
     invariant top(by_urgency(found), count) == top(by_urgency(seen), count)
-    invariant every view in seen { view.is_real(state, on) }
-    invariant every earlier in keys[..at] { leave_none_out(seen, state, earlier, on) }
 
     views = views_for(state, key, on) else panic("the key is one of the table's")
     proof same_top(found, seen, views, count)

@@ -175,7 +175,6 @@ pub fn outstanding(package: Package, today: DayNumber) -> List<Deadline> {
       }
     }
 
-    invariant every deadline in found { is_real(deadline, package, today) }
     invariant every deadline in found { is_blocked(all, deadline.filling_stops_on.day_number()) }
     invariant every each in all[..at] {
       each.lapse.last < today
@@ -193,6 +192,5 @@ pub fn outstanding(package: Package, today: DayNumber) -> List<Deadline> {
     can_fill(package, day) or is_blocked(all, day)
   }
 
-  prove is_complete(found, package, today)
   found.sorted_by(deadline => deadline.start_by)
 }

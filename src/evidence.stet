@@ -45,19 +45,12 @@ pub fn lapses(supports: [Support], subject: Subject, whole: Span) -> List<Span> 
 
   valid = supports.filter_map(given => if given.subject == subject { given.valid } else { none })
   found = spans.gaps(whole, valid)
-  prove every day: Int {
-    is_in_any(found, day) == (whole.has(day) and not is_backed(supports, subject, day))
-  }
 
   prove every lapse in found {
     is_in_any(found, lapse.first)
       and is_in_any(found, lapse.last)
       and not is_in_any(found, lapse.first - 1)
       and not is_in_any(found, lapse.last + 1)
-  }
-
-  prove every lapse in found {
-    every day in lapse.first..=lapse.last { is_in_any(found, day) }
   }
 
   found

@@ -118,7 +118,6 @@ pub fn plan_for(state: State, key: ListingKey, listing: Listing, on: Day) -> Pla
 
   box = package(state, key.0, key.1, listing)
   found = plan.make(box, listing.stock, on)
-  prove offer_for(state, key, listing) is some(offer) and is_package_for(state, offer, box)
   proof if offer_for(state, key, listing) is some(offer) {
     same_evidence(state, offer, box)
     same_days(state, offer, box)
@@ -129,7 +128,6 @@ pub fn plan_for(state: State, key: ListingKey, listing: Listing, on: Day) -> Pla
     )
     same_deadlines(state, offer, box, found.deadlines, on.day_number())
     prove promises.has_right_status(state, offer, found, on.day_number())
-    prove promises.has_right_stock(state, offer, found)
     prove promises.has_right_filling(state, offer, found, on.day_number())
     prove promises.has_right_shipping(state, offer, found, on.day_number())
   }

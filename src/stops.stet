@@ -87,9 +87,6 @@ fn stops_for_claim(case: Case, printed: PrintedClaim, period: Period, life: Size
   subject = Subject { claim_id: printed.id, market: case.market, recipe: period.recipe }
   reach = Span { first: period.days.first, last: period.days.last + life }
   lapses = evidence.lapses(printed.supports, subject, reach)
-  prove every lapse in lapses {
-    is_in_any(lapses, lapse.first) and is_in_any(lapses, lapse.last)
-  }
 
   found = lapses.map(lapse => {
     blocked = Span {

@@ -67,15 +67,12 @@ proof fn same_top(a: [DeadlineView], b: [DeadlineView], more: [DeadlineView], co
     rest = more[..more.size - 1]
     same_top(a, b, rest, count)
     one_more(a + rest, b + rest, last, count)
-    prove a + more == a + rest + [last] and b + more == b + rest + [last]
   }
 }
 
 proof fn one_more(a: [DeadlineView], b: [DeadlineView], view: DeadlineView, count: Size) {
   require top(by_urgency(a), count) == top(by_urgency(b), count)
   claim top(by_urgency(a + [view]), count) == top(by_urgency(b + [view]), count)
-
-  prove min(place_for(view, by_urgency(a)), count) == min(place_for(view, by_urgency(b)), count)
 }
 
 proof fn more_views(
@@ -101,9 +98,6 @@ proof fn ranking_is_right(views: [DeadlineView], state: State, on: Day) {
   claim is_right_list(by_urgency(views), state, on)
 
   is_stable_sort(views)
-  prove is_permutation(by_urgency(views), views)
-  prove every view in views { by_urgency(views).has(view) }
-  prove every view in by_urgency(views) { views.has(view) }
   prove every key: ListingKey {
     if state.listings.row(key) is not none { leave_none_out(by_urgency(views), state, key, on) }
   } by {

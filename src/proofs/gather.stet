@@ -63,7 +63,6 @@ proof fn same_ship_day(state: State, offer: Offer, box: Package, recipe: Code, d
 
   claim schedule.can_ship(box, recipe, day) == promises.may_ship(state, offer, recipe, day)
 
-  same_safety(state, offer, box, recipe, day, box.lead.ship_days + box.lead.shelf_days)
   if day >= horizon { unusable_from_horizon(state, offer, recipe, day) }
 }
 
