@@ -8,7 +8,7 @@ import ./fields { Code, Day }
 import ./gather
 import ./promises { offer_for }
 import ./records { Page, PageSize }
-import ./state { ListingKey, State }
+import ./state { Listing, ListingKey, State }
 
 pub data DeadlineView is Json { design: Code, market: Code, deadline: Flat<Deadline> }
 
@@ -62,21 +62,27 @@ spec fn leave_none_out(views: [DeadlineView], state: State, key: ListingKey, on:
     and promises.is_complete(state, offer, deadlines_under(views, key), on.day_number())
 }
 
-// Returns none if there's no such listing.
-fn views_for(state: State, key: ListingKey, on: Day) -> List<DeadlineView>? {
-  claim if result is some(views) {
-    views.all(view => view.is_real(state, on)) and leave_none_out(views, state, key, on)
-  }
+// It's never none. It's optional so that `all_views` can call it, though it may panic (`stet doc
+// PROVE-MORE.grows`).
+fn views_for(state: State, key: ListingKey, listing: Listing, on: Day) -> List<DeadlineView>? {
+  claim result is some(views)
+    and if state.listings.row(key) == listing {
+      views.all(view => view.is_real(state, on)) and leave_none_out(views, state, key, on)
+    }
 
   (design, market) = key
-  found = gather.deadlines_for(state, key, try state.listings.get(key), on)
+  found = gather.deadlines_for(state, key, listing, on)
   views = found.map(deadline => DeadlineView { design, market, deadline: Flat(deadline) })
 
   views
 }
 
 spec fn all_views(state: State, keys: [ListingKey], on: Day) -> [DeadlineView] {
-  keys.flat_map(key => views_for(state, key, on) else [])
+  keys.flat_map(key => if state.listings.row(key) is some(listing) {
+    views_for(state, key, listing, on) else []
+  } else {
+    []
+  })
 }
 
 // The list that the pages are cut from. The code never holds all of it.
@@ -98,17 +104,28 @@ fn most_urgent(state: State, on: Day, count: Size) -> List<DeadlineView> {
   claim result == top(whole_list(state, on), count)
   claim is_right_list(whole_list(state, on), state, on)
 
-  keys = state.listings.all().keys()
-  prove keys == state.listings.entries().map(entry => entry.0)
+  spec keys = state.listings.entries().map(entry => entry.0)
+  prove every j in 0..keys.size {
+    every i in 0..j { keys[i] < keys[j] }
+  }
+
+  prove every key in keys { state.listings.contents().get(key) is not none }
   var found = List<DeadlineView>()
   spec var seen: [DeadlineView] = []
-  for at, key in keys {
+  spec var at = 0
+  for row in state.listings.all() {
+    invariant 0 <= at <= keys.size
+    invariant every i in 0..at { _rest.rows_left().get(keys[i]) is none }
+    invariant every i in at..keys.size { _rest.rows_left().get(keys[i]) is not none }
     invariant seen == all_views(state, keys[..at], on)
 
     // What has been dropped would never have made the top.
     invariant top(by_urgency(found), count) == top(by_urgency(seen), count)
 
-    views = views_for(state, key, on) else panic("the key is one of the table's")
+    key = row.key()
+    prove keys.has(key)
+    prove at < keys.size and key == keys[at]
+    views = views_for(state, key, row.value(), on) else panic("it's never none")
     proof same_top(found, seen, views, count)
     prove every earlier in keys[..at] { leave_none_out(seen + views, state, earlier, on) } by {
       more_views(seen, seen + views, state, earlier, on)
@@ -116,6 +133,7 @@ fn most_urgent(state: State, on: Day, count: Size) -> List<DeadlineView> {
 
     proof more_views(views, seen + views, state, key, on)
     spec seen = seen + views
+    spec at += 1
     found.append(views)
     if found.size > 2 * count {
       proof trimming_is_harmless(found, count)
@@ -123,6 +141,7 @@ fn most_urgent(state: State, on: Day, count: Size) -> List<DeadlineView> {
     }
   }
 
+  prove at == keys.size
   proof ranking_is_right(seen, state, on)
   keep_most_urgent(edit found, count)
   found
