@@ -72,9 +72,7 @@ fn views_for(state: State, key: ListingKey, listing: Listing, on: Day) -> List<D
 
   (design, market) = key
   found = gather.deadlines_for(state, key, listing, on)
-  views = found.map(deadline => DeadlineView { design, market, deadline: Flat(deadline) })
-
-  views
+  found.map(deadline => DeadlineView { design, market, deadline: Flat(deadline) })
 }
 
 spec fn all_views(state: State, keys: [ListingKey], on: Day) -> [DeadlineView] {
@@ -122,6 +120,10 @@ fn most_urgent(state: State, on: Day, count: Size) -> List<DeadlineView> {
     // What has been dropped would never have made the top.
     invariant top(by_urgency(found), count) == top(by_urgency(seen), count)
 
+    // What has been seen is right for the listings so far.
+    invariant (every view in seen { view.is_real(state, on) })
+      and every earlier in keys[..at] { leave_none_out(seen, state, earlier, on) }
+
     key = row.key()
     prove keys.has(key)
     prove at < keys.size and key == keys[at]
@@ -141,7 +143,9 @@ fn most_urgent(state: State, on: Day, count: Size) -> List<DeadlineView> {
     }
   }
 
+  // The walk has missed no listing.
   prove at == keys.size
+    and every key: ListingKey { state.listings.row(key) is none or keys.has(key) }
   proof ranking_is_right(seen, state, on)
   keep_most_urgent(edit found, count)
   found

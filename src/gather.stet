@@ -1,5 +1,5 @@
-// Collects from the stored rows all that one plan depends on. Nothing is cached, so a plan can't
-// lag behind a change to a study or a recipe.
+// Collects from the stored rows all that one plan depends on, and has the plan made. Nothing is
+// cached, so a plan can't lag behind a change to a study or a recipe.
 part proofs/gather
 
 import ./deadlines { Deadline }
@@ -89,7 +89,7 @@ spec fn is_package_for(state: State, offer: Offer, box: Package) -> Bool {
     and box.lead == offer.lead
 }
 
-pub fn package(state: State, design_id: Code, market: Code, listing: Listing) -> Package {
+fn package(state: State, design_id: Code, market: Code, listing: Listing) -> Package {
   claim result.case.market == market
   claim every printed in result.case.claims { is_as_stored(state, printed, market) }
   claim state.designs.row(design_id) is some(design)
