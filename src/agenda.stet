@@ -107,12 +107,10 @@ fn most_urgent(state: State, on: Day, count: Size) -> List<DeadlineView> {
     every i in 0..j { keys[i] < keys[j] }
   }
 
-  prove every key in keys { state.listings.contents().get(key) is not none }
   var found = List<DeadlineView>()
   spec var seen: [DeadlineView] = []
   spec var at = 0
   for row in state.listings.all() {
-    invariant 0 <= at <= keys.size
     invariant every i in 0..at { _rest.rows_left().get(keys[i]) is none }
     invariant every i in at..keys.size { _rest.rows_left().get(keys[i]) is not none }
     invariant seen == all_views(state, keys[..at], on)

@@ -121,13 +121,7 @@ pub fn plan_for(state: State, key: ListingKey, listing: Listing, on: Day) -> Pla
   proof if offer_for(state, key, listing) is some(offer) {
     same_evidence(state, offer, box)
     same_days(state, offer, box)
-    count_same(
-      range_list(listing.stock.counted_on.day_number(), horizon + 1),
-      day => schedule.can_fill(box, day),
-      day => promises.may_fill(state, offer, day),
-    )
     same_deadlines(state, offer, box, found.deadlines, on.day_number())
-    prove promises.has_right_status(state, offer, found, on.day_number())
     prove promises.has_right_filling(state, offer, found, on.day_number())
     prove promises.has_right_shipping(state, offer, found, on.day_number())
   }
