@@ -10,6 +10,9 @@ SPEC.md is a short brief. These are the readings that were chosen, for the owner
 - **Which is the last date, if evidence stops and later starts again?** The one before the gap.
   Stock may wait through the gap, so it isn't stranded if it can be used afterward.
 - **When is a new study due?** On the first day that a print order would otherwise come too late.
+- **Does the end of shipping need a deadline too?** No. Deadlines assume that a box is shipped once
+  its `fill_days` are up. So if a retired recipe's boxes wait longer, only `shipping` shows their
+  last date.
 - **May the id of a removed claim, recipe or design be used again?** Only for the same wording,
   formula, or product and claims, even if it was entered by mistake. So the server keeps each of
   those records for good, out of sight.

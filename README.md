@@ -71,6 +71,8 @@ Everyone who is signed in may read everything. `PUT` adds or replaces a record, 
 - `GET /designs/:id/markets/:market/plan` is one plan, `GET /plans` lists them all, and
   `GET /deadlines` lists all deadlines, most urgent first. Add `?on=` for a day other than today.
 - To change a recipe, add the new one, and put it in the product's `recipes` with its first day.
+- The id of a removed claim, recipe or design can only be used again for the same wording, formula,
+  or product and claims.
 - A list has `items` and `next`. Pass that as `?from=` for the next page, and up to 200 as `?limit=`.
 - `POST /login` takes `name` and `password`, `POST /password` takes `password` and `new_password`,
   and `POST /logout` ends a session. The third role, `reader`, changes nothing.
@@ -78,24 +80,39 @@ Everyone who is signed in may read everything. `PUT` adds or replaces a record, 
 
 ## What's proved, and what isn't
 
-**Proved,** for any request that gets an answer, and trusting the store:
-- A plan calls a design usable only if each of its claims has a study that's valid on that day,
-  that's linked for that market and that day's recipe, and that covers the recipe.
-- A box that's filled or shipped within a plan's dates has such evidence until it leaves the shelf.
-  With the evidence that was found, the day after a last date is too late. An order on the last
-  print date arrives on the last fill date.
+**Proved** of the value that each of the three planning routes answers with, against the stored
+records (src/promises.stet). *Evidence* is a study that's valid on that day, that's linked for that
+claim, market and recipe, and that covers the recipe. All of it that's on record is found.
+- A plan calls a design usable just when each of its claims has evidence for that day's recipe.
+- A box that's filled or shipped within a plan's dates has evidence until it leaves the shelf, if it
+  keeps to the lead times. The day before a first date is too early, and the day after a last date
+  is too late. The run that's shown is the one that's open, or else the next, or else the last. An
+  order on the last print date arrives on the last fill date.
+- `filling` is null, or one of the product's recipes is left out of `shipping`, only if no day at
+  all is safe for it.
 - Used and stranded boxes add up exactly to the stock, and the used ones are the whole boxes that
   sell on the days when filling is allowed, up to the stock.
-- Every coming day on which a lapse stops the filling has a deadline, and no deadline is a false
-  alarm.
-- No route lets anyone but a legal reviewer change markets, claims, studies or links, or anyone but
-  a brand manager change recipes, products, designs or stock.
+- On each coming day that a box would be out if filling went on, each claim has evidence, or a
+  deadline asks for a study of that claim and recipe in time for that box.
+- No deadline is a false alarm. Its claim is on the design, and has no evidence for its recipe on
+  any needed day. Its dates count back by the lead times and by that claim's `study_days`.
+- Each page of `/deadlines` is cut from one list, which is in order of `start_by` and has those
+  deadlines for every design in every market. `next` is null only at its end.
+
+**Proved for every route:** only a legal reviewer changes markets, claims, studies or links, only a
+brand manager changes recipes, products, designs or stock, and only the admin changes people.
+
+**Where the proofs stop:** they trust the store, and say nothing of a request that gets no answer,
+as after a panic or at a limit. Deadlines are about boxes that keep to the lead times, so none warns
+that filled boxes of a retired recipe are waiting too long. Only `shipping` shows their last date.
 
 **Checked at every change:** a link's study covers its recipe, no record names one that doesn't
-exist, only the admin changes people, and nobody alters a claim's wording, a recipe, or a design's
-product and claims.
+exist, and nobody alters a claim's wording, a recipe, or a design's product and claims, even by
+removing it and adding it again. That last check reads only the rows that changed, and it's proved
+that this covers every id. Rule 7 in NOTES.md says what it can't see.
 
-**Only tested:** that every link is found, which run of days a plan shows when none is open, which
-study a deadline asks for and its `start_by`, the routes' choice of listing and day, their lists and
-their JSON, signing in, and that saved changes survive crashes. Plans are also compared with a model
-that follows each day's boxes forward.
+**Only tested:** that the checks refuse what they should and let valid changes through, that a route
+reads the current records and saves what it was sent, that no deadline is repeated, that the pages of
+`/plans` and the other lists leave nothing out, the JSON, signing in and looking up a role, and that
+saved changes survive crashes. Plans and deadlines are also compared with a model that follows each
+day's boxes forward, both directly and through the server.
