@@ -434,6 +434,26 @@ test "a product can go back to an earlier recipe" {
   })
 }
 
+test "a coming recipe's shipping dates are for boxes that can exist" {
+  with_server(() => {
+    (lee, bo) = set_up_design()
+    add(lee, wash_link, "")
+    two_recipes = one_recipe.replace("}]", `},{"from":"2027-09-01","recipe":"new"}]`)
+    expect bo.put("/products/suds", two_recipes).status() == 200
+
+    // The pilot study runs out before the first box of the new recipe is filled.
+    of_new = wash_trial.replace("old", "new")
+    add(lee, "/studies/pilot", of_new.replace("2027-12-31", "2027-07-31"))
+    add(lee, "/claims/twice/links/us/new/pilot", "")
+    expect bo.get(us_plan).int_at("shipping.size") == 1
+
+    add(lee, "/studies/full", of_new.replace("2027", "2029").replace("2026-01", "2027-09"))
+    add(lee, "/claims/twice/links/us/new/full", "")
+    expect bo.get(us_plan).json_at("shipping.1")
+      == `{"recipe":"new","first_ship":"2027-09-01","last_ship":"2029-09-27"}`
+  })
+}
+
 test "a plan ages with the clock" {
   with_server(() => {
     (lee, _) = set_up_design()
