@@ -125,7 +125,8 @@ fn World.may_fill(self, day: Int) -> Bool {
 }
 
 fn World.may_ship(self, recipe: Recipe, day: Int) -> Bool {
-  day >= @launch and @survives(recipe, day, [@lead.2, @lead.3])
+  (any filled in 0..=day { @recipe(filled) == recipe })
+    and @survives(recipe, day, [@lead.2, @lead.3])
 }
 
 // Sells a day at a time, carrying over the parts of a box.

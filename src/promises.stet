@@ -64,8 +64,9 @@ pub spec fn may_fill(state: State, offer: Offer, day: Int) -> Bool {
   }
 }
 
+// The product has had this recipe by that day, and a box of it is usable until it leaves the shelf.
 pub spec fn may_ship(state: State, offer: Offer, recipe: Code, day: Int) -> Bool {
-  offer.changes[0].from.day_number() <= day
+  (any change in offer.changes { change.recipe == recipe and change.from.day_number() <= day })
     and is_usable(state, offer, recipe, day, day + offer.lead.ship_days + offer.lead.shelf_days)
 }
 

@@ -26,7 +26,8 @@ spec fn fails_under(package: Package, at: Int, day: Int) -> Bool {
 }
 
 pub spec fn can_ship(package: Package, recipe: Code, day: Int) -> Bool {
-  package.changes[0].from.day_number() <= day <= horizon
+  (any change in package.changes { change.recipe == recipe and change.from.day_number() <= day })
+    and day <= horizon
     and is_safe(package.case, recipe, day, package.lead.ship_days + package.lead.shelf_days)
 }
 
