@@ -36,6 +36,7 @@ SPEC.md is a short brief. These are the readings that were chosen, for the owner
   follow each other without a day's gap carry a box between them.
 - `?on=` looks at another day with today's records. No earlier version of a record is kept, and of
   two edits the later wins, including one to a study's dates or a product's past recipes.
+- A recipe's `first_ship` can be the product's first day with it. It doesn't add `fill_days`.
 - Stock is projected from its `counted_on`, so `used` includes what has been filled since then.
 - A lapse that has already begun keeps its true dates, so its deadline may be long past.
 - A design has at least one claim, since one with none has nothing to expire.

@@ -51,7 +51,7 @@ call $brand GET '/designs/big/markets/us/plan?on=2027-03-01'
 | `is_usable` | Every claim has valid evidence on the day `on`, for that day's `recipe`. |
 | `can_fill` | A box that's filled on that day also has it until it leaves the shelf. |
 | `filling` | The run of days for filling that's open, or else the next, or else the last that was. It's null if there's none. `last_print` is the last day to order boxes for it, whether or not you need more. |
-| `shipping` | The same for shipping, for each recipe that a box may hold. A recipe that isn't listed can't be shipped. |
+| `shipping` | The same for shipping, for each of the product's recipes, from its first day on. A recipe that isn't listed can't be shipped. |
 | `stock` | Of the boxes that were counted, how many get filled at the sales rate, and how many never do. |
 | `deadlines` | Each lapse in evidence that isn't over. A study has to be valid on the `needed` days, linked by `due_on` so that printing can go on, and so started by `start_by`. |
 

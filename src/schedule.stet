@@ -72,12 +72,14 @@ pub fn Package.fill_windows(self) -> List<Span> {
   stops.open_days(@lifetime(), @fill_stops())
 }
 
-// The same for shipping boxes that hold this recipe. They can wait in a warehouse, so that goes on
-// after the product has changed to another.
+// The same for shipping boxes that hold this recipe, from the product's first day with it. They can
+// wait in a warehouse, so that goes on after the product has changed to another.
 pub fn Package.ship_windows(self, recipe: Code) -> List<Span> {
   claim every day: Int { is_in_any(result, day) == can_ship(self, recipe, day) }
   claim are_apart(result)
 
-  period = Period { recipe, days: @lifetime() }
+  starts = @changes.filter(change => change.recipe == recipe).map(it => it.from.day_number())
+  first = starts.min() else return []
+  period = Period { recipe, days: Span { first, last: horizon } }
   stops.open_days(period.days, stops.stops_in(@case, period, @lead.ship_days + @lead.shelf_days))
 }
