@@ -43,3 +43,15 @@ test "a retired recipe needs evidence until its last box leaves the shelf" {
   expect found.map(it => it.needed_through) == [some(date("2027-09-08")), none]
   expect outstanding(box, day("2027-09-09")).map(it => it.recipe) == ["new"]
 }
+
+test "a lapse has one deadline, however often the product lists its recipe" {
+  between = each("old", "new")
+  changes: recipe_changes.Changes = [
+    change("2027-01-01", "old"),
+    change("2027-10-01", between),
+    change("2027-11-01", "old"),
+  ]
+
+  found = outstanding(Package { ..expiring(), changes }, day("2027-08-01"))
+  expect found.filter(it => it.recipe == "old") == outstanding(expiring(), day("2027-08-01"))
+}
