@@ -4,7 +4,7 @@ part proofs/deadlines
 import json { Json }
 import time { Date, DayNumber }
 import ./fields { Code, Days }
-import ./recipe_changes { Change, horizon, is_in_force }
+import ./recipe_changes { Change, horizon, is_filled_with, is_in_force, is_out }
 import ./schedule { Lead, Package, can_fill }
 import ./stops { PrintedClaim, Stop, has_evidence, is_blocked, is_stop_for }
 
@@ -41,29 +41,24 @@ pub spec fn Deadline.saves(self, claim_id: Code, recipe: Code, filled: Int, day:
     and if @needed_through is some(last) { day <= last.day_number() }
 }
 
-// Its needed days are a whole lapse that isn't over, among the days on which boxes of the change at
-// this position are out. Filling stops with the first box that the lapse would catch.
+// Its needed days are a whole lapse that isn't over: a run of days on which boxes of its recipe are
+// out without evidence, whenever they were filled. Filling stops with the first box that's caught.
 pub spec fn Deadline.is_for_lapse(
   self,
   changes: [Change],
-  at: Int,
-  lead: Lead,
+  life: Int,
   today: Int,
   is_supported: fn(Int) -> Bool,
 ) -> Bool {
   (first, stops_on) = (@needed_from.day_number(), @filling_stops_on.day_number())
   last = @needed_through?.day_number() else max(first, horizon)
-  is_in_force(changes, at, stops_on)
-    and @recipe == changes[at].recipe
-    and stops_on == max(first - lead.life(), changes[at].from.day_number())
-    and stops_on <= first <= last
-    and (every day in first..=last { not is_supported(day) })
-    and (first == changes[at].from.day_number() or is_supported(first - 1))
-    and (at + 1 == changes.size or last - lead.life() < changes[at + 1].from.day_number())
+  first - life <= stops_on <= first <= last
+    and is_filled_with(changes, @recipe, stops_on)
+    and (every day in first - life..stops_on { not is_filled_with(changes, @recipe, day) })
+    and (every day in first..=last { is_out(changes, @recipe, life, day) and not is_supported(day) })
+    and (is_supported(first - 1) or not is_out(changes, @recipe, life, first - 1))
     and if @needed_through is not none {
-      today <= last
-        and (is_supported(last + 1)
-          or changes.get(at + 1)?.from.day_number() == last + 1 - lead.life())
+      today <= last and (is_supported(last + 1) or not is_out(changes, @recipe, life, last + 1))
     }
 }
 
@@ -79,15 +74,12 @@ pub spec fn is_real(deadline: Deadline, package: Package, today: Int) -> Bool {
   any printed in package.case.claims {
     deadline.claim_id == printed.id
       and deadline.counts_back(package.lead.print_days, printed.study_days, today)
-      and any at in 0..package.changes.size {
-        deadline.is_for_lapse(
-          package.changes,
-          at,
-          package.lead,
-          today,
-          day => has_evidence(package.case, printed, deadline.recipe, day),
-        )
-      }
+      and deadline.is_for_lapse(
+        package.changes,
+        package.lead.life(),
+        today,
+        day => has_evidence(package.case, printed, deadline.recipe, day),
+      )
   }
 }
 

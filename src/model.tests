@@ -172,11 +172,15 @@ fn World.shipping(self, today: Int) -> List<ShipWindow> {
   })
 }
 
-// Returns each run of days from `first` through `last` on which the claim can't be made.
-fn World.lapses(self, wording: Wording, recipe: Recipe, first: Int, last: Int) -> List<(Int, Int)> {
+fn World.is_out(self, recipe: Recipe, day: Int) -> Bool {
+  any filled in day - @life()..=day { @recipe(filled) == recipe }
+}
+
+// Returns each run of days on which boxes of the recipe are out, and the claim can't be made.
+fn World.lapses(self, wording: Wording, recipe: Recipe) -> List<(Int, Int)> {
   var found = List<(Int, Int)>()
-  for day in first..=last {
-    if @may_say(wording, recipe, day) { continue }
+  for day in 0..=last_day {
+    if @may_say(wording, recipe, day) or not @is_out(recipe, day) { continue }
     if found.last()?.1 == day - 1 { found[found.size - 1].1 = day } else { found.push((day, day)) }
   }
 
@@ -184,20 +188,13 @@ fn World.lapses(self, wording: Wording, recipe: Recipe, first: Int, last: Int) -
 }
 
 fn World.deadlines(self, today: Int) -> List<Deadline> {
-  history = @history()
   var found = List<Deadline>()
-  for at, (from, recipe) in history {
-    last_on_shelf = if history.get(at + 1) is some((next, _)) {
-      next - 1 + @life()
-    } else {
-      last_day
-    }
-
+  for recipe in Recipe.all {
     for wording in @wordings() {
-      for (first, last) in @lapses(wording, recipe, from, last_on_shelf) {
+      for (first, last) in @lapses(wording, recipe) {
         if last < today { continue }
-        var stop = from
-        while stop + @life() < first { stop += 1 }
+        var stop = 0
+        while @recipe(stop) != recipe or stop + @life() < first { stop += 1 }
         start = stop - @lead.0 - wording.study_days
         found.push(Deadline {
           claim_id: wording.name,

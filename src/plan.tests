@@ -88,7 +88,7 @@ fn asks_for(deadline: Deadline, wording: Wording, recipe: Recipe, day: Int) -> B
     and (deadline.needed_through is not some(last) or on_day(day) <= last)
 }
 
-test "the deadlines ask for all the evidence that's missing, and no other" (
+test "the deadlines ask for all the evidence that's missing, once, and no other" (
   world: World,
   today: Today,
 ) {
@@ -100,7 +100,8 @@ test "the deadlines ask for all the evidence that's missing, and no other" (
         is_around = any filled in day - world.life()..=day { world.recipe(filled) == recipe }
         is_printed = world.wordings().has(wording)
         is_missing = is_around and is_printed and not world.may_say(wording, recipe, day)
-        expect found.any(it => asks_for(it, wording, recipe, day)) == is_missing
+        expect found.count(it => asks_for(it, wording, recipe, day))
+          == if is_missing { 1 } else { 0 }
       }
     }
   }

@@ -123,15 +123,12 @@ pub spec fn is_real(state: State, offer: Offer, deadline: Deadline, today: Int) 
   offer.claims.has(deadline.claim_id)
     and state.claims.row(deadline.claim_id) is some(stored)
     and deadline.counts_back(offer.lead.print_days, stored.study_days, today)
-    and any at in 0..offer.changes.size {
-      deadline.is_for_lapse(
-        offer.changes,
-        at,
-        offer.lead,
-        today,
-        day => is_supported(state, deadline.claim_id, offer.market, deadline.recipe, day),
-      )
-    }
+    and deadline.is_for_lapse(
+      offer.changes,
+      offer.lead.life(),
+      today,
+      day => is_supported(state, deadline.claim_id, offer.market, deadline.recipe, day),
+    )
 }
 
 // Rule 5: on each day from today on that a box would be out, each claim has evidence or a deadline.

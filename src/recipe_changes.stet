@@ -24,6 +24,15 @@ pub spec fn is_in_force(changes: [Change], at: Int, day: Int) -> Bool {
     and (at + 1 == changes.size or day < changes[at + 1].from.day_number())
 }
 
+pub spec fn is_filled_with(changes: [Change], recipe: Code, day: Int) -> Bool {
+  any at in 0..changes.size { is_in_force(changes, at, day) and changes[at].recipe == recipe }
+}
+
+// A box of this recipe is out on that day, if each leaves the shelf `life` days after its filling.
+pub spec fn is_out(changes: [Change], recipe: Code, life: Int, day: Int) -> Bool {
+  any filled in day - life..=day { is_filled_with(changes, recipe, filled) }
+}
+
 // Returns the days on which the change at this position is in force.
 pub fn period(changes: Changes, at: Size) -> Period {
   require at < changes.size
