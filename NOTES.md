@@ -39,6 +39,8 @@ SPEC.md is a short brief. These are the readings that were chosen, for the owner
 - A recipe's `first_ship` can be the product's first day with it. It doesn't add `fill_days`.
 - Stock is projected from its `counted_on`, so `used` includes what has been filled since then.
 - A lapse that has already begun keeps its true dates, so its deadline may be long past.
+- A lapse has one deadline for its claim and recipe, even if the product leaves that recipe and goes
+  back to it. It's only split by a day when no box of the recipe would be out.
 - A design has at least one claim, since one with none has nothing to expire.
 - A record can't be removed while another names it, and a study can't drop a recipe that it's
   linked for. To withdraw a study, unlink it or bring its `valid_through` forward.

@@ -95,7 +95,8 @@ claim, market and recipe, and that covers the recipe. All of it that's on record
 - On each coming day that a box would be out if filling went on, each claim has evidence, or a
   deadline asks for a study of that claim and recipe in time for that box.
 - No deadline is a false alarm. Its claim is on the design, and has no evidence for its recipe on
-  any needed day. Its dates count back by the lead times and by that claim's `study_days`.
+  any needed day. Those days are a whole lapse, and never a piece of one. Its dates count back from
+  the first box that the lapse catches, by the lead times and by that claim's `study_days`.
 - Each page of `/deadlines` is cut from one list, which is in order of `start_by` and has those
   deadlines for every design in every market. `next` is null only at its end.
 

@@ -3,10 +3,12 @@ part proofs/deadlines
 
 import json { Json }
 import time { Date, DayNumber }
+import ./evidence { Subject }
 import ./fields { Code, Days }
 import ./recipe_changes { Change, horizon, is_filled_with, is_in_force, is_out }
 import ./schedule { Lead, Package, can_fill }
-import ./stops { PrintedClaim, Stop, has_evidence, is_blocked, is_stop_for }
+import ./spans { Span, is_in_any }
+import ./stops { PrintedClaim, has_evidence }
 
 // The new study has to cover `recipe`, and be valid on the needed days. They have no end if the
 // product is to keep this recipe, and no later study is on record.
@@ -55,7 +57,9 @@ pub spec fn Deadline.is_for_lapse(
   first - life <= stops_on <= first <= last
     and is_filled_with(changes, @recipe, stops_on)
     and (every day in first - life..stops_on { not is_filled_with(changes, @recipe, day) })
-    and (every day in first..=last { is_out(changes, @recipe, life, day) and not is_supported(day) })
+    and (every day in first..=last {
+      is_out(changes, @recipe, life, day) and not is_supported(day)
+    })
     and (is_supported(first - 1) or not is_out(changes, @recipe, life, first - 1))
     and if @needed_through is not none {
       today <= last and (is_supported(last + 1) or not is_out(changes, @recipe, life, last + 1))
@@ -69,18 +73,20 @@ pub spec fn Deadline.counts_back(self, print_days: Int, study_days: Int, today: 
     and @is_late == (@start_by.day_number() < today)
 }
 
-// It's for one of the design's claims, which does lack that evidence, and uses its study time.
+// It's for this claim, which does lack that evidence, and uses its study time.
+spec fn Deadline.is_for(self, package: Package, printed: PrintedClaim, today: Int) -> Bool {
+  @claim_id == printed.id
+    and @counts_back(package.lead.print_days, printed.study_days, today)
+    and @is_for_lapse(
+      package.changes,
+      package.lead.life(),
+      today,
+      day => has_evidence(package.case, printed, @recipe, day),
+    )
+}
+
 pub spec fn is_real(deadline: Deadline, package: Package, today: Int) -> Bool {
-  any printed in package.case.claims {
-    deadline.claim_id == printed.id
-      and deadline.counts_back(package.lead.print_days, printed.study_days, today)
-      and deadline.is_for_lapse(
-        package.changes,
-        package.lead.life(),
-        today,
-        day => has_evidence(package.case, printed, deadline.recipe, day),
-      )
-  }
+  any printed in package.case.claims { deadline.is_for(package, printed, today) }
 }
 
 // On each day from today on that a box would be out, each claim has evidence or a deadline.
@@ -98,42 +104,123 @@ pub spec fn is_complete(found: [Deadline], package: Package, today: Int) -> Bool
   }
 }
 
-// It says what the stop says.
-spec fn Deadline.is_for(self, stop: Stop, print_days: Int, today: Int) -> Bool {
-  @claim_id == stop.claim_id
-    and @recipe == stop.recipe
-    and @needed_from.day_number() == stop.lapse.first
-    and (if @needed_through is some(last) {
-      last.day_number() == stop.lapse.last < horizon
-    } else {
-      stop.lapse.last >= horizon
-    })
-    and @filling_stops_on.day_number() == stop.blocked.first
-    and @counts_back(print_days, stop.study_days, today)
+// The lapse is a whole run of days on which the claim lacks evidence for boxes that are out.
+spec fn is_lapse(package: Package, printed: PrintedClaim, recipe: Code, lapse: Span) -> Bool {
+  life = package.lead.life()
+  lapse.last <= horizon + life
+    and (every day in lapse.first..=lapse.last { is_lacking(package, printed, recipe, day) })
+    and not is_lacking(package, printed, recipe, lapse.first - 1)
+    and (lapse.last == horizon + life or not is_lacking(package, printed, recipe, lapse.last + 1))
 }
 
-fn deadline_for(stop: Stop, print_days: Days, today: DayNumber) -> Deadline {
-  claim result.is_for(stop, print_days, today)
+spec fn is_lacking(package: Package, printed: PrintedClaim, recipe: Code, day: Int) -> Bool {
+  is_out(package.changes, recipe, package.lead.life(), day)
+    and not has_evidence(package.case, printed, recipe, day)
+}
+
+fn lapses(package: Package, printed: PrintedClaim, recipe: Code) -> List<Span> {
+  claim every lapse in result { is_lapse(package, printed, recipe, lapse) }
   claim every day: Int {
-    if stop.blocked.has(day) { warns_of(result, day) }
+    is_in_any(result, day)
+      == (is_lacking(package, printed, recipe, day) and day <= horizon + package.lead.life())
   }
 
-  due = stop.blocked.first - print_days
-  start = due - stop.study_days
+  subject = Subject { claim_id: printed.id, market: package.case.market, recipe }
+  runs = recipe_changes.days_out(package.changes, recipe, package.lead.days_to_sale())
+  prove every run in runs {
+    is_in_any(runs, run.last)
+      and not is_in_any(runs, run.first - 1)
+      and not is_in_any(runs, run.last + 1)
+  }
+
+  var found = List<Span>()
+  for at, run in runs {
+    invariant every lapse in found { is_lapse(package, printed, recipe, lapse) }
+    invariant every day: Int {
+      is_in_any(found, day)
+        == (is_in_any(runs[..at], day) and not has_evidence(package.case, printed, recipe, day))
+    }
+
+    prove every day in run.first..=run.last { is_in_any(runs, day) }
+    found.append(evidence.lapses(printed.supports, subject, run))
+  }
+
+  found
+}
+
+fn deadline_for(
+  package: Package,
+  printed: PrintedClaim,
+  recipe: Code,
+  lapse: Span,
+  today: DayNumber,
+) -> Deadline {
+  proved require is_lapse(package, printed, recipe, lapse) and today <= lapse.last
+
+  claim result.is_for(package, printed, today)
+  claim every day in lapse.first..=lapse.last {
+    every filled in day - package.lead.life()..=day {
+      if is_filled_with(package.changes, recipe, filled) {
+        result.saves(printed.id, recipe, filled, day)
+      }
+    }
+  }
+
+  stops_on = recipe_changes.next_filled(
+    package.changes,
+    recipe,
+    lapse.first - package.lead.days_to_sale(),
+  ) else panic("a box of the recipe is out as the lapse begins")
+  due = stops_on - package.lead.print_days
+  start = due - printed.study_days
   Deadline {
-    claim_id: stop.claim_id,
-    recipe: stop.recipe,
-    needed_from: Date.from_day_number(stop.lapse.first),
-    needed_through: if stop.lapse.last < horizon {
-      Date.from_day_number(stop.lapse.last)
-    } else {
-      none
-    },
-    filling_stops_on: Date.from_day_number(stop.blocked.first),
+    claim_id: printed.id,
+    recipe,
+    needed_from: Date.from_day_number(lapse.first),
+    needed_through: if lapse.last < horizon { Date.from_day_number(lapse.last) } else { none },
+    filling_stops_on: Date.from_day_number(stops_on),
     due_on: Date.from_day_number(due),
     start_by: Date.from_day_number(start),
     is_late: start < today,
   }
+}
+
+// The same as `is_complete`, for one claim and one recipe.
+spec fn cover(
+  found: [Deadline],
+  package: Package,
+  printed: PrintedClaim,
+  recipe: Code,
+  today: Int,
+) -> Bool {
+  every day in today..=horizon + package.lead.life() {
+    every filled in day - package.lead.life()..=day {
+      not is_filled_with(package.changes, recipe, filled)
+        or has_evidence(package.case, printed, recipe, day)
+        or any deadline in found { deadline.saves(printed.id, recipe, filled, day) }
+    }
+  }
+}
+
+fn for_claim(
+  package: Package,
+  printed: PrintedClaim,
+  recipe: Code,
+  today: DayNumber,
+) -> List<Deadline> {
+  claim every deadline in result { deadline.is_for(package, printed, today) }
+  claim cover(result, package, printed, recipe, today)
+
+  lapses(package, printed, recipe)
+    .filter(lapse => lapse.last >= today)
+    .map(lapse => deadline_for(package, printed, recipe, lapse, today))
+}
+
+fn for_recipe(package: Package, recipe: Code, today: DayNumber) -> List<Deadline> {
+  claim every deadline in result { is_real(deadline, package, today) }
+  claim every printed in package.case.claims { cover(result, package, printed, recipe, today) }
+
+  package.case.claims.flat_map(printed => for_claim(package, printed, recipe, today))
 }
 
 // Returns a deadline for each lapse that isn't over, with the most urgent first. That includes one
@@ -158,31 +245,31 @@ pub fn outstanding(package: Package, today: DayNumber) -> List<Deadline> {
     every i in 0..j { result[i].start_by <= result[j].start_by }
   }
 
-  all = package.fill_stops()
-  var found = List<Deadline>()
-  for at, stop in all {
-    invariant every day in today..=horizon {
-      if is_blocked(all[..at], day) {
-        any deadline in found { warns_of(deadline, day) }
-      }
-    }
-
-    invariant every deadline in found { is_blocked(all, deadline.filling_stops_on.day_number()) }
-    invariant every each in all[..at] {
-      each.lapse.last < today
-        or any deadline in found { deadline.is_for(each, package.lead.print_days, today) }
-    }
-
-    if stop.lapse.last >= today {
-      deadline = deadline_for(stop, package.lead.print_days, today)
-      proof stop_gives_real_deadline(deadline, stop, package, today)
-      found.push(deadline)
-    }
+  recipes = recipe_changes.recipes(package.changes)
+  found = recipes.flat_map(recipe => for_recipe(package, recipe, today))
+  prove every recipe in recipes {
+    every printed in package.case.claims { cover(found, package, printed, recipe, today) }
+  } by {
+    still_cover(for_recipe(package, recipe, today), found, package, printed, recipe, today)
   }
 
+  proof none_missing(found, package, today)
+  in_order = found.sorted_by(deadline => deadline.start_by)
+  prove every deadline in in_order { is_real(deadline, package, today) }
+  prove every deadline in in_order {
+    not can_fill(package, deadline.filling_stops_on.day_number())
+      and deadline.due_on.day_number() + package.lead.print_days
+        == deadline.filling_stops_on.day_number()
+  } by {
+    stops_filling(deadline, package, today)
+  }
+
+  prove is_complete(in_order, package, today)
   prove every day in max(today, package.changes[0].from.day_number())..=horizon {
-    can_fill(package, day) or is_blocked(all, day)
+    can_fill(package, day) or any deadline in in_order { warns_of(deadline, day) }
+  } by {
+    warns(in_order, package, today, day)
   }
 
-  found.sorted_by(deadline => deadline.start_by)
+  in_order
 }

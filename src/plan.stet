@@ -109,9 +109,7 @@ fn ship_windows(package: Package, today: Int) -> List<ShipWindow> {
   claim every window in result { is_exact_to_ship(window, package, today) }
   claim lists_each_recipe(result, package)
 
-  recipes = Set.of(package.changes.map(change => change.recipe)).keys()
-  prove recipes.all_distinct(recipe => recipe)
-  prove every change in package.changes { recipes.has(change.recipe) }
+  recipes = recipe_changes.recipes(package.changes)
   var found = List<ShipWindow>()
   for at, recipe in recipes {
     invariant every window in found { recipes[..at].has(window.recipe) }

@@ -2,7 +2,7 @@
 import json { Json }
 import time { DayNumber }
 import ./fields { Code, Day }
-import ./spans { Span }
+import ./spans { Span, is_in_any }
 import ./stops { Period }
 
 // Boxes are filled with `recipe` from this day until the next change.
@@ -25,7 +25,9 @@ pub spec fn is_in_force(changes: [Change], at: Int, day: Int) -> Bool {
 }
 
 pub spec fn is_filled_with(changes: [Change], recipe: Code, day: Int) -> Bool {
-  any at in 0..changes.size { is_in_force(changes, at, day) and changes[at].recipe == recipe }
+  any at in 0..changes.size {
+    is_in_force(changes, at, day) and changes[at].recipe == recipe
+  }
 }
 
 // A box of this recipe is out on that day, if each leaves the shelf `life` days after its filling.
@@ -44,6 +46,81 @@ pub fn period(changes: Changes, at: Size) -> Period {
 
   last = if changes.get(at + 1) is some(next) { next.from.day_number() - 1 } else { horizon }
   Period { recipe: changes[at].recipe, days: Span { first: changes[at].from.day_number(), last } }
+}
+
+// Returns each recipe once, in the order that they first come.
+pub fn recipes(changes: Changes) -> List<Code> {
+  claim result.all_distinct(recipe => recipe)
+  claim every change in changes { result.has(change.recipe) }
+  claim every recipe in result {
+    any change in changes { change.recipe == recipe }
+  }
+
+  Set.of(changes.map(change => change.recipe)).keys()
+}
+
+// Returns the days on which boxes are filled with this recipe.
+fn days_filled(changes: Changes, recipe: Code) -> List<Span> {
+  claim every day: Int {
+    is_in_any(result, day) == (is_filled_with(changes, recipe, day) and day <= horizon)
+  }
+
+  var found = List<Span>()
+  for at, change in changes {
+    invariant every day: Int {
+      is_in_any(found, day)
+        == (day <= horizon and any earlier in 0..at {
+          is_in_force(changes, earlier, day) and changes[earlier].recipe == recipe
+        })
+    }
+
+    if change.recipe == recipe { found.push(period(changes, at).days) }
+  }
+
+  found
+}
+
+// Returns the first day from `from` on when boxes are filled with this recipe.
+pub fn next_filled(changes: Changes, recipe: Code, from: Int) -> Int? {
+  claim if result is some(first) {
+    from <= first <= horizon
+      and is_filled_with(changes, recipe, first)
+      and every day in from..first { not is_filled_with(changes, recipe, day) }
+  }
+
+  spans.first_day(days_filled(changes, recipe), from)
+}
+
+// Returns each unbroken run of days on which boxes of this recipe are out. If the product soon goes
+// back to a recipe, the earlier boxes are still out, so that's one run.
+pub fn days_out(changes: Changes, recipe: Code, life: Size) -> List<Span> {
+  claim every day: Int {
+    is_in_any(result, day) == (is_out(changes, recipe, life, day) and day <= horizon + life)
+  }
+
+  claim spans.are_apart(result)
+
+  filled = days_filled(changes, recipe)
+  out = filled.map(days => Span { ..days, last: days.last + life })
+
+  // Every change comes before the horizon, so the recipe stays the same after it.
+  prove every day: Int {
+    if day > horizon and is_filled_with(changes, recipe, day) { is_in_any(filled, horizon) }
+  }
+
+  prove every day: Int {
+    every days in filled {
+      if days.first <= day <= days.last + life { is_in_any(filled, min(day, days.last)) }
+    }
+  }
+
+  prove every day: Int {
+    every start in day - life..=day {
+      if is_in_any(filled, start) { is_in_any(out, day) }
+    }
+  }
+
+  spans.union(out)
 }
 
 // Returns none before the product's first recipe.

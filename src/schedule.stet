@@ -11,6 +11,12 @@ pub data Lead { print_days: Days, fill_days: Days, ship_days: Days, shelf_days: 
 // The days from a box's filling until it leaves the shelf.
 pub spec fn Lead.life(self) -> Int { @fill_days + @ship_days + @shelf_days }
 
+pub fn Lead.days_to_sale(self) -> Size {
+  claim result == @life()
+
+  @fill_days + @ship_days + @shelf_days
+}
+
 // All that decides the dates of one design in one market.
 pub data Package { case: Case, changes: Changes, lead: Lead }
 
@@ -55,7 +61,7 @@ pub fn Package.fill_stops(self) -> List<Stop> {
     }
   }
 
-  life = @lead.fill_days + @lead.ship_days + @lead.shelf_days
+  life = @lead.days_to_sale()
   var found = List<Stop>()
   for at in 0..@changes.size {
     found.append(stops.stops_in(@case, recipe_changes.period(@changes, at), life))

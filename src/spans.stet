@@ -71,3 +71,27 @@ pub fn gaps(whole: Span, spans: [Span]) -> List<Span> {
   if next <= whole.last { found.push(Span { first: next, last: whole.last }) }
   found
 }
+
+// Returns the same days, with spans that overlap or touch joined into one.
+pub fn union(spans: [Span]) -> List<Span> {
+  claim every day: Int { is_in_any(result, day) == is_in_any(spans, day) }
+  claim are_apart(result)
+
+  first = spans.map(span => span.first).min() else return []
+  last = spans.map(span => span.last).max() else return []
+  whole = Span { first, last }
+  gaps(whole, gaps(whole, spans))
+}
+
+// Returns the first day from `from` on that one of the spans has.
+pub fn first_day(spans: [Span], from: Int) -> Int? {
+  claim if result is some(first) {
+    from <= first
+      and is_in_any(spans, first)
+      and every day in from..first { not is_in_any(spans, day) }
+  } else {
+    every day: Int { day < from or not is_in_any(spans, day) }
+  }
+
+  spans.filter(span => span.last >= from).map(span => max(span.first, from)).min()
+}

@@ -1,8 +1,36 @@
-// Why a deadline that's made from a stop is a real one.
+// Why deadlines that are right for each claim and recipe warn of just the days when filling stops.
 part of deadlines
 
-proof fn stop_gives_real_deadline(deadline: Deadline, stop: Stop, package: Package, today: Int) {
-  require package.is_fill_stop(stop)
-  require deadline.is_for(stop, package.lead.print_days, today) and today <= stop.lapse.last
-  claim is_real(deadline, package, today)
+proof fn stops_filling(deadline: Deadline, package: Package, today: Int) {
+  require is_real(deadline, package, today)
+  claim not can_fill(package, deadline.filling_stops_on.day_number())
+  claim deadline.due_on.day_number() + package.lead.print_days
+    == deadline.filling_stops_on.day_number()
+}
+
+proof fn still_cover(
+  few: [Deadline],
+  many: [Deadline],
+  package: Package,
+  printed: PrintedClaim,
+  recipe: Code,
+  today: Int,
+) {
+  require cover(few, package, printed, recipe, today)
+  require every deadline in few { many.has(deadline) }
+  claim cover(many, package, printed, recipe, today)
+}
+
+proof fn none_missing(found: [Deadline], package: Package, today: Int) {
+  require every change in package.changes {
+    every printed in package.case.claims { cover(found, package, printed, change.recipe, today) }
+  }
+
+  claim is_complete(found, package, today)
+}
+
+proof fn warns(found: [Deadline], package: Package, today: Int, day: Int) {
+  require is_complete(found, package, today)
+  require max(today, package.changes[0].from.day_number()) <= day <= horizon
+  claim can_fill(package, day) or any deadline in found { warns_of(deadline, day) }
 }
