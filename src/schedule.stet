@@ -2,7 +2,7 @@
 import ./fields { Code, Days }
 import ./recipe_changes { Changes, horizon, is_in_force }
 import ./spans { Span, are_apart, is_in_any }
-import ./stops { Case, Period, Stop, has_every_stop, is_blocked, is_safe, is_stop_for }
+import ./stops { Case, Period, is_safe }
 
 // How long each stage of a box's way takes: from the print order until it can be filled, from then
 // until it can be shipped, from then until it's on a shelf, and from then until it's sold.
@@ -39,30 +39,15 @@ pub spec fn can_ship(package: Package, recipe: Code, day: Int) -> Bool {
 
 fn Package.lifetime(self) -> Span { Span { first: @changes[0].from.day_number(), last: horizon } }
 
-pub spec fn Package.is_fill_stop(self, stop: Stop) -> Bool {
-  any at in 0..@changes.size {
-    any printed in @case.claims {
-      is_stop_for(stop, @case, printed, recipe_changes.period(@changes, at), @lead.life())
-    }
-  }
-}
-
-// Returns every lapse that stops the filling, under any of the product's recipes.
-pub fn Package.fill_stops(self) -> List<Stop> {
+// Returns the days on which a lapse stops the filling, under any of the product's recipes.
+fn Package.fill_stops(self) -> List<Span> {
   claim every day: Int {
-    is_blocked(result, day)
+    is_in_any(result, day)
       == (day <= horizon and any at in 0..@changes.size { fails_under(self, at, day) })
   }
 
-  claim every stop in result { @is_fill_stop(stop) }
-  claim every at in 0..@changes.size {
-    every printed in @case.claims {
-      has_every_stop(result, @case, printed, recipe_changes.period(@changes, at), @lead.life())
-    }
-  }
-
   life = @lead.days_to_sale()
-  var found = List<Stop>()
+  var found = List<Span>()
   for at in 0..@changes.size {
     found.append(stops.stops_in(@case, recipe_changes.period(@changes, at), life))
   }
@@ -75,7 +60,7 @@ pub fn Package.fill_windows(self) -> List<Span> {
   claim every day: Int { is_in_any(result, day) == can_fill(self, day) }
   claim are_apart(result)
 
-  stops.open_days(@lifetime(), @fill_stops())
+  spans.gaps(@lifetime(), @fill_stops())
 }
 
 // The same for shipping boxes that hold this recipe, from the product's first day with it. They can
@@ -87,5 +72,5 @@ pub fn Package.ship_windows(self, recipe: Code) -> List<Span> {
   starts = @changes.filter(change => change.recipe == recipe).map(it => it.from.day_number())
   first = starts.min() else return []
   period = Period { recipe, days: Span { first, last: horizon } }
-  stops.open_days(period.days, stops.stops_in(@case, period, @lead.ship_days + @lead.shelf_days))
+  spans.gaps(period.days, stops.stops_in(@case, period, @lead.ship_days + @lead.shelf_days))
 }

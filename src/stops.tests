@@ -7,7 +7,7 @@ fn case_of(claim_ids: [Code], supports: [Support]) -> Case {
 
 fn open_in_2027(case: Case, life: Size) -> List<Span> {
   period = Period { recipe: "powder", days: days("2027-01-01", "2027-12-31") }
-  open_days(period.days, stops_in(case, period, life))
+  spans.gaps(period.days, stops_in(case, period, life))
 }
 
 test "the last box leaves the shelf on the last day of its evidence" {
