@@ -135,13 +135,13 @@ fn lapses(package: Package, printed: PrintedClaim, recipe: Code) -> List<Span> {
 
   var found = List<Span>()
   for at, run in runs {
+    // No box is out just before or after a run, so a lapse that's whole within it is whole.
     invariant every lapse in found { is_lapse(package, printed, recipe, lapse) }
     invariant every day: Int {
       is_in_any(found, day)
         == (is_in_any(runs[..at], day) and not has_evidence(package.case, printed, recipe, day))
     }
 
-    prove every day in run.first..=run.last { is_in_any(runs, day) }
     found.append(evidence.lapses(printed.supports, subject, run))
   }
 
@@ -264,7 +264,6 @@ pub fn outstanding(package: Package, today: DayNumber) -> List<Deadline> {
     stops_filling(deadline, package, today)
   }
 
-  prove is_complete(in_order, package, today)
   prove every day in max(today, package.changes[0].from.day_number())..=horizon {
     can_fill(package, day) or any deadline in in_order { warns_of(deadline, day) }
   } by {

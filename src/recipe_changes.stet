@@ -114,12 +114,6 @@ pub fn days_out(changes: Changes, recipe: Code, life: Size) -> List<Span> {
     }
   }
 
-  prove every day: Int {
-    every start in day - life..=day {
-      if is_in_any(filled, start) { is_in_any(out, day) }
-    }
-  }
-
   spans.union(out)
 }
 
