@@ -13,10 +13,21 @@ SPEC.md is a short brief. These are the readings that were chosen, for the owner
 - **Does the end of shipping need a deadline too?** No. Deadlines assume that a box is shipped once
   its `fill_days` are up. So if a retired recipe's boxes wait longer, only `shipping` shows their
   last date.
+- **May filled boxes wait through a gap in the evidence?** Yes, since `shipping` looks only at the
+  days from shipping on. The stricter reading would allow no run after a gap, unless the
+  recipe is filled again.
+- **May a brand manager rewrite a product's past recipes?** Yes, so that a mistake can be mended.
+  But leaving out a retired recipe also ends its deadlines and its shipping dates without a warning,
+  though its boxes may still be on shelves. The stricter reading would fix each day that has passed.
+- **Does a link outlast an edit to its study?** Yes. Any legal reviewer can extend a study's dates,
+  and the link still names the reviewer who approved the earlier ones. The stricter reading would
+  have them link it again.
 - **May the id of a removed claim, recipe or design be used again?** Only for the same wording,
   formula, or product and claims, even if it was entered by mistake. So the server keeps each of
   those records for good, out of sight.
 - **Who uses one server?** One company. Everyone who has an account may read everything.
+- **Who removes an admin?** Nobody can. An admin can change their own password, but a new
+  `ADMIN_PASSWORD` doesn't reset it, and a new `ADMIN_NAME` only adds another admin.
 
 ## Rules that must always hold
 1. A design is usable only while every claim on it has valid evidence in that market.
@@ -51,4 +62,5 @@ SPEC.md is a short brief. These are the readings that were chosen, for the owner
 - Dates are in the years 1900 to 2999, lead times are up to 3,650 days, stock and weekly sales are
   up to a trillion boxes, and texts are up to 2,000 bytes. A study, a product and a design list up
   to 100 recipes or claims, and a claim has up to 1,000 links in a market.
-- An answer that has to hold hundreds of thousands of deadlines at once gets 507.
+- An answer that has to hold hundreds of thousands of deadlines at once gets 507. So may the plan of
+  a design with 100,000 lapses, if its product lists the same recipe a hundred times.

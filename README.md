@@ -88,8 +88,8 @@ claim, market and recipe, and that covers the recipe. All of it that's on record
   keeps to the lead times. The day before a first date is too early, and the day after a last date
   is too late. The run that's shown is the one that's open, or else the next, or else the last. An
   order on the last print date arrives on the last fill date.
-- `filling` is null, or one of the product's recipes is left out of `shipping`, only if no day at
-  all is safe for it.
+- `filling` is null, or one of the product's recipes is left out of `shipping`, only if no day is
+  safe for it. A recipe is never shipped before the product's first day with it.
 - Used and stranded boxes add up exactly to the stock, and the used ones are the whole boxes that
   sell on the days when filling is allowed, up to the stock.
 - On each coming day that a box would be out if filling went on, each claim has evidence, or a
@@ -105,7 +105,9 @@ brand manager changes recipes, products, designs or stock, and only the admin ch
 
 **Where the proofs stop:** they trust the store, and say nothing of a request that gets no answer,
 as after a panic or at a limit. Deadlines are about boxes that keep to the lead times, so none warns
-that filled boxes of a retired recipe are waiting too long. Only `shipping` shows their last date.
+that filled boxes of a retired recipe are waiting too long. Only `shipping` shows their last date,
+and it doesn't ask whether they had evidence while they waited. All of it takes a product's past
+recipes as they're listed now, so nothing is said of boxes whose recipe was taken off the list.
 
 **Checked at every change:** a link's study covers its recipe, no record names one that doesn't
 exist, and nobody alters a claim's wording, a recipe, or a design's product and claims, even by
