@@ -1,33 +1,9 @@
 # Notes
 
 ## Open questions about the spec
-SPEC.md is a short brief. These are the readings that were chosen, for the owner to confirm.
-
-- **On which days does a box need evidence?** On every day from its filling to its last day on the
-  shelf. Printing an empty box needs none. No market is given a grace period to sell off stock.
-- **What is stock?** Printed boxes that are still empty, set aside for one market. They're filled as
-  fast as they sell. Filled boxes aren't counted, and markets don't share a pile.
-- **Which is the last date, if evidence stops and later starts again?** The one before the gap.
-  Stock may wait through the gap, so it isn't stranded if it can be used afterward.
-- **When is a new study due?** On the first day that a print order would otherwise come too late.
-- **Does the end of shipping need a deadline too?** No. Deadlines assume that a box is shipped once
-  its `fill_days` are up. So if a retired recipe's boxes wait longer, only `shipping` shows their
-  last date.
-- **May filled boxes wait through a gap in the evidence?** Yes, since `shipping` looks only at the
-  days from shipping on. The stricter reading would allow no run after a gap, unless the
-  recipe is filled again.
-- **May a brand manager rewrite a product's past recipes?** Yes, so that a mistake can be mended.
-  But leaving out a retired recipe also ends its deadlines and its shipping dates without a warning,
-  though its boxes may still be on shelves. The stricter reading would fix each day that has passed.
-- **Does a link outlast an edit to its study?** Yes. Any legal reviewer can extend a study's dates,
-  and the link still names the reviewer who approved the earlier ones. The stricter reading would
-  have them link it again.
-- **May the id of a removed claim, recipe or design be used again?** Only for the same wording,
-  formula, or product and claims, even if it was entered by mistake. So the server keeps each of
-  those records for good, out of sight.
-- **Who uses one server?** One company. Everyone who has an account may read everything.
-- **Who removes an admin?** Nobody can. An admin can change their own password, but a new
-  `ADMIN_PASSWORD` doesn't reset it, and a new `ADMIN_NAME` only adds another admin.
+- **Should the passwords that a replaced admin chose for others stop working too?** They don't, since
+  the people whom that admin added stay. So the admin can still sign in as anyone who kept such a
+  password, or whom they made up, until the new admin removes that person.
 
 ## Rules that must always hold
 1. A design is usable only while every claim on it has valid evidence in that market.
@@ -40,13 +16,38 @@ SPEC.md is a short brief. These are the readings that were chosen, for the owner
    off a printed design, even by removing it and adding it again. The rule is about ids. It can't
    tell if someone enters the same boxes under a new design, or removes their stock, and it knows
    nothing of what was removed before the server began to keep removed records.
+8. No past day of a product loses or changes its recipe unless a brand manager asks to correct the
+   past. A product that's being added, even under a removed id, may have any past.
+9. A replaced admin can do nothing, and a start never leaves the service without an admin if it had
+   one.
+10. A study names the reviewer who last changed it.
 
 ## Other rules that a user would notice
+- One company uses a server.
+- A box needs evidence on every day from its filling to its last day on the shelf, with no grace
+  period. Printing an empty box needs none.
+- Stock is printed boxes that are still empty, set aside for one market. They're filled as fast as
+  they sell. Filled boxes aren't counted, and markets don't share a pile.
+- If evidence stops and later starts again, the last date is the one before the gap. Stock may wait
+  through the gap, so it isn't stranded if it can be used afterward. Filled boxes may wait too.
+- A study is due on the first day that a print order would otherwise come too late. The end of
+  shipping needs no deadline.
+- The id of a removed claim, recipe or design comes back only with the same meaning, even if it was
+  entered by mistake. So the server keeps each of those records for good, out of sight.
 - Today is the date in UTC. A study is valid on both its first and its last day.
 - Evidence counts only through a link, and a link is for one market and one recipe. Studies that
   follow each other without a day's gap carry a box between them.
 - `?on=` looks at another day with today's records. No earlier version of a record is kept, and of
-  two edits the later wins, including one to a study's dates or a product's past recipes.
+  two edits the later wins.
+- Saving a product gets 409 if a day before today that has a recipe would get another, or none. The
+  message names the first such day. It's the days that count, and not how the list is written: today
+  and later days are free, and a past day that had no recipe may be given one.
+- `?correct_past=true` lets that save through. `false` is the same as leaving it out, and any other
+  value gets 400.
+- A study shows who added it or last changed it, and when. Saving it exactly as it is keeps both,
+  and listing its recipes in another order is a change. The sender can't set either, and a study
+  from older data has null for both until it's changed.
+- A link outlasts an edit to its study, and keeps its own reviewer and time.
 - A recipe's `first_ship` can be the product's first day with it. It doesn't add `fill_days`.
 - Stock is projected from its `counted_on`, so `used` includes what has been filled since then.
 - A lapse that has already begun keeps its true dates, so its deadline may be long past.
@@ -56,6 +57,8 @@ SPEC.md is a short brief. These are the readings that were chosen, for the owner
 - A record can't be removed while another names it, and a study can't drop a recipe that it's
   linked for. To withdraw a study, unlink it or bring its `valid_through` forward.
 - Repeating a link keeps its first reviewer and time. What someone entered stays when they leave.
+- A start that adds an admin removes all earlier ones, with their passwords and sessions, before any
+  request is served. The people whom they added stay. A start that adds no admin removes none.
 - The admin has no role, so they can read the records but need another account to change them.
 - `/deadlines` is paged by position, so an edit between two pages may skip or repeat an item.
 - Ids are 1 to 64 of a-z, 0-9, - and _. Any other id in a path gets 404.
