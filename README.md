@@ -71,6 +71,8 @@ Everyone who is signed in may read everything. `PUT` adds or replaces a record, 
 - `GET /designs/:id/markets/:market/plan` is one plan, `GET /plans` lists them all, and
   `GET /deadlines` lists all deadlines, most urgent first. Add `?on=` for a day other than today.
 - To change a recipe, add the new one, and put it in the product's `recipes` with its first day.
+  Keep the earlier ones there too, since a save gets 409 if a day before today would lose or change
+  its recipe. To mend a mistake in the past, use `PUT /products/:id?correct_past=true`.
 - The id of a removed claim, recipe or design can only be used again for the same wording, formula,
   or product and claims.
 - A list has `items` and `next`. Pass that as `?from=` for the next page, and up to 200 as `?limit=`.

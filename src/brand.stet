@@ -1,12 +1,14 @@
 // The routes for what brand managers enter. The rules in state.stet refuse a change that doesn't
 // fit the other records.
 import error
+import time
 import server/http { Request, Response, SignedIn }
 import server/verbs { Verbs }
 import ./access { write_as_brand }
-import ./fields { Code }
+import ./fields { Code, Day }
+import ./recipe_changes { is_filled_with, is_rewritten }
 import ./records { Entry, Page, Paging }
-import ./state { database, Design, Listing, Product, Recipe }
+import ./state { database, Design, Listing, Product, Recipe, State }
 
 pub fn add_routes(edit router: http.Router<Text>) {
   router.read("GET /recipes", list_recipes)
@@ -66,8 +68,66 @@ fn show_product(_: SignedIn<Text>, id: Code) -> Entry<Product> {
   Entry(id, error.found(database.state().products.get(id)))
 }
 
-fn put_product(caller: SignedIn<Text>, request: Request, id: Code, sent: Product) -> Response {
-  write_as_brand(caller, request, (state, _) => records.put(edit state.products, id, sent))
+// A Bool would also take other words, such as 1.
+type TrueOrFalse = Text where it == "true" or it == "false", "must be true or false"
+
+data Correction is http.Query { correct_past: TrueOrFalse = "false" }
+
+fn put_product(
+  caller: SignedIn<Text>,
+  request: Request,
+  id: Code,
+  asked: Correction,
+  sent: Product,
+) -> Response {
+  write_as_brand(caller, request, (state, tx) => {
+    save_product(edit state, id, sent, asked.correct_past == "true", fields.day_of(tx.now))
+  })
+}
+
+// Boxes from a past day may still be on shelves, and their deadlines rest on that day's recipe.
+fn save_product(
+  edit state: State,
+  id: Code,
+  sent: Product,
+  corrects_past: Bool,
+  today: Day,
+) -> Response {
+  claim fails
+    == (not corrects_past and (old state).products.row(id) is some(stored) and any day: Int {
+      day < today.day_number() and is_rewritten(stored.recipes, sent.recipes, day)
+    })
+
+  claim if succeeds { state.products.row(id) == sent }
+
+  // Boxes that have been filled are never forgotten by accident.
+  claim if not corrects_past and (old state).products.row(id) is some(stored) {
+    state.products.row(id) is some(saved) and every recipe: Code {
+      every day: Int {
+        if day < today.day_number() and is_filled_with(stored.recipes, recipe, day) {
+          is_filled_with(saved.recipes, recipe, day)
+        }
+      }
+    }
+  }
+
+  if not corrects_past
+      and state.products.get(id) is some(stored)
+      and recipe_changes.first_rewritten(stored.recipes, sent.recipes, today) is some(first) {
+    fail past_changed(first)
+  }
+
+  records.put(edit state.products, id, sent)
+}
+
+fn past_changed(first: time.Date) -> error.Error {
+  // A message can hold numbers, but not a date or other text.
+  time.Date { year, month, day } = first
+  date: error.Sentence = "{year}-{month / 10}{month % 10}-{day / 10}{day % 10}"
+  error.conflict(
+    "{date} has passed, and would get another recipe or none. Keep the earlier recipes in the list, or add ?correct_past=true to correct the past.",
+    code: "past_changed",
+  )
 }
 
 fn remove_product(caller: SignedIn<Text>, request: Request, id: Code) -> Response {

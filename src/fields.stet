@@ -15,6 +15,11 @@ pub type Days = Int where 0 <= it <= 3_650
 pub type Codes = List<Code>
   where 1 <= it.size <= 100 and Set.of(it).size == it.size, "must list 1 to 100 different codes"
 
+// The date in UTC.
+pub fn day_of(now: Moment) -> Day {
+  Day.of(time.date(now)) else panic("the clock is in the years 1900 to 2999")
+}
+
 fn is_code(text: Str) -> Bool {
   1 <= text.size <= 64 and text.bytes.all(byte => byte is 'a'..='z' | '0'..='9' | '-' | '_')
 }

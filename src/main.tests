@@ -7,6 +7,8 @@ import server/request_search
 import server/scenarios { Reply, TestClient, anonymous, as_user, day, kill, move_clock, start }
 import ./fields
 import ./model { Today, World, on_day }
+import ./recipe_changes { Changes }
+import ./samples
 import ./state { Claim, Design, Listing, Product }
 
 with scenarios
@@ -487,6 +489,162 @@ test "plans are listed by design, and deadlines by when their studies must start
 
     expect lee.get("/deadlines?from=").text_at("items.0.start_by") == "2027-06-15"
     expect lee.get("/deadlines?from=99").body == `{"items":[],"next":null}`
+  })
+}
+
+// Starts the server at about 09:00 on 2027-01-07.
+fn with_january_server(scene: fn()) {
+  scenarios.run(main, autostart: false, () => {
+    move_clock(day * -53)
+    start(["ADMIN_NAME=admin", "ADMIN_PASSWORD=admin password"])
+    scene()
+  })
+}
+
+// Each pair is a first day and a recipe.
+fn suds(changes: [(Str, Str)]) -> Text {
+  recipes: Changes = changes.map(((from, recipe)) => samples.change(from, recipe))
+  json.encode(Product { name: "Suds", recipes })
+}
+
+const short_trial = `{"title":"Wash trial","recipes":["powder-1"],"valid_from":"2026-01-01","valid_through":"2027-01-31"}`
+
+// Enters a design whose product has had powder-1 since 2026, with a study that soon ends. There's
+// a longer study of powder-2. Returns a legal reviewer and a brand manager.
+fn set_up_powders() -> (TestClient, TestClient) {
+  (lee, bo) = (hire("lee", "legal_reviewer"), hire("bo", "brand_manager"))
+  add(bo, "/recipes/powder-1", `{"formula":"12% surfactant"}`)
+  add(bo, "/recipes/powder-2", `{"formula":"9% surfactant"}`)
+  add(bo, "/products/suds", suds([("2026-01-01", "powder-1")]))
+  add(lee, "/markets/us", `{"name":"United States"}`)
+  add(lee, "/claims/twice", `{"wording":"Lasts twice as long","study_days":60}`)
+  add(lee, "/studies/wash", short_trial)
+  long_trial = short_trial.replace("powder-1", "powder-2").replace("2027-01-31", "2029-12-31")
+  add(lee, "/studies/rinse", long_trial)
+  add(lee, "/claims/twice/links/us/powder-1/wash", "")
+  add(lee, "/claims/twice/links/us/powder-2/rinse", "")
+  add(bo, "/designs/big", big_box)
+  add(bo, "/designs/big/markets/us", us_sales)
+  (lee, bo)
+}
+
+// Returns each deadline's recipe, and its first and last needed day.
+fn needed_days(client: TestClient) -> List<Text> {
+  page = client.get("/deadlines")
+  List.filled_by(page.int_at("items.size"), at => {
+    ["recipe", "needed_from", "needed_through"]
+      .map(field => page.json_at("items.{at}.{field}").replace(`"`, ""))
+      .join(" ")
+  })
+}
+
+test "a product isn't saved if a past day would lose its recipe" {
+  with_january_server(() => {
+    (_, bo) = set_up_powders()
+    expect needed_days(bo) == ["powder-1 2027-02-01 null"]
+    (product, deadlines) = (bo.get("/products/suds").body, bo.get("/deadlines").body)
+    for only in [
+      ("2027-01-07", "powder-2"),
+      ("2027-06-01", "powder-2"),
+      ("2026-02-01", "powder-1"),
+    ] {
+      message = conflict(bo.put("/products/suds", suds([only]).replace("Suds", "Foam")))
+      expect message.contains("2026-01-01") and message.contains("correct_past")
+      expect bo.get("/products/suds").body == product and bo.get("/deadlines").body == deadlines
+    }
+  })
+}
+
+test "a recipe may change today, but yesterday only by a correction" {
+  with_january_server(() => {
+    (_, bo) = set_up_powders()
+    from_today = suds([("2026-01-01", "powder-1"), ("2027-01-07", "powder-2")])
+    expect bo.put("/products/suds", from_today).status() == 200
+    expect needed_days(bo)[0] == "powder-1 2027-02-01 2027-04-16"
+
+    from_yesterday = from_today.replace("01-07", "01-06")
+    for query in ["", "?correct_past=false"] {
+      expect conflict(bo.put("/products/suds{query}", from_yesterday)).contains("2027-01-06")
+    }
+
+    expect bo.put("/products/suds?correct_past=true", from_yesterday).status() == 200
+    expect needed_days(bo)[0] == "powder-1 2027-02-01 2027-04-15"
+  })
+}
+
+test "the refusal names the first day that would change" {
+  with_january_server(() => {
+    (_, bo) = set_up_powders()
+    product = suds([
+      ("2026-01-01", "powder-1"),
+      ("2026-10-23", "powder-2"),
+      ("2026-11-01", "powder-1"),
+      ("2026-12-31", "powder-2"),
+    ])
+    expect conflict(bo.put("/products/suds", product)).starts_with("2026-10-23 ")
+  })
+}
+
+test "a day's recipe is fixed at midnight in UTC" {
+  with_january_server(() => {
+    (_, bo) = set_up_powders()
+    from_today = suds([("2026-01-01", "powder-1"), ("2027-01-07", "powder-2")])
+    move_clock(14h + 50m)
+    expect bo.put("/products/suds", from_today).status() == 200
+    move_clock(10m)
+    expect conflict(bo.put("/products/suds", from_today.replace("01-07", "01-08")))
+      .contains("2027-01-07")
+  })
+}
+
+test "it's the past days that count, and not how a product's list is written" {
+  with_january_server(() => {
+    (_, bo) = set_up_powders()
+    for product in [
+      suds([("2026-01-01", "powder-1")]).replace("Suds", "Foam"),
+      suds([("2026-01-01", "powder-1"), ("2026-06-01", "powder-1")]),
+      suds([("2025-06-01", "powder-1")]),
+      suds([("2025-06-01", "powder-1"), ("2027-06-01", "powder-2")]),
+      suds([("2025-06-01", "powder-1")]),
+    ] {
+      expect bo.put("/products/suds", product).status() == 200
+    }
+  })
+}
+
+test "only a brand manager corrects the past, and only by saying true" {
+  with_january_server(() => {
+    (lee, bo) = set_up_powders()
+    product = suds([("2027-01-07", "powder-2")])
+    expect lee.put("/products/suds?correct_past=true", product).status() == 403
+    for word in ["maybe", "", "1", "0", "on", "off", "yes", "no", "TRUE"] {
+      expect bo.put("/products/suds?correct_past={word}", product).status() == 400
+    }
+
+    expect conflict(bo.put("/products/suds?correct_past=true", one_recipe))
+      .contains("doesn't exist")
+    expect bo.put("/products/suds?correct_past=true", product).status() == 200
+    expect needed_days(bo) == ["powder-2 2030-01-01 null"]
+  })
+}
+
+test "a product that's added under a removed id may have any past" {
+  with_january_server(() => {
+    (_, bo) = set_up_powders()
+    add(bo, "/products/foam", suds([("2026-01-01", "powder-1")]))
+    expect bo.delete("/products/foam").status() == 204
+    add(bo, "/products/foam", suds([("2026-06-01", "powder-2")]))
+  })
+}
+
+test "of two pasts that are sent at the same time, only one is saved" {
+  with_january_server(() => {
+    (_, bo) = set_up_powders()
+    sent =
+      ["powder-1", "powder-2"].map(it => suds([("2025-01-01", it), ("2026-01-01", "powder-1")]))
+    statuses =
+      simulate(only: [], () => tasks.map_index(2, i => bo.put("/products/suds", sent[i]).status()))
+    expect statuses.sorted() == [200, 409]
   })
 }
 

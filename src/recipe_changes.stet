@@ -1,6 +1,6 @@
 // Which recipe goes into a product's boxes on each day.
 import json { Json }
-import time { DayNumber }
+import time { Date, DayNumber }
 import ./fields { Code, Day }
 import ./spans { Span, is_in_any }
 import ./stops { Period }
@@ -89,6 +89,57 @@ pub fn next_filled(changes: Changes, recipe: Code, from: Int) -> Int? {
   }
 
   spans.first_day(days_filled(changes, recipe), from)
+}
+
+// The day had a recipe, and now has another or none.
+pub spec fn is_rewritten(before: [Change], after: [Change], day: Int) -> Bool {
+  any at in 0..before.size {
+    is_in_force(before, at, day) and not is_filled_with(after, before[at].recipe, day)
+  }
+}
+
+// Returns the first day before today that would get another recipe, or none.
+pub fn first_rewritten(before: Changes, after: Changes, today: Day) -> Date? {
+  claim if result is some(first) {
+    first.day_number() < today.day_number()
+      and is_rewritten(before, after, first.day_number())
+      and every day: Int {
+        day >= first.day_number() or not is_rewritten(before, after, day)
+      }
+  } else {
+    every day: Int {
+      day >= today.day_number() or not is_rewritten(before, after, day)
+    }
+  }
+
+  for at in 0..before.size {
+    invariant every earlier in 0..at {
+      every day: Int {
+        if day < today.day_number() and is_in_force(before, earlier, day) {
+          is_filled_with(after, before[earlier].recipe, day)
+        }
+      }
+    }
+
+    had = period(before, at)
+    lost = spans.gaps(had.days, days_filled(after, had.recipe))
+    prove every day: Int {
+      if day < today.day_number() {
+        is_in_any(lost, day)
+          == (is_in_force(before, at, day) and not is_filled_with(after, had.recipe, day))
+      }
+    }
+
+    prove every later in at + 1..before.size {
+      before[at + 1].from.day_number() <= before[later].from.day_number()
+    }
+
+    if spans.first_day(lost, had.days.first) is some(first) and first < today.day_number() {
+      return Date.from_day_number(first)
+    }
+  }
+
+  none
 }
 
 // Returns each unbroken run of days on which boxes of this recipe are out. If the product soon goes

@@ -31,7 +31,7 @@ fn day_to_use(asked: Day?) -> Day {
     any Clock.now() returned now { result == time.date(now) }
   }
 
-  asked else Day.of(time.date(Clock.now())) else panic("the clock is in the years 1900 to 2999")
+  asked else fields.day_of(Clock.now())
 }
 
 data PlanView is Json { design: Code, market: Code, plan: Flat<Plan> }
