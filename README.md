@@ -44,6 +44,12 @@ call $brand GET '/designs/big/markets/us/plan?on=2027-03-01'
    "filling_stops_on":"2027-09-23","due_on":"2027-09-03","start_by":"2027-07-05","is_late":false}]}
 ```
 
+To replace an admin who has left or lost their password, restart with a new `ADMIN_NAME` and an
+`ADMIN_PASSWORD`. The new admin replaces all earlier ones, whose passwords and sessions stop working.
+If the name has been used for an admin before or is someone else's, or the password is refused,
+nobody is added or removed, so check that the new admin can sign in. The people whom the old admin
+added stay. Look through `/people`, since that admin chose each one's first password.
+
 ## Reading a plan
 
 | Field | Meaning |

@@ -6,7 +6,7 @@ import server/http { Anyone, NoLimit, Request, Response, SignedIn, Staff }
 import server/members
 import server/verbs { Verbs }
 import ./records { Entry, Page, Paging }
-import ./state { database, Person, Role }
+import ./state { admin_role, database, Person, Role }
 
 pub fn add_routes(edit router: http.Router<Text>) {
   router.write("POST /logout", log_out)
@@ -20,6 +20,25 @@ pub fn add_routes(edit router: http.Router<Text>) {
     group.write("POST /password", change_password)
     group.write("POST /people", add_person)
   })
+}
+
+// Does nothing unless the settings add a new admin. The earlier ones are removed in the change that
+// adds them, so a crash can't leave both, or neither.
+pub fn replace_admins_from_env() {
+  members.add_admin_from_env_with(
+    "ADMIN_NAME",
+    "ADMIN_PASSWORD",
+    database,
+    admin_role,
+    (draft, admin) => {
+      for member in draft.tx.members.list().items {
+        if member.role >= admin_role and member.id != admin.id {
+          // Whoever starts the server outranks every admin.
+          members.remove_account(edit draft.tx, member.id, members.allowed_by_app(), database)
+        }
+      }
+    },
+  )
 }
 
 // server/members limits the rate of these itself.

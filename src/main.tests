@@ -4,7 +4,9 @@ import tasks
 import time
 import server/access_test { Customer }
 import server/request_search
-import server/scenarios { Reply, TestClient, anonymous, as_user, day, kill, move_clock, start }
+import server/scenarios {
+  Reply, TestClient, anonymous, as_user, day, kill, move_clock, power_loss, start,
+}
 import ./fields
 import ./model { Today, World, on_day }
 import ./recipe_changes { Changes }
@@ -64,6 +66,66 @@ test "people replace the password that the admin gave them" {
       == 200
     expect try_password("lee", "lee password").status() == 401
     expect try_password("lee", "only I know it").status() == 200
+  })
+}
+
+fn restart_with_admin(name: Str) {
+  start(["ADMIN_NAME={name}", "ADMIN_PASSWORD={name} password"])
+}
+
+test "a new admin replaces the earlier one for good, and the people stay" {
+  with_server(() => {
+    (admin, lee, bo) = (log_in("admin"), hire("lee", "legal_reviewer"), hire("bo", "brand_manager"))
+    restart_with_admin("root2")
+    expect admin.post("/people", new_person("kim", "legal_reviewer")).status() == 401
+    expect admin.get("/plans").status() == 401
+    expect try_password("admin", "admin password").status() == 401
+
+    root = log_in("root2")
+    expect root.post("/people", new_person("ann", "reader")).status() == 201
+    add(lee, "/markets/us", `{"name":"USA"}`)
+    add(bo, "/recipes/old", `{"formula":"12% soap"}`)
+
+    for at, name in ["admin", "Admin", "root2"] {
+      start(["ADMIN_NAME={name}", "ADMIN_PASSWORD=admin password"])
+      expect try_password(name, "admin password").status() == 401
+      expect admin.get("/plans").status() == 401
+      expect root.post("/people", new_person("reader-{at}", "reader")).status() == 201
+    }
+  })
+}
+
+test "a start that adds no admin removes none" {
+  with_server(() => {
+    (admin, lee) = (log_in("admin"), hire("lee", "legal_reviewer"))
+    for at, (name, password) in [
+      ("", "a good password"),
+      ("admin", "a good password"),
+      ("lee", "a good password"),
+      ("root2", "x"),
+      ("root2", ""),
+    ] {
+      start(["ADMIN_NAME={name}", "ADMIN_PASSWORD={password}"])
+      expect lee.post("/people", new_person("reader-{at}", "reader")).status() == 403
+      expect admin.post("/people", new_person("reader-{at}", "reader")).status() == 201
+    }
+
+    // A refused password doesn't use up the name.
+    restart_with_admin("root2")
+    expect log_in("root2").get("/plans").status() == 200 and admin.get("/plans").status() == 401
+  })
+}
+
+test "whatever fails while an admin is replaced, just one of the two is left" {
+  with_server(() => {
+    admin = log_in("admin")
+    simulate(() => restart_with_admin("root2"))
+
+    // This start can't finish the job.
+    power_loss()
+    start(["ADMIN_NAME="])
+    statuses = [admin.get("/people").status(), try_password("root2", "root2 password").status()]
+    expect statuses == [401, 200] or statuses == [200, 401]
   })
 }
 
