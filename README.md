@@ -79,6 +79,9 @@ Everyone who is signed in may read everything. `PUT` adds or replaces a record, 
 - To change a recipe, add the new one, and put it in the product's `recipes` with its first day.
   Keep the earlier ones there too, since a save gets 409 if a day before today would lose or change
   its recipe. To mend a mistake in the past, use `PUT /products/:id?correct_past=true`.
+- A study is shown with `reviewer` and `saved_at`, which say who added it or last changed it, and
+  when. The server sets them, so a body that has either gets 400. Both are null for a study from
+  older data, until it's changed.
 - The id of a removed claim, recipe or design can only be used again for the same wording, formula,
   or product and claims.
 - A list has `items` and `next`. Pass that as `?from=` for the next page, and up to 200 as `?limit=`.

@@ -3,8 +3,18 @@ import json { Json }
 import ./fields { Code, Codes, Day, Words }
 import ./spans { Span, is_in_any, is_whole_run }
 
-pub data Study is Json { title: Words, recipes: Codes, valid_from: Day, valid_through: Day }
-  where valid_from <= valid_through, "valid_through can't be before valid_from"
+// `reviewer` and `saved_at` say who added it or last changed it, and when. The name outlasts their
+// account. Both are none for a study that was last saved before the server began to keep them.
+pub data Study {
+  title: Words,
+  recipes: Codes,
+  valid_from: Day,
+  valid_through: Day,
+  reviewer: Text? = none,
+  saved_at: Moment? = none,
+} where valid_from <= valid_through, "valid_through can't be before valid_from"
+
+pub Study is Json { writes_null = true }
 
 // What needs evidence: one claim, made about one recipe, in one market.
 pub data Subject { claim_id: Code, market: Code, recipe: Code }

@@ -1,11 +1,12 @@
 // The routes for what legal reviewers enter. The rules in state.stet refuse a change that doesn't
 // fit the other records.
 import error
+import json { Json }
 import server/http { Request, Response, SignedIn }
 import server/verbs { Verbs }
 import ./access { write_as_legal }
 import ./evidence { Study }
-import ./fields { Code }
+import ./fields { Code, Codes, Day, Words }
 import ./records { Entry, Page, Paging }
 import ./state { Claim, database, Market }
 
@@ -26,8 +27,6 @@ pub fn add_routes(edit router: http.Router<Text>) {
 
   router.read("GET /studies", list_studies)
   router.read("GET /studies/:id", show_study)
-
-  // allow(mass-assignment): the sender is meant to set every field.
   router.write("PUT /studies/:id", put_study)
   router.write("DELETE /studies/:id", remove_study)
 }
@@ -76,8 +75,25 @@ fn show_study(_: SignedIn<Text>, id: Code) -> Entry<Study> {
   Entry(id, error.found(database.state().studies.get(id)))
 }
 
-fn put_study(caller: SignedIn<Text>, request: Request, id: Code, sent: Study) -> Response {
-  write_as_legal(caller, request, (state, _) => records.put(edit state.studies, id, sent))
+// The fields of a study that its sender may set.
+data SentStudy is Json { title: Words, recipes: Codes, valid_from: Day, valid_through: Day }
+  where valid_from <= valid_through, "valid_through can't be before valid_from"
+
+fn SentStudy.saved_by(self, reviewer: Text?, saved_at: Moment?) -> Study {
+  SentStudy { title, recipes, valid_from, valid_through } = self
+  Study { title, recipes, valid_from, valid_through, reviewer, saved_at }
+}
+
+fn put_study(caller: SignedIn<Text>, request: Request, id: Code, sent: SentStudy) -> Response {
+  write_as_legal(caller, request, (state, tx) => {
+    if state.studies.get(id) is some(stored)
+        and sent.saved_by(stored.reviewer, stored.saved_at) == stored {
+      return http.json_of(200, Entry(id, stored))
+    }
+
+    reviewer = state.people.get(tx.user_id) else panic("whoever has a role is a person")
+    records.put(edit state.studies, id, sent.saved_by(reviewer.name, tx.now))
+  })
 }
 
 fn remove_study(caller: SignedIn<Text>, request: Request, id: Code) -> Response {

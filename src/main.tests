@@ -710,6 +710,76 @@ test "of two pasts that are sent at the same time, only one is saved" {
   })
 }
 
+test "a study names who last changed it, and its links keep their own reviewer" {
+  with_january_server(() => {
+    (lee, bo) = set_up_powders()
+    added = bo.get("/studies/wash")
+    expect added.text_at("reviewer") == "lee" and added.is_time_near("saved_at", 0s)
+    links = bo.get("/claims/twice/links")
+    expect links.text_at("items.0.reviewer") == "lee"
+
+    kim = hire("kim", "legal_reviewer")
+    move_clock(1h)
+    extended = short_trial.replace("2027", "2037")
+    changed = kim.put("/studies/wash", extended)
+    expect changed.status() == 200 and changed.text_at("valid_through") == "2037-01-31"
+    expect changed.text_at("reviewer") == "kim" and changed.is_time_near("saved_at", 0s)
+    expect changed.text_at("saved_at") != added.text_at("saved_at")
+    expect bo.get("/studies/wash").body == changed.body
+    expect bo.get("/studies").json_at("items.1") == changed.body
+    expect bo.get("/claims/twice/links").body == links.body
+
+    move_clock(1h)
+    repeated = lee.put("/studies/wash", extended)
+    expect repeated.status() == 200 and repeated.body == changed.body
+    for field in [`"reviewer":"lee"`, `"reviewer":null`, `"saved_at":"2027-01-01T00:00:00Z"`] {
+      expect lee.put("/studies/wash", extended.replace("}", ",{field}}")).status() == 400
+    }
+
+    expect log_in("admin").delete("/people/{person_id(bo, "kim")}").status() == 204
+    kill()
+    start([])
+    expect bo.get("/studies/wash").body == changed.body
+  })
+}
+
+fn person_id(client: TestClient, name: Str) -> Text {
+  people = json.parse(client.get("/people").body)
+  for person in people.at("items").items() {
+    if person.at("name").text() == name { return person.at("id").text() }
+  }
+
+  panic("that person has been added")
+}
+
+test "a change to any of a study's fields is a change" {
+  with_january_server(() => {
+    _ = set_up_powders()
+    (was, now) = each(
+      ("Wash", "Soak"),
+      (`"powder-1"`, `"powder-1","powder-2"`),
+      ("2026-01-01", "2026-01-02"),
+      ("2027-01-31", "2027-01-30"),
+    )
+
+    kim = hire("kim", "legal_reviewer")
+    expect kim.put("/studies/wash", short_trial.replace(was, now)).text_at("reviewer") == "kim"
+  })
+}
+
+test "of two reviewers who change a study at the same time, it names the one whose edit is kept" {
+  with_january_server(() => {
+    (lee, _) = set_up_powders()
+    (names, clients) = (["lee", "kim"], [lee, hire("kim", "legal_reviewer")])
+    statuses = simulate(only: [], () => tasks.map_index(2, i => {
+      clients[i].put("/studies/wash", short_trial.replace("Wash trial", names[i])).status()
+    }))
+
+    saved = lee.get("/studies/wash")
+    expect statuses == [200, 200] and saved.text_at("reviewer") == saved.text_at("title")
+  })
+}
+
 // Enters the world's design as "big", in both of its markets. Returns a legal reviewer.
 fn enter(world: World) -> TestClient {
   (lee, bo) = (hire("lee", "legal_reviewer"), hire("bo", "brand_manager"))
@@ -742,7 +812,17 @@ fn enter(world: World) -> TestClient {
   }
 
   for id, link in world.links {
-    add(lee, "/studies/{id}", json.encode(link.study()))
+    study = link.study()
+    add(
+      lee,
+      "/studies/{id}",
+      json.object()
+        .put("title", study.title)
+        .put("recipes", study.recipes)
+        .put("valid_from", study.valid_from)
+        .put("valid_through", study.valid_through)
+        .finish(),
+    )
     reply = lee.put("/claims/{link.wording}/links/{link.market()}/{link.linked_to}/{id}", "")
     expect reply.status()
       == if link.covers_both or link.covers == link.linked_to { 201 } else { 409 }

@@ -150,6 +150,14 @@ pub State is saved_state.Stored {
     kept_by_legal = tx.keeps_rule("only legal reviewers change the evidence", by_legal)
     proved require kept_by_legal
 
+    name = before.people.get(tx.user_id)?.name
+    is_signed = studies.all_changes(before.studies, (_, _, now) => {
+      now is not some(study) or (study.reviewer == name and study.saved_at == tx.now)
+    })
+
+    kept_signed = tx.keeps_rule("a study names who last changed it, and when", is_signed)
+    proved require kept_signed
+
     is_brand = before.has_role(tx.user_id, :brand_manager)
     by_brand = recipes.all_changes(before.recipes, (_, _, _) => is_brand)
       and products.all_changes(before.products, (_, _, _) => is_brand)

@@ -2,7 +2,15 @@
 import ./samples
 
 fn gentle() -> Claim { Claim { wording: "Gentle on wool", study_days: 30 } }
-fn wash_trial() -> Study { samples.study("old", "2027-01-01", "2027-12-31") }
+
+// As lee saves it, in a change that `is_allowed` makes.
+fn wash_trial() -> Study {
+  Study {
+    ..samples.study("old", "2027-01-01", "2027-12-31"),
+    reviewer: "lee",
+    saved_at: Moment.epoch(),
+  }
+}
 
 fn suds() -> Product {
   Product { name: "Suds", recipes: [samples.change("2027-01-01", "old")] }
@@ -52,12 +60,27 @@ test "only legal reviewers change the evidence" {
   was_allowed = is_allowed(who, state => match kind {
     :markets => state.markets.put("ca", Market { name: "Canada" })
     :claims => state.claims.put("soft", gentle())
-    :studies => state.studies.put("rinse", wash_trial())
+    :studies =>
+      state.studies.put("rinse", Study { ..wash_trial(), reviewer: state.people.get(who)?.name })
     :links => state.links.put(("gentle", "us", "old", "wash"), link)
     :removed_claims => state.removed_claims.put("soft", gentle())
   })
 
   expect was_allowed == (who == "lee")
+}
+
+test "a study that's added or changed has its reviewer's name and the time" {
+  id = each("wash", "rinse")
+  renamed = Study { ..wash_trial(), title: "Rinse trial" }
+  expect is_allowed("lee", state => state.studies.put(id, renamed))
+  for wrong in [
+    Study { ..renamed, reviewer: "bo" },
+    Study { ..renamed, reviewer: none },
+    Study { ..renamed, saved_at: Moment.from_ms(1) },
+    Study { ..renamed, saved_at: none },
+  ] {
+    expect not is_allowed("lee", state => state.studies.put(id, wrong))
+  }
 }
 
 type Packaging = recipes | products | designs | listings | removed_recipes | removed_designs
@@ -81,7 +104,7 @@ test "only brand managers change designs and stock" {
 fn add_links(edit state: State, count: Int) {
   state.claims.put("twice", Claim { wording: "Lasts twice as long", study_days: 60 })
   for i in 0..count {
-    state.studies.put("s{i}", samples.study("old", "2027-01-01", "2027-12-31"))
+    state.studies.put("s{i}", wash_trial())
     state.links.put(("twice", "us", "old", "s{i}"), Link {
       reviewer: "lee",
       linked_at: Moment.epoch(),
