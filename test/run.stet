@@ -1,62 +1,13 @@
 // Runs the built server on a design with the most claims and recipes that it allows, one of whose
 // claims has the most links. Tests of behavior, races and faults are in src/main.tests.
 import exec
-import json { Json }
-import settings
+import json
 import time
 import web
-
-data Login is Json { name: Text, password: Text }
-data NewPerson is Json { name: Text, password: Text, role: Text }
-data Session is Json { token: Text }
-data Created is Json { id: Text }
-
-const password = "a long password"
-
-// Starts the server, and waits until it says that it's ready.
-fn start() -> exec.Child {
-  program = settings.program("PROGRAM") else panic("PROGRAM isn't set")
-  options = exec.Start {
-    output: :pipe,
-    error: :inherit,
-    overrides: exec.any_environment(),
-    env: [
-      exec.Variable { name: "ADMIN_NAME", value: "admin" },
-      exec.Variable { name: "ADMIN_PASSWORD", value: password },
-    ],
-  }
-
-  :started(server) = exec.start(program, options) else panic("the server didn't start")
-  if Exec.stream(server, :output)?.next() is none { panic("the server didn't start") }
-  server
-}
-
-fn log_in(name: Str) -> web.Client {
-  url = settings.url("URL") else panic("URL isn't set")
-  var api = web.Client { site: web.site(url) }
-  token = api.post_json<Session>("/login", json.encode(Login { name, password })).token
-  api.auth = web.bearer_from_secret(copy token, url)
-  api
-}
-
-fn hire(admin: web.Client, name: Str, role: Str) -> web.Client {
-  _ = admin.post_json<Created>("/people", json.encode(NewPerson { name, password, role }))
-  log_in(name)
-}
-
-fn put(api: web.Client, path: Url, body: Str) {
-  _ = api.request(path, web.Request {
-    method: "PUT",
-    body: :bytes("application/json", copy body.bytes),
-  })
-}
+import ./helpers { check, get, hire, log_in, put, start }
 
 // 0 is 2027-01-01.
 fn on_day(offset: Int) -> Text { "{time.Date.from_day_number(20_819 + offset)}" }
-
-fn check(holds: Bool, what: Literal) {
-  if not holds { panic("{what}") }
-}
 
 // The recipe changes daily. One study of every recipe is linked for the last of them to 99 claims.
 // The other claim has 1,000 studies of two days each, end to end, so its evidence ends on day
@@ -98,16 +49,15 @@ fn enter_largest_design(legal: web.Client, brand: web.Client) {
 }
 
 fn main() {
-  var server = start()
+  var server = start("admin")
   admin = log_in("admin")
   enter_largest_design(hire(admin, "lee", "legal_reviewer"), hire(admin, "bo", "brand_manager"))
 
   // The records are really on the disk.
   _ = exec.stop(server, :kill, 0s)
-  server = start()
+  server = start("admin")
 
-  plan =
-    json.parse(admin.get_json<json.RawJson>("/designs/big/markets/us/plan?on=2027-01-01").text())
+  plan = json.parse(get(admin, "/designs/big/markets/us/plan?on=2027-01-01"))
   check(
     plan.at("filling").at("first_fill").text() == on_day(99),
     "filling starts with the last recipe",
