@@ -48,10 +48,32 @@ fn enter_largest_design(legal: web.Client, brand: web.Client) {
   put(brand, "/designs/big/markets/us", `{"ship_days":15,"shelf_days":80,"stock":` + stock + "}")
 }
 
+// The product has the most recipes, all in the past, and only its last one is to change.
+fn correct_longest_past(brand: web.Client) {
+  changes = List.filled_by(
+    100,
+    i => json.object().put("from", "{1900 + i}-01-01").put("recipe", "0").finish(),
+  )
+  product = `{"name":"Foam","recipes":[` + changes.join(",") + "]}"
+  put(brand, "/products/foam", product)
+
+  corrected = product.replace(`"0"}]`, `"1"}]`)
+  request = web.Request { method: "PUT", body: :bytes("application/json", corrected) }
+  check(
+    brand.send("/products/foam", request) is :response(refusal)
+      and refusal.status == 409
+      and refusal.body.contains("1999-01-01"),
+    "the refusal names the last change's day",
+  )
+  put(brand, "/products/foam?correct_past=true", corrected)
+}
+
 fn main() {
   var server = start("admin")
   admin = log_in("admin")
-  enter_largest_design(hire(admin, "lee", "legal_reviewer"), hire(admin, "bo", "brand_manager"))
+  brand = hire(admin, "bo", "brand_manager")
+  enter_largest_design(hire(admin, "lee", "legal_reviewer"), brand)
+  correct_longest_past(brand)
 
   // The records are really on the disk.
   _ = exec.stop(server, :kill, 0s)
