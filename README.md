@@ -112,13 +112,19 @@ claim, market and recipe, and that covers the recipe. All of it that's on record
   deadlines for every design in every market. `next` is null only at its end.
 
 **Proved for every route:** only a legal reviewer changes markets, claims, studies or links, only a
-brand manager changes recipes, products, designs or stock, and only the admin changes people.
+brand manager changes recipes, products, designs or stock, and only the admin changes people. A
+study that's added or changed gets the name of the reviewer who did that, and the time.
+
+**Proved of the function that saves a product:** unless it's told to correct the past, each day
+before today that had a recipe still has that one. It refuses a product just when such a day would
+get another or none, and the day that it finds is the first.
 
 **Where the proofs stop:** they trust the store, and say nothing of a request that gets no answer,
 as after a panic or at a limit. Deadlines are about boxes that keep to the lead times, so none warns
 that filled boxes of a retired recipe are waiting too long. Only `shipping` shows their last date,
 and it doesn't ask whether they had evidence while they waited. All of it takes a product's past
-recipes as they're listed now, so nothing is said of boxes whose recipe was taken off the list.
+recipes as they're listed now, so nothing is said of boxes whose recipe was taken off the list by
+`correct_past`, or by removing the product and adding it again.
 
 **Checked at every change:** a link's study covers its recipe, no record names one that doesn't
 exist, and nobody alters a claim's wording, a recipe, or a design's product and claims, even by
@@ -128,5 +134,7 @@ that this covers every id. Rule 7 in NOTES.md says what it can't see.
 **Only tested:** that the checks refuse what they should and let valid changes through, that a route
 reads the current records and saves what it was sent, that no deadline is repeated, that the pages of
 `/plans` and the other lists leave nothing out, the JSON, signing in and looking up a role, and that
-saved changes survive crashes. Plans and deadlines are also compared with a model that follows each
-day's boxes forward, both directly and through the server.
+saved changes survive crashes. So are reading `correct_past` and today's date for a product, the
+wording of its refusal, that an unchanged study keeps its reviewer, that older data opens, and all of
+replacing an admin, including crashes during that start. Plans and deadlines are also compared with a
+model that follows each day's boxes forward, both directly and through the server.
