@@ -1,17 +1,16 @@
 # Notes
 
 ## Open questions about the spec
-- **Should the passwords that a replaced admin chose for others stop working too?** They don't, since
-  the people whom that admin added stay. So the admin can still sign in as anyone who kept such a
-  password, or whom they made up, until the new admin removes that person.
+None.
 
 ## Rules that must always hold
 1. A design is usable only while every claim on it has valid evidence in that market.
 2. A study never supports a recipe that it doesn't cover.
-3. Projected used and stranded boxes add up exactly to the stock.
+3. Projected used and stranded boxes add up exactly, for the stock and for each order.
 4. If I keep to the last dates, no box is on a shelf after its evidence has run out.
 5. Every coming stop for lack of evidence has a study deadline that warns me of it.
-6. Only legal reviewers change the evidence, and only brand managers change designs and stock.
+6. Only legal reviewers change the evidence, and only brand managers change designs, stock and
+   orders.
 7. What was approved stays what it was: nobody can reword a claim, alter a recipe or take a claim
    off a printed design, even by removing it and adding it again. The rule is about ids. It can't
    tell if someone enters the same boxes under a new design, or removes their stock, and it knows
@@ -21,6 +20,9 @@
 9. A replaced admin can do nothing, and a start never leaves the service without an admin if it had
    one.
 10. A study names the reviewer who last changed it.
+11. If I order what a plan advises, none of those boxes is stranded, and no other box becomes
+    stranded.
+12. No box is used before it arrives, or on a day when filling isn't allowed.
 
 ## Other rules that a user would notice
 - One company uses a server.
@@ -50,6 +52,25 @@
 - A link outlasts an edit to its study, and keeps its own reviewer and time.
 - A recipe's `first_ship` can be the product's first day with it. It doesn't add `fill_days`.
 - Stock is projected from its `counted_on`, so `used` includes what has been filled since then.
+- An order is saved even if it strands boxes. It gets 409 if its design isn't in that market, or if
+  it would be the 201st there. A design can't leave a market while it has orders there, and saving
+  its stock again keeps them.
+- An order that arrives on or before `counted_on` is taken to be in that count, so plans ignore it.
+  It stays on record and counts toward the 200, and it's back in the plans if `counted_on` is moved
+  to before its day. Any other order is taken to arrive on its day, even once that has passed.
+- The first n days when filling is allowed, from `counted_on` on, call for `sales_per_week` × n / 7
+  boxes in all, rounded down. Each day takes its share from the boxes in hand: the counted ones
+  first, then orders by `arrives_on`, then by id. An order is in hand from the start of its day, and
+  may wait through a gap in evidence.
+- A day is short if it can't get its whole share. It takes what there is, and the rest is never made
+  up. A day whose share is no box isn't short.
+- `runs_out_on` is the first short day on or after `on`. The next order arrives on the first short
+  day that's after `counted_on` and at least `print_days` after `on`, so its `order_by` is never
+  before `on`. Its `most_boxes` is the largest order, up to a trillion, that adds no stranded box.
+- `?on=` doesn't change an order's `used` or `stranded`. A plan's `stock` is about the counted boxes
+  alone, and orders move no last date or deadline.
+- `/reorders` lists the designs and markets that have a next order, by `order_by`, then design, then
+  market. One that runs out too late for an order to help isn't listed.
 - A lapse that has already begun keeps its true dates, so its deadline may be long past.
 - A lapse has one deadline for its claim and recipe, even if the product leaves that recipe and goes
   back to it. It's only split by a day when no box of the recipe would be out.
@@ -58,12 +79,15 @@
   linked for. To withdraw a study, unlink it or bring its `valid_through` forward.
 - Repeating a link keeps its first reviewer and time. What someone entered stays when they leave.
 - A start that adds an admin removes all earlier ones, with their passwords and sessions, before any
-  request is served. The people whom they added stay. A start that adds no admin removes none.
+  request is served. The people whom they added stay, and the passwords that they chose for those
+  people keep working. A start that adds no admin removes none.
 - The admin has no role, so they can read the records but need another account to change them.
-- `/deadlines` is paged by position, so an edit between two pages may skip or repeat an item.
+- `/deadlines` and `/reorders` are paged by position, so an edit between two pages may skip or
+  repeat an item.
 - Ids are 1 to 64 of a-z, 0-9, - and _. Any other id in a path gets 404.
 - Dates are in the years 1900 to 2999, lead times are up to 3,650 days, stock and weekly sales are
-  up to a trillion boxes, and texts are up to 2,000 bytes. A study, a product and a design list up
-  to 100 recipes or claims, and a claim has up to 1,000 links in a market.
+  up to a trillion boxes, an order is 1 to a trillion, and texts are up to 2,000 bytes. A study, a
+  product and a design list up to 100 recipes or claims, and a claim has up to 1,000 links in a
+  market.
 - An answer that has to hold hundreds of thousands of deadlines at once gets 507. So may the plan of
   a design with 100,000 lapses, if its product lists the same recipe a hundred times.
