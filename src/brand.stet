@@ -9,6 +9,7 @@ import ./fields { Code, Day }
 import ./recipe_changes { is_filled_with, is_rewritten }
 import ./records { Entry, Page, Paging }
 import ./state { database, Design, Listing, Product, Recipe, State }
+import ./supply { Order }
 
 pub fn add_routes(edit router: http.Router<Text>) {
   router.read("GET /recipes", list_recipes)
@@ -38,6 +39,13 @@ pub fn add_routes(edit router: http.Router<Text>) {
   // allow(mass-assignment): the sender is meant to set every field.
   router.write("PUT /designs/:id/markets/:market", put_listing)
   router.write("DELETE /designs/:id/markets/:market", remove_listing)
+
+  router.read("GET /designs/:id/markets/:market/orders", list_orders)
+  router.read("GET /designs/:id/markets/:market/orders/:order", show_order)
+
+  // allow(mass-assignment): the sender is meant to set every field.
+  router.write("PUT /designs/:id/markets/:market/orders/:order", put_order)
+  router.write("DELETE /designs/:id/markets/:market/orders/:order", remove_order)
 }
 
 fn list_recipes(_: SignedIn<Text>, request: Request, paging: Paging) -> Page<Entry<Recipe>> {
@@ -189,4 +197,52 @@ fn put_listing(
 
 fn remove_listing(caller: SignedIn<Text>, request: Request, id: Code, market: Code) -> Response {
   write_as_brand(caller, request, (state, _) => records.remove(edit state.listings, (id, market)))
+}
+
+fn list_orders(
+  _: SignedIn<Text>,
+  request: Request,
+  id: Code,
+  market: Code,
+  paging: Paging,
+) -> Page<Entry<Order>> {
+  database.read(request, state => {
+    if not state.listings.has((id, market)) { fail error.not_found() }
+    rows = state.orders.all().under((id, market))
+    page = rows.page(paging.from, paging.limit, ((_, _, order), row) => Entry(order, row))
+    Page { items: page.items, next: page.next }
+  })
+}
+
+fn show_order(_: SignedIn<Text>, id: Code, market: Code, order: Code) -> Entry<Order> {
+  Entry(order, error.found(database.state().orders.get((id, market, order))))
+}
+
+fn put_order(
+  caller: SignedIn<Text>,
+  request: Request,
+  id: Code,
+  market: Code,
+  order: Code,
+  sent: Order,
+) -> Response {
+  write_as_brand(caller, request, (state, _) => {
+    status: u16 = if state.orders.has((id, market, order)) { 200 } else { 201 }
+    state.orders.put((id, market, order), sent)
+    http.json_of(status, Entry(order, sent))
+  })
+}
+
+fn remove_order(
+  caller: SignedIn<Text>,
+  request: Request,
+  id: Code,
+  market: Code,
+  order: Code,
+) -> Response {
+  write_as_brand(
+    caller,
+    request,
+    (state, _) => records.remove(edit state.orders, (id, market, order)),
+  )
 }

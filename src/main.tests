@@ -12,6 +12,7 @@ import ./model { Today, World, on_day }
 import ./recipe_changes { Changes }
 import ./samples
 import ./state { Claim, Design, Listing, Product }
+import ./stock { Stock }
 
 with scenarios
 
@@ -780,6 +781,129 @@ test "of two reviewers who change a study at the same time, it names the one who
   })
 }
 
+// Enters README.md's example, but with 5,000 boxes. Filling is allowed through 2027-09-22, which is
+// 206 days at 100 boxes a day.
+fn set_up_low_stock() -> (TestClient, TestClient) {
+  (lee, bo) = set_up_design()
+  add(lee, wash_link, "")
+  count_stock(bo, 5_000, "2027-03-01", 700)
+  (lee, bo)
+}
+
+fn sales(boxes: Int, counted_on: Str, sales_per_week: Int) -> Text {
+  counted = Stock { boxes, counted_on: samples.date(counted_on), sales_per_week }
+  json.encode(Listing { ship_days: 15, shelf_days: 80, stock: counted })
+}
+
+fn count_stock(bo: TestClient, boxes: Int, counted_on: Str, sales_per_week: Int) {
+  expect bo.put("/designs/big/markets/us", sales(boxes, counted_on, sales_per_week)).status() == 200
+}
+
+const us_orders = "/designs/big/markets/us/orders"
+
+fn order(boxes: Int, arrives_on: Str) -> Text {
+  json.object().put("boxes", boxes).put("arrives_on", arrives_on).finish()
+}
+
+test "orders are saved, shown, listed by id and removed" {
+  with_server(() => {
+    (lee, bo) = set_up_low_stock()
+    expect lee.get(us_orders).body == `{"items":[],"next":null}`
+    for id in ["c", "a", "b"] { add(bo, "{us_orders}/{id}", order(500, "2027-04-01")) }
+    changed = bo.put("{us_orders}/a", order(1_000_000_000_000, "2999-12-31"))
+    expect changed.status() == 200
+    expect changed.body == `{"id":"a","boxes":1000000000000,"arrives_on":"2999-12-31"}`
+
+    // This market's id begins with the other's.
+    add(lee, "/markets/us-west", `{"name":"West"}`)
+    add(bo, "/designs/big/markets/us-west", us_sales)
+    add(bo, "/designs/big/markets/us-west/orders/a", order(7, "2027-04-01"))
+
+    kill()
+    start([])
+    expect lee.get("{us_orders}/a").body == changed.body
+    expect lee.get("{us_orders}?limit=2").int_at("items.size") == 2
+    expect all_pages(lee, "{us_orders}?limit=2")
+      == ["a", "b", "c"].map(id => lee.get("{us_orders}/{id}").body)
+
+    expect lee.delete("{us_orders}/a").status() == 403
+    expect bo.delete("{us_orders}/a").status() == 204
+    expect bo.delete("{us_orders}/a").status() == 404
+    expect bo.get("{us_orders}/a").status() == 404
+    expect bo.get("/designs/big/markets/us-west/orders/a").int_at("boxes") == 7
+  })
+}
+
+test "an order needs a brand manager, some boxes, a date and a design that's in its market" {
+  with_server(() => {
+    (lee, bo) = set_up_low_stock()
+    good = order(500, "2027-04-01")
+    expect lee.put("{us_orders}/po-1", good).status() == 403
+    expect bo.put("{us_orders}/PO-1", good).status() == 404
+    for bad in [
+      order(0, "2027-04-01"),
+      order(1_000_000_000_001, "2027-04-01"),
+      order(500, "3000-01-01"),
+      `{"boxes":500}`,
+    ] {
+      expect bo.put("{us_orders}/po-1", bad).status() == 400
+    }
+
+    add(lee, "/markets/ca", `{"name":"Canada"}`)
+    for listing in ["big/markets/ca", "big/markets/de", "small/markets/us"] {
+      expect conflict(bo.put("/designs/{listing}/orders/po-1", good)).contains("isn't in")
+      expect bo.get("/designs/{listing}/orders").status() == 404
+    }
+  })
+}
+
+test "a design has at most 200 orders in a market, even if two are sent at the same time" {
+  with_server(() => {
+    (lee, bo) = set_up_low_stock()
+    body = order(500, "2027-04-01")
+    for id in 0..199 { add(bo, "{us_orders}/{id}", body) }
+    statuses = simulate(only: [], () => {
+      tasks.map_index(2, i => bo.put("{us_orders}/last-{i}", body).status())
+    })
+
+    expect statuses.sorted() == [201, 409]
+    expect conflict(bo.put("{us_orders}/extra", body)).contains("at most 200")
+    expect bo.put("{us_orders}/0", order(600, "2027-04-02")).status() == 200
+
+    add(lee, "/markets/ca", `{"name":"Canada"}`)
+    add(bo, "/designs/big/markets/ca", us_sales)
+    add(bo, "/designs/big/markets/ca/orders/extra", body)
+  })
+}
+
+test "an order outlasts a recount, and keeps its design in the market" {
+  with_server(() => {
+    (_, bo) = set_up_low_stock()
+    add(bo, "{us_orders}/po-1", order(15_600, "2027-04-20"))
+    count_stock(bo, 15_000, "2027-04-20", 700)
+    expect bo.get(us_orders).text_at("items.0.id") == "po-1"
+
+    expect conflict(bo.delete("/designs/big/markets/us")).contains("still has orders")
+    expect bo.delete("{us_orders}/po-1").status() == 204
+    expect bo.delete("/designs/big/markets/us").status() == 204
+  })
+}
+
+test "of an order and its design's removal from the market at the same time, only one is saved" {
+  with_server(() => {
+    (_, bo) = set_up_low_stock()
+    statuses = simulate(only: [], () => tasks.map_index(2, i => {
+      if i == 0 {
+        bo.put("{us_orders}/po-1", order(500, "2027-04-01")).status()
+      } else {
+        bo.delete("/designs/big/markets/us").status()
+      }
+    }))
+
+    expect statuses == [201, 409] or statuses == [409, 204]
+  })
+}
+
 // Enters the world's design as "big", in both of its markets. Returns a legal reviewer.
 fn enter(world: World) -> TestClient {
   (lee, bo) = (hire("lee", "legal_reviewer"), hire("bo", "brand_manager"))
@@ -926,6 +1050,10 @@ fn set_up_team(name: Str) -> Customer {
   expect lee.delete(spare_link).status() == 204
   expect bo.delete("/designs/{name}/markets/{name}").status() == 204
   add(bo, "/designs/{name}/markets/{name}", us_sales)
+
+  orders = "/designs/{name}/markets/{name}/orders"
+  for id in ["{name}", "{name}-spare"] { add(bo, "{orders}/{id}", order(500, "2027-04-01")) }
+  expect bo.delete("{orders}/{name}-spare").status() == 204
 
   evidence_routes = "PUT DELETE /markets/* /claims/* /studies/*"
   brand_routes = "PUT DELETE /recipes/* /products/* /designs/*"

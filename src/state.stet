@@ -6,6 +6,7 @@ import ./evidence { Study }
 import ./fields { Code, Codes, Days, Words }
 import ./recipe_changes { Changes }
 import ./stock { Stock }
+import ./supply { Order }
 
 // The admin, who adds people, is a member with this role in server/members, and isn't a Person.
 pub const admin_role = 1
@@ -92,6 +93,9 @@ pub ListingIndexes is store.Indexes<ListingKey, Listing> {
   }
 }
 
+// The design, the market and the order's own id.
+pub type OrderKey = (Code, Code, Code)
+
 pub type State {
   pub people: store.Table<Text, Person> = store.Table(),
   pub markets: store.Table<Code, Market> = store.Table(),
@@ -102,6 +106,7 @@ pub type State {
   pub products: store.Table<Code, Product, store.InMemory, ProductIndexes> = store.Table(),
   pub designs: store.Table<Code, Design, store.InMemory, DesignIndexes> = store.Table(),
   pub listings: store.Table<ListingKey, Listing, store.InMemory, ListingIndexes> = store.Table(),
+  pub orders: store.Table<OrderKey, Order> = store.Table(),
 
   // These keep what was last removed under each id, so that the id can't come back as something
   // else. No route shows them.
@@ -131,6 +136,7 @@ pub State is saved_state.Stored {
       products,
       designs,
       listings,
+      orders,
       removed_claims,
       removed_recipes,
       removed_designs,
@@ -163,6 +169,7 @@ pub State is saved_state.Stored {
       and products.all_changes(before.products, (_, _, _) => is_brand)
       and designs.all_changes(before.designs, (_, _, _) => is_brand)
       and listings.all_changes(before.listings, (_, _, _) => is_brand)
+      and orders.all_changes(before.orders, (_, _, _) => is_brand)
       and removed_recipes.all_changes(before.removed_recipes, (_, _, _) => is_brand)
       and removed_designs.all_changes(before.removed_designs, (_, _, _) => is_brand)
     kept_by_brand = tx.keeps_rule("only brand managers change designs and stock", by_brand)
@@ -172,6 +179,7 @@ pub State is saved_state.Stored {
     guard_approved(before, after, edit tx)
     guard_references(before, after, edit tx)
     guard_links(before, after, edit tx)
+    guard_orders(before, after, edit tx)
     guard_removals(before, after, edit tx)
   }
 }
@@ -350,6 +358,26 @@ fn guard_links(before: State, after: State, edit tx: Tx) {
   )
 }
 
+fn guard_orders(before: State, after: State, edit tx: Tx) {
+  tx.guard_rule(
+    "an order's design is in its market",
+    after.orders.all_changes(
+      before.orders,
+      ((design, market, _), _, now) => now is none or after.listings.has((design, market)),
+    ),
+    message: "The design isn't in that market.",
+  )
+
+  tx.guard_rule(
+    "a design has at most 200 orders in a market",
+    after.orders.all_changes(
+      before.orders,
+      ((design, market, _), _, _) => after.orders.count_under((design, market)) <= 200,
+    ),
+    message: "A design can have at most 200 orders in one market.",
+  )
+}
+
 fn guard_removals(before: State, after: State, edit tx: Tx) {
   tx.guard_rule(
     "a market that's in use stays",
@@ -394,5 +422,14 @@ fn guard_removals(before: State, after: State, edit tx: Tx) {
       now is not none or after.listings.count_under(id) == 0
     }),
     message: "The design is still listed in a market.",
+  )
+
+  tx.guard_rule(
+    "a listing that has orders stays",
+    after.listings.all_changes(
+      before.listings,
+      (key, _, now) => now is not none or after.orders.count_under(key) == 0,
+    ),
+    message: "The design still has orders in this market.",
   )
 }

@@ -20,6 +20,11 @@ fn big_box() -> Design {
   Design { name: "Big box", product: "suds", claims: ["gentle"], print_days: 20, fill_days: 5 }
 }
 
+fn listing() -> Listing {
+  counted = Stock { boxes: 9, counted_on: samples.date("2027-03-01"), sales_per_week: 7 }
+  Listing { ship_days: 15, shelf_days: 80, stock: counted }
+}
+
 fn company() -> State {
   var state = State {}
   state.people.put("lee", Person { name: "lee", role: :legal_reviewer })
@@ -30,6 +35,9 @@ fn company() -> State {
   state.studies.put("wash", wash_trial())
   state.products.put("suds", suds())
   state.designs.put("big", big_box())
+  state.markets.put("de", Market { name: "Germany" })
+  state.designs.put("tub", big_box())
+  state.listings.put(("tub", "de"), listing())
   state.removed_claims.put("gone", gentle())
   state.removed_recipes.put("gone", Recipe { formula: "B" })
   state.removed_designs.put("gone", big_box())
@@ -83,17 +91,24 @@ test "a study that's added or changed has its reviewer's name and the time" {
   }
 }
 
-type Packaging = recipes | products | designs | listings | removed_recipes | removed_designs
+type Packaging =
+  | recipes
+  | products
+  | designs
+  | listings
+  | orders
+  | removed_recipes
+  | removed_designs
 
 test "only brand managers change designs and stock" {
   (who, kind) = (each("lee", "bo", ""), each(Packaging.all))
-  counted = Stock { boxes: 9, counted_on: samples.date("2027-03-01"), sales_per_week: 7 }
-  listing = Listing { ship_days: 15, shelf_days: 80, stock: counted }
+  order = Order { boxes: 9, arrives_on: samples.date("2027-04-01") }
   was_allowed = is_allowed(who, state => match kind {
     :recipes => state.recipes.put("new", Recipe { formula: "B" })
     :products => state.products.put("foam", suds())
     :designs => state.designs.put("small", big_box())
-    :listings => state.listings.put(("big", "us"), listing)
+    :listings => state.listings.put(("big", "us"), listing())
+    :orders => state.orders.put(("tub", "de", "po-1"), order)
     :removed_recipes => state.removed_recipes.put("new", Recipe { formula: "B" })
     :removed_designs => state.removed_designs.put("small", big_box())
   })
