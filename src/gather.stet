@@ -11,6 +11,7 @@ import ./recipe_changes { horizon, is_in_force }
 import ./schedule { Lead, Package }
 import ./state { Listing, ListingKey, State }
 import ./stops { Case, PrintedClaim }
+import ./supply { Order }
 
 // A reviewer has linked this study for just this claim, market and recipe. The study covers that
 // recipe, and is valid on just these days.
@@ -112,12 +113,17 @@ fn package(state: State, design_id: Code, market: Code, listing: Listing) -> Pac
   Package { case: Case { claims, market }, changes: product.recipes, lead }
 }
 
+// Returns each of the listing's orders, with its id.
+fn orders_for(state: State, key: ListingKey) -> List<(Code, Order)> {
+  state.orders.all().under(key).to_list().map((((_, _, id), order)) => (id, order))
+}
+
 pub fn plan_for(state: State, key: ListingKey, listing: Listing, on: Day) -> Plan {
   claim offer_for(state, key, listing) is some(offer)
     and promises.is_right_plan(state, offer, result, on)
 
   box = package(state, key.0, key.1, listing)
-  found = plan.make(box, listing.stock, on)
+  found = plan.make(box, listing.stock, orders_for(state, key), on)
   proof if offer_for(state, key, listing) is some(offer) {
     same_evidence(state, offer, box)
     same_days(state, offer, box)

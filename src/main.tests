@@ -438,7 +438,7 @@ test "a plan has the last dates, the stranded boxes and the deadline for a study
       `"stock":{"boxes":50000,"used":20600,"stranded":29400},`,
       `"deadlines":[{"claim":"twice","recipe":"old","needed_from":"2028-01-01",`,
       `"needed_through":null,"filling_stops_on":"2027-09-23","due_on":"2027-09-03",`,
-      `"start_by":"2027-07-05","is_late":false}]}`,
+      `"start_by":"2027-07-05","is_late":false}],"orders":[]}`,
     ]
 
     expect bo.get(us_plan).body == expected.join("")
@@ -882,6 +882,7 @@ test "an order outlasts a recount, and keeps its design in the market" {
     add(bo, "{us_orders}/po-1", order(15_600, "2027-04-20"))
     count_stock(bo, 15_000, "2027-04-20", 700)
     expect bo.get(us_orders).text_at("items.0.id") == "po-1"
+    expect bo.get(us_plan).json_at("orders") == "[]"
 
     expect conflict(bo.delete("/designs/big/markets/us")).contains("still has orders")
     expect bo.delete("{us_orders}/po-1").status() == 204
@@ -901,6 +902,48 @@ test "of an order and its design's removal from the market at the same time, onl
     }))
 
     expect statuses == [201, 409] or statuses == [409, 204]
+  })
+}
+
+// Returns each order's id, with its used and stranded boxes.
+fn order_uses(plan: Reply) -> List<Text> {
+  List.filled_by(plan.int_at("orders.size"), at => {
+    (used, stranded) = (plan.int_at("orders.{at}.used"), plan.int_at("orders.{at}.stranded"))
+    "{plan.text_at("orders.{at}.id")} {used} {stranded}"
+  })
+}
+
+test "an order is used once the stock is gone, and what's too much or too late is stranded" {
+  with_server(() => {
+    (_, bo) = set_up_low_stock()
+    add(bo, "{us_orders}/po-1", order(15_600, "2027-04-20"))
+    expect bo.get(us_plan).json_at("orders")
+      == `[{"id":"po-1","arrives_on":"2027-04-20","boxes":15600,"used":15600,"stranded":0}]`
+    expect bo.get(us_plan).json_at("stock") == `{"boxes":5000,"used":5000,"stranded":0}`
+
+    expect bo.put("{us_orders}/po-1", order(15_601, "2027-04-20")).status() == 200
+    expect order_uses(bo.get(us_plan)) == ["po-1 15600 1"]
+
+    expect bo.put("{us_orders}/po-1", order(15_600, "2027-04-30")).status() == 200
+    expect order_uses(bo.get(us_plan)) == ["po-1 14600 1000"]
+    expect order_uses(bo.get("{us_plan}?on=2028-01-01")) == ["po-1 14600 1000"]
+  })
+}
+
+test "orders are used by their day and then their id, and follow the evidence" {
+  with_server(() => {
+    (lee, bo) = set_up_low_stock()
+    for id in ["c", "b"] { add(bo, "{us_orders}/{id}", order(10_000, "2027-04-01")) }
+    add(bo, "{us_orders}/a", order(500, "2027-09-23"))
+    expect order_uses(bo.get(us_plan)) == ["b 10000 0", "c 5600 4400", "a 0 500"]
+
+    expect lee.put("/studies/wash", wash_trial.replace("12-31", "10-31")).status() == 200
+    shortened = bo.get(us_plan)
+    expect order_uses(shortened) == ["b 9500 500", "c 0 10000", "a 0 500"]
+
+    kill()
+    start([])
+    expect bo.get(us_plan).body == shortened.body
   })
 }
 
@@ -933,6 +976,12 @@ fn enter(world: World) -> TestClient {
       shelf_days,
       stock: world.stock(),
     }))
+  }
+
+  for (market, orders) in [("us", world.placed()), ("ca", world.abroad().placed())] {
+    for (id, sent) in orders {
+      add(bo, "/designs/big/markets/{market}/orders/{id}", json.encode(sent))
+    }
   }
 
   for id, link in world.links {

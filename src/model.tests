@@ -1,12 +1,15 @@
 // A slow model of a plan for the market "us". It follows each day's boxes forward to the shelf,
 // where the code works backward from the lapses. Days count from 2027-01-01.
+import format { Flat }
 import time { Date }
 import ./deadlines { Deadline }
 import ./evidence { Study }
+import ./fields { Code }
 import ./plan { FillWindow, Plan, ShipWindow }
 import ./recipe_changes { Change, Changes }
 import ./samples { date }
 import ./stock { Projection, Stock }
+import ./supply { Order, OrderUse, Outlook }
 
 // By this day every study has run out, and only the last recipe is still on a shelf.
 pub const last_day = 70
@@ -35,6 +38,11 @@ pub data Linked {
 // Each later recipe comes some days after the one before. It may be the same, or an earlier one.
 pub type LaterRecipes = List<(Wait, Recipe)> where it.size <= 4
 
+pub type FewBoxes = Int where 1 <= it <= 40
+
+// Each order has its day and its boxes. The later it's listed, the lower its id.
+pub type Orders = List<(Offset, FewBoxes)> where it.size <= 5
+
 pub data World {
   links: List<Linked>,
   says_gentle: Bool,
@@ -44,6 +52,7 @@ pub data World {
   counted_on: Offset,
   boxes: u8,
   sales_per_week: Offset,
+  orders: Orders,
 }
 
 pub fn on_day(offset: Int) -> Date { date("2027-01-01").plus_days(offset) else panic("it's near") }
@@ -61,9 +70,10 @@ pub fn Linked.study(self) -> Study {
   }
 }
 
-// Swaps the two markets, so that its plan is this world's for "ca".
+// Swaps the two markets, so that its plan is this world's for "ca", which has one order fewer.
 pub fn World.abroad(self) -> World {
-  World { ..self, links: @links.map(link => Linked { ..link, is_abroad: not link.is_abroad }) }
+  links = @links.map(link => Linked { ..link, is_abroad: not link.is_abroad })
+  World { ..self, links, orders: copy @orders[min(1, @orders.size)..] }
 }
 
 pub fn World.wordings(self) -> List<Wording> {
@@ -87,6 +97,15 @@ pub fn World.changes(self) -> Changes {
 
 pub fn World.stock(self) -> Stock {
   Stock { boxes: @boxes, counted_on: on_day(@counted_on), sales_per_week: @sales_per_week }
+}
+
+fn order_id(at: Int) -> Code { "po-{9 - at}" }
+
+pub fn World.placed(self) -> List<(Code, Order)> {
+  List.filled_by(@orders.size, at => {
+    (day, boxes) = @orders[at]
+    (order_id(at), Order { boxes, arrives_on: on_day(day) })
+  })
 }
 
 pub fn World.recipe(self, day: Int) -> Recipe? { @history().last_where(it => it.0 <= day)?.1 }
@@ -142,6 +161,44 @@ fn World.projection(self) -> Projection {
   }
 
   Projection { boxes: @boxes, used, stranded: left }
+}
+
+// The counted boxes, or an order's.
+data Pile { id: Text, day: Int, boxes: Int, left: Int }
+
+// Takes in each day's orders, and then fills that day's boxes one by one, each from the first pile
+// that has any. Returns the piles that were taken in.
+fn World.hand_out(self, may_fill: fn(Int) -> Bool) -> List<Pile> {
+  var piles: List<Pile> = [Pile { id: "", day: @counted_on, boxes: @boxes, left: @boxes }]
+  var sevenths = 0
+  for day in @counted_on..=last_day {
+    for at, (arrival, boxes) in reverse @orders {
+      if arrival == day and day != @counted_on {
+        piles.push(Pile { id: order_id(at), day, boxes, left: boxes })
+      }
+    }
+
+    if may_fill(day) { sevenths += @sales_per_week }
+    while sevenths >= 7 {
+      sevenths -= 7
+      if piles.find_where(pile => pile.left > 0) is some(at) { piles[at].left -= 1 }
+    }
+  }
+
+  piles
+}
+
+pub fn World.outlook(self, may_fill: fn(Int) -> Bool) -> Outlook {
+  piles = @hand_out(may_fill)
+  orders = piles[1..].map(pile => OrderUse {
+    id: pile.id,
+    arrives_on: on_day(pile.day),
+    boxes: pile.boxes,
+    used: pile.boxes - pile.left,
+    stranded: pile.left,
+  })
+
+  Outlook { orders }
 }
 
 // Looks ahead from today for a good day, or else back, and returns both ends of its run.
@@ -223,5 +280,6 @@ pub fn World.plan(self, today: Int) -> Plan {
     shipping: @shipping(today),
     stock: @projection(),
     deadlines: @deadlines(today),
+    outlook: Flat(@outlook(day => @may_fill(day))),
   }
 }

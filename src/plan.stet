@@ -1,4 +1,5 @@
 // All that the service says about one design in one market, as seen on one day.
+import format { Flat }
 import json { Json }
 import time { Date, DayNumber }
 import ./deadlines { Deadline }
@@ -9,6 +10,7 @@ import ./schedule { Package, can_fill, can_ship }
 import ./spans { Span, are_apart, is_in_any, is_nearest_run }
 import ./stock { Projection, Stock, filling_days }
 import ./stops { Case, has_evidence }
+import ./supply { Order, Outlook }
 
 // An unbroken run of days on which boxes may be filled, and the last day to order boxes for it.
 pub data FillWindow is Json { last_print: Date, first_fill: Date, last_fill: Date }
@@ -24,6 +26,7 @@ pub data Plan {
   shipping: List<ShipWindow>,
   stock: Projection,
   deadlines: List<Deadline>,
+  outlook: Flat<Outlook>,
 }
 
 pub Plan is Json { writes_null = true }
@@ -134,7 +137,7 @@ fn is_usable(case: Case, recipe: Code, day: Int) -> Bool {
   })
 }
 
-pub fn make(package: Package, counted: Stock, on: Day) -> Plan {
+pub fn make(package: Package, counted: Stock, orders: [(Code, Order)], on: Day) -> Plan {
   claim result.on == on
   claim result.can_fill == can_fill(package, on.day_number())
   claim if result.filling is some(window) {
@@ -188,5 +191,6 @@ pub fn make(package: Package, counted: Stock, on: Day) -> Plan {
     shipping: ship_windows(package, today),
     stock: stock.project(counted, windows),
     deadlines: deadlines.outstanding(package, today),
+    outlook: Flat(supply.outlook(counted, windows, orders)),
   }
 }

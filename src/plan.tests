@@ -9,7 +9,7 @@ fn plan_with_a_gap(on: Str) -> Plan {
   ]
 
   counted = Stock { boxes: 2_000, counted_on: date("2027-03-01"), sales_per_week: 70 }
-  make(package([change("2027-01-01", "old")], supports), counted, date(on))
+  make(package([change("2027-01-01", "old")], supports), counted, [], date(on))
 }
 
 test "the last dates are those before a gap, and stock may wait through it" {
@@ -47,7 +47,7 @@ test "the longest lead times work at both ends of the calendar" {
   supports = [backing("twice", "old", "1900-01-02", "2999-12-31")]
   box = Package { ..package([change("1900-01-01", "old")], supports), lead }
   counted = Stock { boxes: 1, counted_on: date("2999-12-31"), sales_per_week: 7 }
-  found = make(box, counted, date("1900-01-01"))
+  found = make(box, counted, [], date("1900-01-01"))
   expect found.deadlines.map(it => it.needed_from) == [date("1900-01-01"), date("3000-01-01")]
   expect found.stock.stranded == 1
 }
@@ -74,7 +74,7 @@ fn real_plan(world: World, today: Int) -> Plan {
     lead: schedule.Lead { print_days, fill_days, ship_days, shelf_days },
   }
 
-  make(box, world.stock(), on_day(today))
+  make(box, world.stock(), world.placed(), on_day(today))
 }
 
 test "a plan agrees with following every box forward" (world: World, today: Today) {

@@ -12,6 +12,9 @@ const old_data = embed "old_data/"
 const deadline = `"claim":"twice","recipe":"powder-1","needed_from":"2027-02-01","needed_through":null,"filling_stops_on":"2026-10-24","due_on":"2026-10-04","start_by":"2026-08-05","is_late":true`
 const plan = `"on":"2027-01-07","recipe":"powder-1","is_usable":true,"can_fill":false,"filling":{"last_print":"2026-10-03","first_fill":"2026-01-01","last_fill":"2026-10-23"},"shipping":[{"recipe":"powder-1","first_ship":"2026-01-01","last_ship":"2026-10-28"}],"stock":{"boxes":50000,"used":0,"stranded":50000}`
 
+// What a plan has gained since.
+const no_orders = `"orders":[]`
+
 fn page_of(fields: Str) -> Text {
   `{"items":[{"design":"big","market":"us",` + fields + `}],"next":null}`
 }
@@ -19,8 +22,9 @@ fn page_of(fields: Str) -> Text {
 fn check_records() {
   lee = log_in("lee")
   check(
-    get(lee, "/plans?on=2027-01-07") == page_of(plan + `,"deadlines":[{` + deadline + "}]"),
-    "the plans are the same",
+    get(lee, "/plans?on=2027-01-07")
+      == page_of(plan + `,"deadlines":[{` + deadline + "}]," + no_orders),
+    "the plans are the same, with no orders",
   )
   check(get(lee, "/deadlines?on=2027-01-07") == page_of(deadline), "the deadlines are the same")
 
