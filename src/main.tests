@@ -438,7 +438,7 @@ test "a plan has the last dates, the stranded boxes and the deadline for a study
       `"stock":{"boxes":50000,"used":20600,"stranded":29400},`,
       `"deadlines":[{"claim":"twice","recipe":"old","needed_from":"2028-01-01",`,
       `"needed_through":null,"filling_stops_on":"2027-09-23","due_on":"2027-09-03",`,
-      `"start_by":"2027-07-05","is_late":false}],"orders":[]}`,
+      `"start_by":"2027-07-05","is_late":false}],"orders":[],"runs_out_on":null,"next_order":null}`,
     ]
 
     expect bo.get(us_plan).body == expected.join("")
@@ -883,6 +883,7 @@ test "an order outlasts a recount, and keeps its design in the market" {
     count_stock(bo, 15_000, "2027-04-20", 700)
     expect bo.get(us_orders).text_at("items.0.id") == "po-1"
     expect bo.get(us_plan).json_at("orders") == "[]"
+    expect advice(bo, "2027-03-01") == "2027-09-17 (2027-08-28, 2027-09-17, 600)"
 
     expect conflict(bo.delete("/designs/big/markets/us")).contains("still has orders")
     expect bo.delete("{us_orders}/po-1").status() == 204
@@ -920,12 +921,14 @@ test "an order is used once the stock is gone, and what's too much or too late i
     expect bo.get(us_plan).json_at("orders")
       == `[{"id":"po-1","arrives_on":"2027-04-20","boxes":15600,"used":15600,"stranded":0}]`
     expect bo.get(us_plan).json_at("stock") == `{"boxes":5000,"used":5000,"stranded":0}`
+    expect advice(bo, "2027-03-01") == "null null"
 
     expect bo.put("{us_orders}/po-1", order(15_601, "2027-04-20")).status() == 200
     expect order_uses(bo.get(us_plan)) == ["po-1 15600 1"]
 
     expect bo.put("{us_orders}/po-1", order(15_600, "2027-04-30")).status() == 200
     expect order_uses(bo.get(us_plan)) == ["po-1 14600 1000"]
+    expect advice(bo, "2027-03-01") == "2027-04-20 (2027-03-31, 2027-04-20, 1000)"
     expect order_uses(bo.get("{us_plan}?on=2028-01-01")) == ["po-1 14600 1000"]
   })
 }
@@ -944,6 +947,57 @@ test "orders are used by their day and then their id, and follow the evidence" {
     kill()
     start([])
     expect bo.get(us_plan).body == shortened.body
+  })
+}
+
+// Returns the plan's `runs_out_on`, and its `next_order` as (order_by, arrives_on, most_boxes).
+fn advice(client: TestClient, on: Str) -> Text {
+  plan = client.get("{us_plan}?on={on}")
+  runs_out_on = plan.json_at("runs_out_on").replace(`"`, "")
+  if plan.json_at("next_order") == "null" { return "{runs_out_on} null" }
+  dates = ["order_by", "arrives_on"].map(field => plan.text_at("next_order.{field}"))
+  "{runs_out_on} ({dates.join(", ")}, {plan.int_at("next_order.most_boxes")})"
+}
+
+test "a plan says when the boxes run out, and what can still be ordered in time" {
+  with_server(() => {
+    (_, bo) = set_up_low_stock()
+    expect bo.get(us_plan).json_at("orders") == "[]"
+    expect advice(bo, "2027-03-01") == "2027-04-20 (2027-03-31, 2027-04-20, 15600)"
+    expect advice(bo, "2027-04-10") == "2027-04-20 (2027-04-10, 2027-04-30, 14600)"
+    expect advice(bo, "2027-09-02") == "2027-09-02 (2027-09-02, 2027-09-22, 100)"
+    expect advice(bo, "2027-09-03") == "2027-09-03 null"
+    expect advice(bo, "2027-09-23") == "null null"
+  })
+}
+
+test "ordered boxes may wait through a gap in the evidence" {
+  with_server(() => {
+    (lee, bo) = set_up_low_stock()
+    add(lee, "/studies/next", wash_trial.replace("2026-01", "2028-03").replace("2027", "2028"))
+    add(lee, "/claims/twice/links/us/old/next", "")
+    expect advice(bo, "2027-03-01") == "2027-04-20 (2027-03-31, 2027-04-20, 36200)"
+    expect advice(bo, "2027-09-03") == "2027-09-03 (2028-02-10, 2028-03-01, 20600)"
+
+    add(bo, "{us_orders}/po-1", order(500, "2027-09-23"))
+    expect order_uses(bo.get(us_plan)) == ["po-1 500 0"]
+    expect advice(bo, "2027-03-01") == "2027-04-20 (2027-03-31, 2027-04-20, 35700)"
+  })
+}
+
+test "the advice holds for slow sales, no sales, no stock and centuries of the fastest sales" {
+  with_server(() => {
+    (lee, bo) = set_up_low_stock()
+    count_stock(bo, 3, "2027-03-01", 10)
+    expect advice(bo, "2027-03-01") == "2027-03-03 (2027-03-01, 2027-03-21, 266)"
+    count_stock(bo, 0, "2027-03-01", 0)
+    expect advice(bo, "2027-03-01") == "null null"
+    count_stock(bo, 0, "2027-03-01", 700)
+    expect advice(bo, "2027-01-07") == "2027-03-01 (2027-02-10, 2027-03-02, 20500)"
+
+    count_stock(bo, 5_000, "2027-03-01", 1_000_000_000_000)
+    expect lee.put("/studies/wash", wash_trial.replace("2027", "2999")).status() == 200
+    expect advice(bo, "2027-03-01") == "2027-03-01 (2027-03-01, 2027-03-21, 1000000000000)"
   })
 }
 

@@ -9,7 +9,7 @@ import ./plan { FillWindow, Plan, ShipWindow }
 import ./recipe_changes { Change, Changes }
 import ./samples { date }
 import ./stock { Projection, Stock }
-import ./supply { Order, OrderUse, Outlook }
+import ./supply { NextOrder, Order, OrderUse, Outlook }
 
 // By this day every study has run out, and only the last recipe is still on a shelf.
 pub const last_day = 70
@@ -166,12 +166,17 @@ fn World.projection(self) -> Projection {
 // The counted boxes, or an order's.
 data Pile { id: Text, day: Int, boxes: Int, left: Int }
 
+data Ending { piles: List<Pile>, short_days: List<Int> }
+
+fn Ending.stranded(self) -> Int { @piles.sum(pile => pile.left) }
+
 // Takes in each day's orders, and then fills that day's boxes one by one, each from the first pile
-// that has any. Returns the piles that were taken in.
-fn World.hand_out(self, may_fill: fn(Int) -> Bool) -> List<Pile> {
+// that has any. `extra` is one more order to try.
+fn World.hand_out(self, may_fill: fn(Int) -> Bool, extra: Pile? = none) -> Ending {
   var piles: List<Pile> = [Pile { id: "", day: @counted_on, boxes: @boxes, left: @boxes }]
-  var sevenths = 0
+  var sevenths = 0, short_days = List<Int>()
   for day in @counted_on..=last_day {
+    if extra is some(pile) and pile.day == day { piles.push(pile) }
     for at, (arrival, boxes) in reverse @orders {
       if arrival == day and day != @counted_on {
         piles.push(Pile { id: order_id(at), day, boxes, left: boxes })
@@ -181,16 +186,31 @@ fn World.hand_out(self, may_fill: fn(Int) -> Bool) -> List<Pile> {
     if may_fill(day) { sevenths += @sales_per_week }
     while sevenths >= 7 {
       sevenths -= 7
-      if piles.find_where(pile => pile.left > 0) is some(at) { piles[at].left -= 1 }
+      if piles.find_where(pile => pile.left > 0) is some(at) {
+        piles[at].left -= 1
+      } else {
+        short_days.push(day)
+      }
     }
   }
 
-  piles
+  Ending { piles, short_days }
 }
 
-pub fn World.outlook(self, may_fill: fn(Int) -> Bool) -> Outlook {
-  piles = @hand_out(may_fill)
-  orders = piles[1..].map(pile => OrderUse {
+// Tries larger and larger orders, until one adds to the stranded boxes.
+fn World.most_boxes(self, may_fill: fn(Int) -> Bool, day: Int) -> Int {
+  stranded = @hand_out(may_fill).stranded()
+  var boxes = 1
+  while @hand_out(may_fill, Pile { id: "", day, boxes, left: boxes }).stranded() <= stranded {
+    boxes += 1
+  }
+
+  boxes - 1
+}
+
+pub fn World.outlook(self, may_fill: fn(Int) -> Bool, today: Int) -> Outlook {
+  ending = @hand_out(may_fill)
+  orders = ending.piles[1..].map(pile => OrderUse {
     id: pile.id,
     arrives_on: on_day(pile.day),
     boxes: pile.boxes,
@@ -198,7 +218,16 @@ pub fn World.outlook(self, may_fill: fn(Int) -> Bool) -> Outlook {
     stranded: pile.left,
   })
 
-  Outlook { orders }
+  arrival = ending.short_days.first_where(day => day > @counted_on and day - today >= @lead.0)
+  Outlook {
+    orders,
+    runs_out_on: ending.short_days.first_where(day => day >= today).map(day => on_day(day)),
+    next_order: arrival.map(day => NextOrder {
+      order_by: on_day(day - @lead.0),
+      arrives_on: on_day(day),
+      most_boxes: @most_boxes(may_fill, day),
+    }),
+  }
 }
 
 // Looks ahead from today for a good day, or else back, and returns both ends of its run.
@@ -280,6 +309,6 @@ pub fn World.plan(self, today: Int) -> Plan {
     shipping: @shipping(today),
     stock: @projection(),
     deadlines: @deadlines(today),
-    outlook: Flat(@outlook(day => @may_fill(day))),
+    outlook: Flat(@outlook(day => @may_fill(day), today)),
   }
 }

@@ -191,6 +191,6 @@ pub fn make(package: Package, counted: Stock, orders: [(Code, Order)], on: Day) 
     shipping: ship_windows(package, today),
     stock: stock.project(counted, windows),
     deadlines: deadlines.outstanding(package, today),
-    outlook: Flat(supply.outlook(counted, windows, orders)),
+    outlook: Flat(supply.outlook(counted, windows, orders, package.lead.print_days, on)),
   }
 }

@@ -2,12 +2,15 @@
 // from 0, in the order of their days. The stock and each order then meet one run of those calls, so
 // nothing has to go through the days one by one.
 import json { Json }
-import ./fields { Code, Day }
+import time { Date }
+import ./fields { Code, Day, Days }
 import ./recipe_changes { horizon }
 import ./spans { Span }
 import ./stock { Boxes, Stock }
 
-pub type OrderSize = Int where 1 <= it <= 1_000_000_000_000
+pub const largest_order = 1_000_000_000_000
+
+pub type OrderSize = Int where 1 <= it <= largest_order
 
 // Printed boxes that are in hand from the start of `arrives_on`.
 pub data Order is Json { boxes: OrderSize, arrives_on: Day }
@@ -20,7 +23,10 @@ pub data OrderUse is Json {
   stranded: Boxes,
 }
 
-pub data Outlook { orders: List<OrderUse> }
+// `most_boxes` is the largest order that could arrive on that day without stranding any more boxes.
+pub data NextOrder is Json { order_by: Date, arrives_on: Date, most_boxes: OrderSize }
+
+pub data Outlook { orders: List<OrderUse>, runs_out_on: Date?, next_order: NextOrder? }
 
 pub Outlook is Json { writes_null = true }
 
@@ -56,8 +62,51 @@ fn line_up(stock: Stock, windows: [Span], coming: [(Code, Order)]) -> List<Run> 
   runs
 }
 
+// Returns how many of the calls before `day` get no box.
+fn missed_before(stock: Stock, windows: [Span], runs: [Run], day: Int) -> Int {
+  calls = calls_before(stock, windows, day)
+  calls - runs.sum(run => run.used_by(calls))
+}
+
+// Returns the first day from `from` on that misses a call. It halves the days that are left, since
+// they may be centuries.
+fn first_short_day(stock: Stock, windows: [Span], runs: [Run], from: Int) -> Int? {
+  missed = missed_before(stock, windows, runs, from)
+  var first = from, end = horizon + 1
+  if missed_before(stock, windows, runs, end) == missed { return none }
+  while first + 1 < end {
+    middle = first + (end - first) / 2
+    if missed_before(stock, windows, runs, middle) == missed {
+      first = middle
+    } else {
+      end = middle
+    }
+  }
+
+  first
+}
+
+// Each call that's missed from an order's day on has room for one more box, whether that comes from
+// the order itself or from a later one that it holds back.
+fn next_order(stock: Stock, windows: [Span], runs: [Run], print_days: Days, on: Day) -> NextOrder? {
+  earliest = max(on.day_number() + print_days, stock.counted_on.day_number() + 1)
+  day = try first_short_day(stock, windows, runs, earliest)
+  room = missed_before(stock, windows, runs, horizon + 1) - missed_before(stock, windows, runs, day)
+  NextOrder {
+    order_by: Date.from_day_number(day - print_days),
+    arrives_on: Date.from_day_number(day),
+    most_boxes: min(room, largest_order),
+  }
+}
+
 // `windows` has the days on which boxes may be filled, and `orders` has each order with its id.
-pub fn outlook(stock: Stock, windows: [Span], orders: [(Code, Order)]) -> Outlook {
+pub fn outlook(
+  stock: Stock,
+  windows: [Span],
+  orders: [(Code, Order)],
+  print_days: Days,
+  on: Day,
+) -> Outlook {
   coming = in_order_of_use(stock, orders)
   runs = line_up(stock, windows, coming)
   all_calls = calls_before(stock, windows, horizon + 1)
@@ -73,5 +122,10 @@ pub fn outlook(stock: Stock, windows: [Span], orders: [(Code, Order)]) -> Outloo
     }
   })
 
-  Outlook { orders: uses }
+  runs_out = first_short_day(stock, windows, runs, on.day_number())
+  Outlook {
+    orders: uses,
+    runs_out_on: runs_out.map(day => Date.from_day_number(day)),
+    next_order: next_order(stock, windows, runs, print_days, on),
+  }
 }

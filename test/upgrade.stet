@@ -13,7 +13,7 @@ const deadline = `"claim":"twice","recipe":"powder-1","needed_from":"2027-02-01"
 const plan = `"on":"2027-01-07","recipe":"powder-1","is_usable":true,"can_fill":false,"filling":{"last_print":"2026-10-03","first_fill":"2026-01-01","last_fill":"2026-10-23"},"shipping":[{"recipe":"powder-1","first_ship":"2026-01-01","last_ship":"2026-10-28"}],"stock":{"boxes":50000,"used":0,"stranded":50000}`
 
 // What a plan has gained since.
-const no_orders = `"orders":[]`
+const no_orders = `"orders":[],"runs_out_on":null,"next_order":null`
 
 fn page_of(fields: Str) -> Text {
   `{"items":[{"design":"big","market":"us",` + fields + `}],"next":null}`
