@@ -11,7 +11,7 @@ import ./recipe_changes { horizon, is_in_force }
 import ./schedule { Lead, Package }
 import ./state { Listing, ListingKey, State }
 import ./stops { Case, PrintedClaim }
-import ./supply { Order }
+import ./supply { Order, Outlook }
 
 // A reviewer has linked this study for just this claim, market and recipe. The study covers that
 // recipe, and is valid on just these days.
@@ -146,4 +146,9 @@ pub fn deadlines_for(state: State, key: ListingKey, listing: Listing, on: Day) -
   }
 
   found
+}
+
+pub fn outlook_for(state: State, key: ListingKey, listing: Listing, on: Day) -> Outlook {
+  box = package(state, key.0, key.1, listing)
+  supply.outlook(listing.stock, box.fill_windows(), orders_for(state, key), box.lead.print_days, on)
 }

@@ -1001,6 +1001,51 @@ test "the advice holds for slow sales, no sales, no stock and centuries of the f
   })
 }
 
+test "reorders are listed by when they must be placed, and then by design" {
+  with_server(() => {
+    (_, bo) = set_up_low_stock()
+    for (id, boxes) in [("bag", 5_000), ("small", 3_000), ("tub", 50_000)] {
+      add(bo, "/designs/{id}", big_box)
+      add(bo, "/designs/{id}/markets/us", sales(boxes, "2027-03-01", 700))
+    }
+
+    small = `{"design":"small","market":"us","runs_out_on":"2027-03-31","order_by":"2027-03-11","arrives_on":"2027-03-31","most_boxes":17600}`
+    big = `{"design":"big","market":"us","runs_out_on":"2027-04-20","order_by":"2027-03-31","arrives_on":"2027-04-20","most_boxes":15600}`
+    bag = big.replace("big", "bag")
+    reader = hire("ann", "reader")
+    expect reader.get("/reorders?on=2027-03-01").json_at("items") == "[{small},{bag},{big}]"
+    expect reader.get("/reorders").json_at("items") == "[{small},{bag},{big}]"
+
+    first = reader.get("/reorders?on=2027-03-01&limit=2")
+    expect first.json_at("items") == "[{small},{bag}]"
+    second = reader.get("/reorders?on=2027-03-01&limit=2&from={first.text_at("next")}")
+    expect second.json_at("items") == "[{big}]" and second.json_at("next") == "null"
+    expect reader.get("/reorders?limit=3").json_at("next") == "null"
+    expect reader.get("/reorders?from=99").body == `{"items":[],"next":null}`
+    expect reader.get("/reorders?on=2027-09-03").json_at("items") == "[]"
+
+    add(bo, "{us_orders}/po-1", order(15_600, "2027-04-20"))
+    expect reader.get("/reorders").json_at("items") == "[{small},{bag}]"
+  })
+}
+
+test "reorders that tie are listed by design before market" {
+  with_server(() => {
+    (lee, bo) = set_up_low_stock()
+    add(lee, "/markets/ca", `{"name":"Canada"}`)
+    add(lee, wash_link.replace("us", "ca"), "")
+    add(bo, "/designs/big-2", big_box)
+    for listing in ["big-2/markets/ca", "big/markets/ca"] {
+      add(bo, "/designs/{listing}", sales(5_000, "2027-03-01", 700))
+    }
+
+    page = lee.get("/reorders")
+    expect [0, 1, 2].map(
+      at => (page.text_at("items.{at}.design"), page.text_at("items.{at}.market"))
+    ) == [("big", "ca"), ("big", "us"), ("big-2", "ca")]
+  })
+}
+
 // Enters the world's design as "big", in both of its markets. Returns a legal reviewer.
 fn enter(world: World) -> TestClient {
   (lee, bo) = (hire("lee", "legal_reviewer"), hire("bo", "brand_manager"))
@@ -1076,7 +1121,7 @@ fn all_pages(client: TestClient, path: Str) -> List<Text> {
 
 type SmallPage = Int where 1 <= it <= 4
 
-test "the server's plans and deadlines agree with the model" (
+test "the server's plans, deadlines and reorders agree with the model" (
   world: World,
   today: Today,
   limit: SmallPage,
@@ -1085,17 +1130,25 @@ test "the server's plans and deadlines agree with the model" (
   with_server(() => {
     lee = enter(world)
     var plans = List<Text>(), deadlines = List<(time.Date, Text)>()
+    var reorders = List<(time.Date, Text)>()
     for (market, expected) in [("ca", world.abroad().plan(today)), ("us", world.plan(today))] {
       plans.push(under(market, json.encode(expected)))
       expect lee.get("/designs/big/markets/{market}/plan?on={on_day(today)}").body == plans.last()
       for it in expected.deadlines {
         deadlines.push((it.start_by, under(market, json.encode(it))))
       }
+
+      outlook = expected.outlook.value
+      if outlook.next_order is some(next) {
+        item = `{"runs_out_on":` + json.encode(outlook.runs_out_on) + "," + json.encode(next)[1..]
+        reorders.push((next.order_by, under(market, item)))
+      }
     }
 
     query = "on={on_day(today)}&limit={limit}"
     expect all_pages(lee, "/plans?{query}") == plans
     expect all_pages(lee, "/deadlines?{query}") == deadlines.sorted_by(it => it.0).map(it => it.1)
+    expect all_pages(lee, "/reorders?{query}") == reorders.sorted_by(it => it.0).map(it => it.1)
   })
 }
 

@@ -1,4 +1,4 @@
-// The routes that answer with plans and deadlines.
+// The routes that answer with plans, deadlines and reorders.
 import error
 import format { Flat }
 import json { Json }
@@ -11,6 +11,7 @@ import ./gather
 import ./plan { Plan }
 import ./promises { is_right_plan, is_supported, offer_for }
 import ./records { Page, PageSize, Paging }
+import ./reorders { Reorder }
 import ./state { database, Listing, ListingKey, State }
 
 pub fn add_routes(edit router: http.Router<Text>) {
@@ -20,6 +21,7 @@ pub fn add_routes(edit router: http.Router<Text>) {
   router.with(http.Options { cpu: 30s }, group => {
     group.read("GET /plans", list_plans)
     group.read("GET /deadlines", list_deadlines)
+    group.read("GET /reorders", list_reorders)
   })
 }
 
@@ -103,7 +105,7 @@ fn list_plans(_: SignedIn<Text>, request: Request, as_of: AsOf, paging: Paging) 
   database.read(request, state => page_of_plans(state, paging, on))
 }
 
-// Deadlines aren't stored, so a page starts at a position in the list and not at a key.
+// Deadlines and reorders aren't stored, so a page starts at a position and not at a key.
 data Ranks is http.Query { from: Position?, limit: PageSize = 50 }
 
 fn list_deadlines(
@@ -123,4 +125,9 @@ fn list_deadlines(
 
   on = day_to_use(as_of.on)
   database.read(request, state => agenda.page(state, on, ranks.from else 0, ranks.limit))
+}
+
+fn list_reorders(_: SignedIn<Text>, request: Request, as_of: AsOf, ranks: Ranks) -> Page<Reorder> {
+  on = day_to_use(as_of.on)
+  database.read(request, state => reorders.page(state, on, ranks.from else 0, ranks.limit))
 }
