@@ -1,5 +1,6 @@
 // Runs the built server on a design with the most claims and recipes that it allows, one of whose
-// claims has the most links. Tests of behavior, races and faults are in src/main.tests.
+// claims has the most links, and on the most orders. Tests of behavior, races and faults are in
+// src/main.tests.
 import exec
 import json
 import time
@@ -68,12 +69,42 @@ fn correct_longest_past(brand: web.Client) {
   put(brand, "/products/foam?correct_past=true", corrected)
 }
 
+// This design may be filled for over 970 years, from day 99 on, at a million boxes a day. It has no
+// stock, and an order for 999 of every 1,000 days from day 100 on.
+fn enter_most_orders(brand: web.Client) {
+  design = `{"name":"Tub","product":"suds","claims":["1"],"print_days":20,"fill_days":5}`
+  put(brand, "/designs/tub", design)
+  stock = `{"boxes":0,"counted_on":"2027-01-01","sales_per_week":7000000}`
+  put(brand, "/designs/tub/markets/us", `{"ship_days":15,"shelf_days":80,"stock":` + stock + "}")
+  for i in 0..200 {
+    order = json.object().put("boxes", 999_000_000).put("arrives_on", on_day(100 + 1_000 * i))
+    put(brand, "/designs/tub/markets/us/orders/{i}", order.finish())
+  }
+}
+
+fn check_most_orders(api: web.Client) {
+  plan = json.parse(get(api, "/designs/tub/markets/us/plan?on=2027-04-01"))
+  check(plan.at("orders").items().count() == 200, "the plan has every order")
+  check(plan.at("orders").item(199).at("stranded").int() == 0, "the last order is used up")
+  check(plan.at("runs_out_on").text() == on_day(99), "the first day has no boxes")
+
+  // Filling ends on day 355,280.
+  reorders = json.parse(get(api, "/reorders?on=2027-04-01"))
+  advice = reorders.at("items").item(0)
+  check(advice.at("arrives_on").text() == on_day(1_099), "the next order follows the first")
+  check(
+    advice.at("most_boxes").int() == (355_281 - 100 - 200 * 999) * 1_000_000,
+    "it may cover each day that the orders don't",
+  )
+}
+
 fn main() {
   var server = start("admin")
   admin = log_in("admin")
   brand = hire(admin, "bo", "brand_manager")
   enter_largest_design(hire(admin, "lee", "legal_reviewer"), brand)
   correct_longest_past(brand)
+  enter_most_orders(brand)
 
   // The records are really on the disk.
   _ = exec.stop(server, :kill, 0s)
@@ -89,6 +120,7 @@ fn main() {
   check(plan.at("deadlines").items().count() == 10_000, "each claim has a deadline for each recipe")
   _ = admin.get("/plans?on=2027-01-01")
   _ = admin.get("/deadlines?on=2027-01-01&from=9800&limit=200")
+  check_most_orders(admin)
 
   check(exec.stop(server, :term, 10s) is :exited(0), "the server stops cleanly")
 }

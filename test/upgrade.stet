@@ -28,6 +28,10 @@ fn check_records() {
   )
   check(get(lee, "/deadlines?on=2027-01-07") == page_of(deadline), "the deadlines are the same")
 
+  order = `{"boxes":500,"arrives_on":"2027-04-01"}`
+  put(log_in("bo"), "/designs/big/markets/us/orders/po-1", order)
+  check(get(lee, "/plans").contains(`"used":0,"stranded":500}`), "an old design takes orders")
+
   wash = `{"title":"Wash trial","recipes":["powder-1"],"valid_from":"2026-01-01","valid_through":"2027-01-31"}`
   nobody = `"reviewer":null,"saved_at":null`
   check(get(lee, "/studies/wash").contains(nobody), "an old study names nobody")
