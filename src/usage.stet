@@ -1,0 +1,74 @@
+// How boxes are used, one day and one pile at a time. Only claims use this module, so keep it apart
+// from supply.stet, which it judges.
+part proofs/usage
+
+import ./recipe_changes { horizon }
+import ./stock { Boxes, Stock }
+
+// `days` are those on which filling is allowed, from the count on.
+pub spec data Sales { per_week: Boxes, days: List<Int> }
+
+pub spec fn sales_for(stock: Stock, can_fill: fn(Int) -> Bool) -> Sales {
+  days = range_list(stock.counted_on.day_number(), horizon + 1).filter(can_fill)
+  Sales { per_week: stock.sales_per_week, days }
+}
+
+// The boxes that the days before this one call for in all.
+pub spec fn Sales.before(self, day: Int) -> Int {
+  opaque
+
+  claim result >= 0
+
+  @per_week * @days.count(earlier => earlier < day) / 7
+}
+
+// The counted boxes or an order's, which are in hand from the start of `day`. A list of piles is in
+// the order of use.
+pub spec data Pile { day: Int, boxes: Boxes }
+
+pub spec fn are_by_day(piles: [Pile]) -> Bool {
+  every j in 0..piles.size {
+    every i in 0..j { piles[i].day <= piles[j].day }
+  }
+}
+
+// What's left of the day's share once it has taken from the first `count` piles.
+pub spec fn wanted(sales: Sales, piles: [Pile], count: Int, day: Int) -> Int {
+  decreases (count, 0, 0)
+
+  if count <= 0 { return sales.before(day + 1) - sales.before(day) }
+  wanted(sales, piles, count - 1, day) - taken(sales, piles, count - 1, day)
+}
+
+// What the day takes from the pile at this position.
+pub spec fn taken(sales: Sales, piles: [Pile], at: Int, day: Int) -> Int {
+  decreases (at, max(day - (piles.get(at)?.day else day), 0), 2)
+
+  pile = piles.get(at) else return 0
+  if day < pile.day { return 0 }
+  min(wanted(sales, piles, at, day), pile.boxes - used_before(sales, piles, at, day))
+}
+
+pub spec fn used_before(sales: Sales, piles: [Pile], at: Int, day: Int) -> Int {
+  decreases (at, max(day - (piles.get(at)?.day else day), 0), 1)
+
+  pile = piles.get(at) else return 0
+  if day <= pile.day { return 0 }
+  used_before(sales, piles, at, day - 1) + taken(sales, piles, at, day - 1)
+}
+
+pub spec fn is_short(sales: Sales, piles: [Pile], day: Int) -> Bool {
+  wanted(sales, piles, piles.size, day) > 0
+}
+
+// The harm: using a box that hasn't arrived, or on a day when filling isn't allowed.
+pub proof fn no_box_is_used_out_of_time(sales: Sales, piles: [Pile], at: Int, day: Int) {
+  require are_by_day(piles) and 0 <= at < piles.size
+
+  claim taken(sales, piles, at, day) >= 0
+  claim if taken(sales, piles, at, day) > 0 { piles[at].day <= day and sales.days.has(day) }
+
+  takes_its_run(sales, piles, at, day)
+  calls_grow(sales, day, day + 1)
+  if not sales.days.has(day) { no_calls(sales, day, day + 1) }
+}
