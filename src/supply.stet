@@ -1,12 +1,15 @@
 // How far the counted boxes and the orders go. Think of the boxes that sales call for as numbered
 // from 0, in the order of their days. The stock and each order then meet one run of those calls, so
 // nothing has to go through the days one by one.
+part proofs/supply
+
 import json { Json }
 import time { Date }
 import ./fields { Code, Day, Days }
 import ./recipe_changes { horizon }
-import ./spans { Span }
+import ./spans { Span, are_apart, is_in_any }
 import ./stock { Boxes, Stock }
+import ./usage { Pile, Sales, are_by_day, is_first_short, is_never_short, missed }
 
 pub const largest_order = 1_000_000_000_000
 
@@ -30,8 +33,20 @@ pub data Outlook { orders: List<OrderUse>, runs_out_on: Date?, next_order: NextO
 
 pub Outlook is Json { writes_null = true }
 
+pub spec fn are_windows(windows: [Span]) -> Bool {
+  are_apart(windows) and every window in windows { window.last <= horizon }
+}
+
+pub spec fn sales_in(stock: Stock, windows: [Span]) -> Sales {
+  opaque
+  usage.sales_for(stock, day => is_in_any(windows, day))
+}
+
 // Returns how many boxes sales call for from the count until `day` begins.
 fn calls_before(stock: Stock, windows: [Span], day: Int) -> Int {
+  proved require are_windows(windows)
+  claim result == sales_in(stock, windows).before(day) by { days_add_up(stock, windows, day) }
+
   counted = stock.counted_on.day_number()
   days = windows.sum(window => max(min(window.last + 1, day) - max(window.first, counted), 0))
   days * stock.sales_per_week / 7
@@ -45,53 +60,87 @@ fn Run.used_by(self, calls: Int) -> Boxes { (calls - @first).clamp(0, @boxes) }
 
 // Returns the orders that aren't part of the count, in the order of use.
 fn in_order_of_use(stock: Stock, orders: [(Code, Order)]) -> List<(Code, Order)> {
+  claim are_by_day(piles_of(stock, result))
+
   orders
     .filter(((_, order)) => order.arrives_on > stock.counted_on)
     .sorted_by(((id, order)) => (order.arrives_on, id[..]))
 }
 
-// Returns the stock's run, and then each order's. One starts when its boxes have arrived and the
-// earlier ones are gone.
-fn line_up(stock: Stock, windows: [Span], coming: [(Code, Order)]) -> List<Run> {
+// `runs` has the stock's run, and then each order's.
+type Supply { stock: Stock, windows: [Span], runs: List<Run>, piles: ProofOnly<List<Pile>> }
+  claim are_windows(@windows) and are_by_day(@piles) and @runs.size == @piles.size
+  claim are_runs_of(@runs, sales_in(@stock, @windows), @piles)
+
+spec fn Supply.sales(self) -> Sales { sales_in(@stock, @windows) }
+
+// An order's run starts when its boxes have arrived and the earlier ones are gone.
+fn line_up(stock: Stock, windows: [Span], coming: [(Code, Order)]) -> Supply {
+  spec piles = piles_of(stock, coming)
+  proved require are_windows(windows) and are_by_day(piles)
+  claim result.stock == stock and result.windows == windows and result.piles == piles
+
+  proof none_before_count(stock, windows)
   var runs: List<Run> = [Run { first: 0, boxes: stock.boxes }]
   for at, (_, order) in coming {
+    invariant runs.size == at + 1 and are_runs_of(runs, sales_in(stock, windows), piles)
+
     on_arrival = calls_before(stock, windows, order.arrives_on.day_number())
     runs.push(Run { first: max(runs[at].first + runs[at].boxes, on_arrival), boxes: order.boxes })
   }
 
-  runs
+  Supply { stock, windows, runs, piles: proof_only(piles) }
 }
 
 // Returns how many of the calls before `day` get no box.
-fn missed_before(stock: Stock, windows: [Span], runs: [Run], day: Int) -> Int {
-  calls = calls_before(stock, windows, day)
-  calls - runs.sum(run => run.used_by(calls))
+fn Supply.missed_before(self, day: Int) -> Int {
+  claim result == missed(@sales(), @piles, day)
+
+  calls = calls_before(@stock, @windows, day)
+  proof runs_add_up(@runs, @sales(), @piles, calls)
+  calls - @runs.sum(run => run.used_by(calls))
 }
 
 // Returns the first day from `from` on that misses a call. It halves the days that are left, since
 // they may be centuries.
-fn first_short_day(stock: Stock, windows: [Span], runs: [Run], from: Int) -> Int? {
-  missed = missed_before(stock, windows, runs, from)
-  var first = from, end = horizon + 1
-  if missed_before(stock, windows, runs, end) == missed { return none }
-  while first + 1 < end {
-    middle = first + (end - first) / 2
-    if missed_before(stock, windows, runs, middle) == missed {
-      first = middle
-    } else {
-      end = middle
-    }
+fn Supply.first_short_day(self, from: Int) -> Int? {
+  claim if result is some(day) {
+    is_first_short(@sales(), @piles, from, day) and day <= horizon
+  } else {
+    is_never_short(@sales(), @piles, from)
   }
 
+  so_far = @missed_before(from)
+  var first = from, end = horizon + 1
+  proof misses_end(@stock, @windows, @piles, from)
+  if @missed_before(end) == so_far { return none }
+  while first + 1 < end {
+    invariant from <= first < end <= horizon + 1
+    invariant missed(@sales(), @piles, first) == so_far and missed(@sales(), @piles, end) != so_far
+
+    middle = first + (end - first) / 2
+    if @missed_before(middle) == so_far { first = middle } else { end = middle }
+  }
+
+  proof usage.none_short(@sales(), @piles, from, first)
+  proof usage.misses_grow(@sales(), @piles, first, end)
+  proof usage.short_if_missed(@sales(), @piles, first)
   first
 }
 
 // Each call that's missed from an order's day on has room for one more box, whether that comes from
 // the order itself or from a later one that it holds back.
-fn next_order(stock: Stock, windows: [Span], runs: [Run], print_days: Days, on: Day) -> NextOrder? {
-  earliest = max(on.day_number() + print_days, stock.counted_on.day_number() + 1)
-  day = try first_short_day(stock, windows, runs, earliest)
-  room = missed_before(stock, windows, runs, horizon + 1) - missed_before(stock, windows, runs, day)
+fn Supply.next_order(self, print_days: Days, on: Day) -> NextOrder? {
+  spec from = max(on.day_number() + print_days, @stock.counted_on.day_number() + 1)
+  claim if result is some(next) {
+    usage.is_right_next_order(@sales(), @piles, from, print_days, next)
+  } else {
+    is_never_short(@sales(), @piles, from)
+  }
+
+  earliest = max(on.day_number() + print_days, @stock.counted_on.day_number() + 1)
+  day = try @first_short_day(earliest)
+  room = @missed_before(horizon + 1) - @missed_before(day)
   NextOrder {
     order_by: Date.from_day_number(day - print_days),
     arrives_on: Date.from_day_number(day),
@@ -107,12 +156,15 @@ pub fn outlook(
   print_days: Days,
   on: Day,
 ) -> Outlook {
+  proved require are_windows(windows)
+  claim usage.is_right_outlook(sales_in(stock, windows), stock, print_days, on.day_number(), result)
+
   coming = in_order_of_use(stock, orders)
-  runs = line_up(stock, windows, coming)
+  supply = line_up(stock, windows, coming)
   all_calls = calls_before(stock, windows, horizon + 1)
   uses = List.filled_by(coming.size, at => {
     (id, order) = coming[at]
-    used = runs[at + 1].used_by(all_calls)
+    used = supply.runs[at + 1].used_by(all_calls)
     OrderUse {
       id,
       arrives_on: order.arrives_on,
@@ -122,10 +174,17 @@ pub fn outlook(
     }
   })
 
-  runs_out = first_short_day(stock, windows, runs, on.day_number())
+  prove usage.piles_for(stock, uses) == supply.piles
+  prove every at in 0..uses.size {
+    uses[at].stranded == usage.stranded(supply.sales(), supply.piles, at + 1)
+  } by {
+    usage.uses_its_run(supply.sales(), supply.piles, at + 1, horizon + 1)
+  }
+
+  runs_out = supply.first_short_day(on.day_number())
   Outlook {
     orders: uses,
     runs_out_on: runs_out.map(day => Date.from_day_number(day)),
-    next_order: next_order(stock, windows, runs, print_days, on),
+    next_order: supply.next_order(print_days, on),
   }
 }

@@ -4,6 +4,7 @@ part proofs/usage
 
 import ./recipe_changes { horizon }
 import ./stock { Boxes, Stock }
+import ./supply { NextOrder, Order, OrderUse, Outlook }
 
 // `days` are those on which filling is allowed, from the count on.
 pub spec data Sales { per_week: Boxes, days: List<Int> }
@@ -59,6 +60,70 @@ pub spec fn used_before(sales: Sales, piles: [Pile], at: Int, day: Int) -> Int {
 
 pub spec fn is_short(sales: Sales, piles: [Pile], day: Int) -> Bool {
   wanted(sales, piles, piles.size, day) > 0
+}
+
+pub spec fn is_first_short(sales: Sales, piles: [Pile], from: Int, first: Int) -> Bool {
+  from <= first
+    and is_short(sales, piles, first)
+    and every day in from..first { not is_short(sales, piles, day) }
+}
+
+pub spec fn is_never_short(sales: Sales, piles: [Pile], from: Int) -> Bool {
+  every day: Int { day < from or not is_short(sales, piles, day) }
+}
+
+// No day after the horizon allows filling, so what's left then is never used.
+pub spec fn stranded(sales: Sales, piles: [Pile], at: Int) -> Int {
+  (piles.get(at)?.boxes else 0) - used_before(sales, piles, at, horizon + 1)
+}
+
+pub spec fn piles_for(stock: Stock, orders: [OrderUse]) -> [Pile] {
+  [Pile { day: stock.counted_on.day_number(), boxes: stock.boxes }]
+    + orders.map(order => Pile { day: order.arrives_on.day_number(), boxes: order.boxes })
+}
+
+// Each order's boxes add up, and the stranded ones are those that no day takes.
+pub spec fn has_right_uses(sales: Sales, stock: Stock, orders: [OrderUse]) -> Bool {
+  every at, order in orders {
+    order.used + order.stranded == order.boxes
+      and order.stranded == stranded(sales, piles_for(stock, orders), at + 1)
+  }
+}
+
+pub spec fn is_right_next_order(
+  sales: Sales,
+  piles: [Pile],
+  earliest: Int,
+  print_days: Int,
+  next: NextOrder,
+) -> Bool {
+  day = next.arrives_on.day_number()
+  is_first_short(sales, piles, earliest, day) and next.order_by.day_number() + print_days == day
+}
+
+// It's right for the orders that it lists.
+pub spec fn is_right_outlook(
+  sales: Sales,
+  stock: Stock,
+  print_days: Int,
+  today: Int,
+  found: Outlook,
+) -> Bool {
+  opaque
+  piles = piles_for(stock, found.orders)
+  earliest = max(today + print_days, stock.counted_on.day_number() + 1)
+  are_by_day(piles)
+    and has_right_uses(sales, stock, found.orders)
+    and (if found.runs_out_on is some(day) {
+      is_first_short(sales, piles, today, day.day_number())
+    } else {
+      is_never_short(sales, piles, today)
+    })
+    and if found.next_order is some(next) {
+      is_right_next_order(sales, piles, earliest, print_days, next)
+    } else {
+      is_never_short(sales, piles, earliest)
+    }
 }
 
 // The harm: using a box that hasn't arrived, or on a day when filling isn't allowed.

@@ -15,11 +15,10 @@ proof fn one_more_window(windows: [Span], days: [Int]) {
       + days.count(day => last.first <= day <= last.last)
 }
 
-proof fn windows_add_up(windows: [Span], from: Int, to: Int) {
+pub proof fn windows_add_up(windows: [Span], from: Int, to: Int) {
   require are_apart(windows)
-  require every window in windows { window.last < to }
 
-  claim windows.sum(window => max(window.last + 1 - max(window.first, from), 0))
+  claim windows.sum(window => max(min(window.last + 1, to) - max(window.first, from), 0))
     == range_list(from, to).count(day => is_in_any(windows, day))
 
   if windows.last() is some(last) {

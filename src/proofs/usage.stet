@@ -99,3 +99,41 @@ pub proof fn uses_its_run(sales: Sales, piles: [Pile], at: Int, day: Int) {
     takes_its_run(sales, piles, at, day - 1)
   }
 }
+
+// How many of the calls before this day get no box.
+pub spec fn missed(sales: Sales, piles: [Pile], day: Int) -> Int {
+  sales.before(day) - met(sales, piles, piles.size, sales.before(day))
+}
+
+pub proof fn misses_grow(sales: Sales, piles: [Pile], from: Int, to: Int) {
+  require from <= to
+  claim missed(sales, piles, from) <= missed(sales, piles, to)
+
+  calls_grow(sales, from, to)
+  unmet_past_reach(sales, piles, piles.size, sales.before(from), sales.before(to))
+}
+
+pub proof fn short_if_missed(sales: Sales, piles: [Pile], day: Int) {
+  require are_by_day(piles)
+  claim is_short(sales, piles, day) == (missed(sales, piles, day) < missed(sales, piles, day + 1))
+
+  wants_the_unmet(sales, piles, piles.size, day)
+}
+
+pub proof fn none_short(sales: Sales, piles: [Pile], from: Int, to: Int) {
+  require are_by_day(piles) and missed(sales, piles, from) == missed(sales, piles, to)
+
+  claim every day in from..to { not is_short(sales, piles, day) } by {
+    misses_grow(sales, piles, from, day)
+    misses_grow(sales, piles, day + 1, to)
+    short_if_missed(sales, piles, day)
+  }
+}
+
+pub proof fn short_only_if_allowed(sales: Sales, piles: [Pile], day: Int) {
+  require are_by_day(piles)
+  claim if is_short(sales, piles, day) { sales.days.has(day) }
+
+  short_if_missed(sales, piles, day)
+  if not sales.days.has(day) { no_calls(sales, day, day + 1) }
+}
