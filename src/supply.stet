@@ -141,6 +141,10 @@ fn Supply.next_order(self, print_days: Days, on: Day) -> NextOrder? {
   earliest = max(on.day_number() + print_days, @stock.counted_on.day_number() + 1)
   day = try @first_short_day(earliest)
   room = @missed_before(horizon + 1) - @missed_before(day)
+  proof usage.short_if_missed(@sales(), @piles, day)
+  proof usage.misses_grow(@sales(), @piles, day + 1, horizon + 1)
+  proof usage.room_is_most(@sales(), @piles, day, min(room, largest_order))
+  proof usage.room_is_safe(@sales(), @piles, Pile { day, boxes: min(room, largest_order) })
   NextOrder {
     order_by: Date.from_day_number(day - print_days),
     arrives_on: Date.from_day_number(day),

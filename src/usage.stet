@@ -1,10 +1,10 @@
 // How boxes are used, one day and one pile at a time. Only claims use this module, so keep it apart
 // from supply.stet, which it judges.
-part proofs/usage
+part proofs/usage, proofs/advice
 
 import ./recipe_changes { horizon }
 import ./stock { Boxes, Stock }
-import ./supply { NextOrder, Order, OrderUse, Outlook }
+import ./supply { NextOrder, OrderSize, OrderUse, Outlook }
 
 // `days` are those on which filling is allowed, from the count on.
 pub spec data Sales { per_week: Boxes, days: List<Int> }
@@ -90,6 +90,47 @@ pub spec fn has_right_uses(sales: Sales, stock: Stock, orders: [OrderUse]) -> Bo
   }
 }
 
+spec fn all_stranded(sales: Sales, piles: [Pile]) -> Int {
+  range_list(0, piles.size).sum(at => stranded(sales, piles, at))
+}
+
+// An order for this day could be used at this position. Among those of its day, its id decides.
+spec fn is_place_for(piles: [Pile], at: Int, day: Int) -> Bool {
+  0 <= at <= piles.size
+    and (every i in 0..at { piles[i].day <= day })
+    and every i in at..piles.size { day <= piles[i].day }
+}
+
+spec fn with_pile(piles: [Pile], at: Int, added: Pile) -> [Pile] {
+  if 0 <= at <= piles.size { piles[..at] + [added] + piles[at..] } else { piles }
+}
+
+// An order for that day adds to the stranded boxes just if it's larger than `most`.
+pub spec fn is_most(sales: Sales, piles: [Pile], day: Int, most: Int) -> Bool {
+  opaque
+  every boxes: OrderSize {
+    every at in 0..=piles.size {
+      if is_place_for(piles, at, day) {
+        after = with_pile(piles, at, Pile { day, boxes })
+        (all_stranded(sales, after) > all_stranded(sales, piles)) == (boxes > most)
+      }
+    }
+  }
+}
+
+// The harm: ordering what's advised, and then finding some of it stranded, or more of another pile.
+pub spec fn strands_nothing(sales: Sales, piles: [Pile], added: Pile) -> Bool {
+  opaque
+  every at in 0..=piles.size {
+    if is_place_for(piles, at, added.day) {
+      after = with_pile(piles, at, added)
+      stranded(sales, after, at) == 0 and every i in 0..piles.size {
+        stranded(sales, after, if i < at { i } else { i + 1 }) == stranded(sales, piles, i)
+      }
+    }
+  }
+}
+
 pub spec fn is_right_next_order(
   sales: Sales,
   piles: [Pile],
@@ -98,7 +139,10 @@ pub spec fn is_right_next_order(
   next: NextOrder,
 ) -> Bool {
   day = next.arrives_on.day_number()
-  is_first_short(sales, piles, earliest, day) and next.order_by.day_number() + print_days == day
+  is_first_short(sales, piles, earliest, day)
+    and next.order_by.day_number() + print_days == day
+    and is_most(sales, piles, day, next.most_boxes)
+    and strands_nothing(sales, piles, Pile { day, boxes: next.most_boxes })
 }
 
 // It's right for the orders that it lists.
