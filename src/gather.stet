@@ -113,9 +113,35 @@ fn package(state: State, design_id: Code, market: Code, listing: Listing) -> Pac
   Package { case: Case { claims, market }, changes: product.recipes, lead }
 }
 
+spec fn are_orders_of(state: State, key: ListingKey, orders: [(Code, Order)]) -> Bool {
+  orders.all_distinct(entry => entry.0)
+    and (every entry in orders { state.orders.row((key.0, key.1, entry.0)) == entry.1 })
+    and every id: Code {
+      state.orders.row((key.0, key.1, id)) is not some(order) or orders.has((id, order))
+    }
+}
+
 // Returns each of the listing's orders, with its id.
 fn orders_for(state: State, key: ListingKey) -> List<(Code, Order)> {
-  state.orders.all().under(key).to_list().map((((_, _, id), order)) => (id, order))
+  claim are_orders_of(state, key, result)
+
+  (design, market) = key
+  rows = state.orders.all().under((design, market)).to_list()
+  prove every row in rows { row.0.0 == design and row.0.1 == market }
+  prove every row in rows { state.orders.row(row.0) == row.1 }
+  prove every j in 0..rows.size {
+    every i in 0..j { rows[i].0 < rows[j].0 }
+  }
+
+  prove every id: Code {
+    state.orders.row((design, market, id)) is not some(order)
+      or rows.has(((design, market, id), order))
+  }
+
+  found = rows.map((((_, _, id), order)) => (id, order))
+  prove found.all_distinct(entry => entry.0)
+  prove every entry in found { state.orders.row((design, market, entry.0)) == entry.1 }
+  found
 }
 
 pub fn plan_for(state: State, key: ListingKey, listing: Listing, on: Day) -> Plan {
@@ -123,11 +149,13 @@ pub fn plan_for(state: State, key: ListingKey, listing: Listing, on: Day) -> Pla
     and promises.is_right_plan(state, offer, result, on)
 
   box = package(state, key.0, key.1, listing)
-  found = plan.make(box, listing.stock, orders_for(state, key), on)
+  orders = orders_for(state, key)
+  found = plan.make(box, listing.stock, orders, on)
   proof if offer_for(state, key, listing) is some(offer) {
     same_evidence(state, offer, box)
     same_days(state, offer, box)
     same_deadlines(state, offer, box, found.deadlines, on.day_number())
+    same_outlook(state, offer, box, orders, found.outlook.value, on.day_number())
     prove promises.has_right_filling(state, offer, found, on.day_number())
     prove promises.has_right_shipping(state, offer, found, on.day_number())
   }
@@ -149,6 +177,15 @@ pub fn deadlines_for(state: State, key: ListingKey, listing: Listing, on: Day) -
 }
 
 pub fn outlook_for(state: State, key: ListingKey, listing: Listing, on: Day) -> Outlook {
+  claim offer_for(state, key, listing) is some(offer)
+    and promises.is_right_outlook(state, offer, result, on.day_number())
+
   box = package(state, key.0, key.1, listing)
-  supply.outlook(listing.stock, box.fill_windows(), orders_for(state, key), box.lead.print_days, on)
+  orders = orders_for(state, key)
+  found = plan.outlook(box, box.fill_windows(), listing.stock, orders, on)
+  proof if offer_for(state, key, listing) is some(offer) {
+    same_outlook(state, offer, box, orders, found, on.day_number())
+  }
+
+  found
 }

@@ -11,6 +11,7 @@ import ./spans { Span, are_apart, is_in_any, is_nearest_run }
 import ./stock { Projection, Stock, filling_days }
 import ./stops { Case, has_evidence }
 import ./supply { Order, Outlook }
+import ./usage
 
 // An unbroken run of days on which boxes may be filled, and the last day to order boxes for it.
 pub data FillWindow is Json { last_print: Date, first_fill: Date, last_fill: Date }
@@ -137,6 +138,41 @@ fn is_usable(case: Case, recipe: Code, day: Int) -> Bool {
   })
 }
 
+pub spec fn is_outlook_for(
+  found: Outlook,
+  package: Package,
+  counted: Stock,
+  orders: [(Code, Order)],
+  today: Int,
+) -> Bool {
+  opaque
+  sales = usage.sales_for(counted, day => can_fill(package, day))
+  usage.is_right_outlook(sales, counted, package.lead.print_days, today, found)
+    and if orders.all_distinct(entry => entry.0) { supply.lists(found.orders, counted, orders) }
+}
+
+// `windows` has the package's days for filling.
+pub fn outlook(
+  package: Package,
+  windows: [Span],
+  counted: Stock,
+  orders: [(Code, Order)],
+  on: Day,
+) -> Outlook {
+  proved require are_apart(windows)
+  proved require every day: Int { is_in_any(windows, day) == can_fill(package, day) }
+
+  claim is_outlook_for(result, package, counted, orders, on.day_number())
+
+  prove every window in windows { is_in_any(windows, window.last) }
+  proof filter_same(
+    range_list(counted.counted_on.day_number(), recipe_changes.horizon + 1),
+    day => is_in_any(windows, day),
+    day => can_fill(package, day),
+  )
+  supply.outlook(counted, windows, orders, package.lead.print_days, on)
+}
+
 pub fn make(package: Package, counted: Stock, orders: [(Code, Order)], on: Day) -> Plan {
   claim result.on == on
   claim result.can_fill == can_fill(package, on.day_number())
@@ -152,6 +188,7 @@ pub fn make(package: Package, counted: Stock, orders: [(Code, Order)], on: Day) 
   claim result.stock == stock.project(counted, package.fill_windows())
   claim result.stock.is_right_for(counted, filling_days(counted, day => can_fill(package, day)))
   claim result.deadlines == deadlines.outstanding(package, on.day_number())
+  claim is_outlook_for(result.outlook.value, package, counted, orders, on.day_number())
 
   // While filling is open, the last dates are this window's, and not those of one after a gap.
   claim if result.filling is some(window) { result.can_fill == window.has(on.day_number()) }
@@ -191,6 +228,6 @@ pub fn make(package: Package, counted: Stock, orders: [(Code, Order)], on: Day) 
     shipping: ship_windows(package, today),
     stock: stock.project(counted, windows),
     deadlines: deadlines.outstanding(package, today),
-    outlook: Flat(supply.outlook(counted, windows, orders, package.lead.print_days, on)),
+    outlook: Flat(outlook(package, windows, counted, orders, on)),
   }
 }

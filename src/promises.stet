@@ -8,9 +8,18 @@ import ./schedule { Lead }
 import ./spans { is_nearest_run }
 import ./state { Listing, ListingKey, State }
 import ./stock { Stock, filling_days }
+import ./supply { OrderUse, Outlook }
+import ./usage
 
 // One design in one market.
-pub spec data Offer { claims: Codes, market: Code, changes: Changes, lead: Lead, stock: Stock }
+pub spec data Offer {
+  design: Code,
+  claims: Codes,
+  market: Code,
+  changes: Changes,
+  lead: Lead,
+  stock: Stock,
+}
 
 // Returns none if the design or its product is missing.
 pub spec fn offer_for(state: State, key: ListingKey, listing: Listing) -> Offer? {
@@ -24,6 +33,7 @@ pub spec fn offer_for(state: State, key: ListingKey, listing: Listing) -> Offer?
   }
 
   Offer {
+    design: key.0,
     claims: design.claims,
     market: key.1,
     changes: product.recipes,
@@ -89,6 +99,31 @@ pub spec fn has_right_stock(state: State, offer: Offer, found: Plan) -> Bool {
     offer.stock,
     filling_days(offer.stock, day => may_fill(state, offer, day)),
   )
+}
+
+// They're the stored orders that arrive after the count, each once, in the order of use.
+pub spec fn are_right_orders(state: State, offer: Offer, found: [OrderUse]) -> Bool {
+  opaque
+  usage.are_in_order_of_use(found)
+    and (every order in found {
+      state.orders.row((offer.design, offer.market, order.id)) is some(stored)
+        and stored.boxes == order.boxes
+        and stored.arrives_on == order.arrives_on
+        and stored.arrives_on > offer.stock.counted_on
+    })
+    and every id: Code {
+      state.orders.row((offer.design, offer.market, id)) is not some(stored)
+        or stored.arrives_on <= offer.stock.counted_on
+        or any order in found { order.id == id }
+    }
+}
+
+// Rules 3, 11 and 12, which usage.stet spells out.
+pub spec fn is_right_outlook(state: State, offer: Offer, found: Outlook, today: Int) -> Bool {
+  opaque
+  sales = usage.sales_for(offer.stock, day => may_fill(state, offer, day))
+  are_right_orders(state, offer, found.orders)
+    and usage.is_right_outlook(sales, offer.stock, offer.lead.print_days, today, found)
 }
 
 // Rule 4, for printing and filling.
@@ -160,4 +195,5 @@ pub spec fn is_right_plan(state: State, offer: Offer, found: Plan, on: Day) -> B
     and has_right_filling(state, offer, found, today)
     and has_right_shipping(state, offer, found, today)
     and are_right_deadlines(state, offer, found.deadlines, today)
+    and is_right_outlook(state, offer, found.outlook.value, today)
 }

@@ -61,6 +61,15 @@ fn Run.used_by(self, calls: Int) -> Boxes { (calls - @first).clamp(0, @boxes) }
 // Returns the orders that aren't part of the count, in the order of use.
 fn in_order_of_use(stock: Stock, orders: [(Code, Order)]) -> List<(Code, Order)> {
   claim are_by_day(piles_of(stock, result))
+  claim every entry in result { orders.has(entry) and entry.1.arrives_on > stock.counted_on }
+  claim every entry in orders { entry.1.arrives_on <= stock.counted_on or result.has(entry) }
+  claim if orders.all_distinct(entry => entry.0) {
+    every j in 0..result.size {
+      every i in 0..j {
+        (result[i].1.arrives_on, result[i].0) < (result[j].1.arrives_on, result[j].0)
+      }
+    }
+  }
 
   orders
     .filter(((_, order)) => order.arrives_on > stock.counted_on)
@@ -152,6 +161,18 @@ fn Supply.next_order(self, print_days: Days, on: Day) -> NextOrder? {
   }
 }
 
+pub spec fn lists(uses: [OrderUse], stock: Stock, orders: [(Code, Order)]) -> Bool {
+  opaque
+  usage.are_in_order_of_use(uses)
+    and (every use in uses {
+      use.arrives_on > stock.counted_on
+        and orders.has((use.id, Order { boxes: use.boxes, arrives_on: use.arrives_on }))
+    })
+    and every entry in orders {
+      entry.1.arrives_on <= stock.counted_on or any use in uses { use.id == entry.0 }
+    }
+}
+
 // `windows` has the days on which boxes may be filled, and `orders` has each order with its id.
 pub fn outlook(
   stock: Stock,
@@ -162,6 +183,7 @@ pub fn outlook(
 ) -> Outlook {
   proved require are_windows(windows)
   claim usage.is_right_outlook(sales_in(stock, windows), stock, print_days, on.day_number(), result)
+  claim if orders.all_distinct(entry => entry.0) { lists(result.orders, stock, orders) }
 
   coming = in_order_of_use(stock, orders)
   supply = line_up(stock, windows, coming)

@@ -82,6 +82,14 @@ pub spec fn piles_for(stock: Stock, orders: [OrderUse]) -> [Pile] {
     + orders.map(order => Pile { day: order.arrives_on.day_number(), boxes: order.boxes })
 }
 
+pub spec fn are_in_order_of_use(orders: [OrderUse]) -> Bool {
+  every j in 0..orders.size {
+    every i in 0..j {
+      (orders[i].arrives_on, orders[i].id) < (orders[j].arrives_on, orders[j].id)
+    }
+  }
+}
+
 // Each order's boxes add up, and the stranded ones are those that no day takes.
 pub spec fn has_right_uses(sales: Sales, stock: Stock, orders: [OrderUse]) -> Bool {
   every at, order in orders {

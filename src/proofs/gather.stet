@@ -91,3 +91,33 @@ proof fn same_deadlines(state: State, offer: Offer, box: Package, found: [Deadli
 
   claim promises.are_right_deadlines(state, offer, found, today)
 }
+
+proof fn same_orders(state: State, offer: Offer, orders: [(Code, Order)], uses: [supply.OrderUse]) {
+  require are_orders_of(state, (offer.design, offer.market), orders)
+  require supply.lists(uses, offer.stock, orders)
+
+  claim promises.are_right_orders(state, offer, uses)
+}
+
+proof fn same_outlook(
+  state: State,
+  offer: Offer,
+  box: Package,
+  orders: [(Code, Order)],
+  found: Outlook,
+  today: Int,
+) {
+  require is_package_for(state, offer, box)
+  require are_orders_of(state, (offer.design, offer.market), orders)
+  require plan.is_outlook_for(found, box, offer.stock, orders, today)
+
+  claim promises.is_right_outlook(state, offer, found, today)
+
+  same_days(state, offer, box)
+  same_orders(state, offer, orders, found.orders)
+  filter_same(
+    range_list(offer.stock.counted_on.day_number(), horizon + 1),
+    day => schedule.can_fill(box, day),
+    day => promises.may_fill(state, offer, day),
+  )
+}
