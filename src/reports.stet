@@ -128,6 +128,15 @@ fn list_deadlines(
 }
 
 fn list_reorders(_: SignedIn<Text>, request: Request, as_of: AsOf, ranks: Ranks) -> Page<Reorder> {
+  claim if succeeds {
+    any reorders.page(_, day, start, limit) returned found {
+      found == result
+        and start == (ranks.from else 0)
+        and limit == ranks.limit
+        and day_to_use(as_of.on) returned day
+    }
+  }
+
   on = day_to_use(as_of.on)
   database.read(request, state => reorders.page(state, on, ranks.from else 0, ranks.limit))
 }
