@@ -128,20 +128,12 @@ fn orders_for(state: State, key: ListingKey) -> List<(Code, Order)> {
   (design, market) = key
   rows = state.orders.all().under((design, market)).to_list()
   prove every row in rows { row.0.0 == design and row.0.1 == market }
-  prove every row in rows { state.orders.row(row.0) == row.1 }
-  prove every j in 0..rows.size {
-    every i in 0..j { rows[i].0 < rows[j].0 }
-  }
-
   prove every id: Code {
     state.orders.row((design, market, id)) is not some(order)
       or rows.has(((design, market, id), order))
   }
 
-  found = rows.map((((_, _, id), order)) => (id, order))
-  prove found.all_distinct(entry => entry.0)
-  prove every entry in found { state.orders.row((design, market, entry.0)) == entry.1 }
-  found
+  rows.map((((_, _, id), order)) => (id, order))
 }
 
 pub fn plan_for(state: State, key: ListingKey, listing: Listing, on: Day) -> Plan {

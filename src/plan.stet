@@ -165,11 +165,6 @@ pub fn outlook(
   claim is_outlook_for(result, package, counted, orders, on.day_number())
 
   prove every window in windows { is_in_any(windows, window.last) }
-  proof filter_same(
-    range_list(counted.counted_on.day_number(), recipe_changes.horizon + 1),
-    day => is_in_any(windows, day),
-    day => can_fill(package, day),
-  )
   supply.outlook(counted, windows, orders, package.lead.print_days, on)
 }
 

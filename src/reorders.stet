@@ -65,7 +65,6 @@ fn reorder_for(state: State, key: ListingKey, listing: Listing, on: Day) -> Reor
   }
 
   outlook = gather.outlook_for(state, key, listing, on)
-  prove is_outlook_of(state, key, on, outlook)
   order = try outlook.next_order
   runs_out_on = outlook.runs_out_on else panic("the next order arrives on a short day")
   Reorder { design: key.0, market: key.1, runs_out_on, order: Flat(order) }

@@ -186,6 +186,7 @@ pub proof fn no_box_is_used_out_of_time(sales: Sales, piles: [Pile], at: Int, da
   claim if taken(sales, piles, at, day) > 0 { piles[at].day <= day and sales.days.has(day) }
 
   takes_its_run(sales, piles, at, day)
-  calls_grow(sales, day, day + 1)
+
+  // A day without filling calls for no box.
   if not sales.days.has(day) { no_calls(sales, day, day + 1) }
 }

@@ -34,19 +34,13 @@ proof fn later_runs_move(sales: Sales, piles: [Pile], at: Int, added: Pile, coun
 
   decreases count
 
-  calls_grow(sales, added.day, horizon + 1)
   if count == at {
-    earlier_runs_stay(sales, piles, after, at, calls)
-    prove every i in 0..at { sales.before(piles[i].day) <= sales.before(added.day) } by {
-      calls_grow(sales, piles[i].day, added.day)
-    }
+    prove every i in 0..at { sales.before(piles[i].day) <= sales.before(added.day) }
 
     unmet_past_reach(sales, piles, at, sales.before(added.day), calls)
-    prove after[at] == added
   } else {
     later_runs_move(sales, piles, at, added, count - 1)
     calls_grow(sales, added.day, piles[count - 1].day)
-    unmet_past_reach(sales, piles, count - 1, sales.before(added.day), calls)
     prove after[count] == piles[count - 1]
   }
 }
@@ -56,13 +50,7 @@ proof fn room_shrinks(sales: Sales, piles: [Pile], count: Int, day: Int) {
   claim room(sales, piles, piles.size, day) <= room(sales, piles, count, day)
   decreases piles.size - count
 
-  calls_grow(sales, day, horizon + 1)
   if count < piles.size { room_shrinks(sales, piles, count + 1, day) }
-}
-
-proof fn stays_by_day(piles: [Pile], at: Int, added: Pile) {
-  require can_add(piles, at, added)
-  claim are_by_day(with_pile(piles, at, added))
 }
 
 proof fn stranded_add_up(sales: Sales, piles: [Pile], count: Int) {
@@ -84,11 +72,9 @@ proof fn excess_is_stranded(sales: Sales, piles: [Pile], at: Int, added: Pile) {
   claim all_stranded(sales, after)
     == all_stranded(sales, piles) + max(added.boxes - room(sales, piles, piles.size, added.day), 0)
 
-  stays_by_day(piles, at, added)
   stranded_add_up(sales, piles, piles.size)
   stranded_add_up(sales, after, after.size)
   later_runs_move(sales, piles, at, added, piles.size)
-  prove after.sum(pile => pile.boxes) == piles.sum(pile => pile.boxes) + added.boxes
 }
 
 pub proof fn room_is_most(sales: Sales, piles: [Pile], day: Int, most: Int) {
@@ -120,7 +106,6 @@ proof fn added_is_used(sales: Sales, piles: [Pile], at: Int, added: Pile) {
   spec after = with_pile(piles, at, added)
   claim stranded(sales, after, at) == 0
 
-  stays_by_day(piles, at, added)
   uses_its_run(sales, after, at, horizon + 1)
   earlier_runs_stay(sales, piles, after, at, sales.before(horizon + 1))
   later_runs_move(sales, piles, at, added, at)
@@ -134,16 +119,13 @@ proof fn other_is_unharmed(sales: Sales, piles: [Pile], at: Int, added: Pile, i:
   spec moved = if i < at { i } else { i + 1 }
   claim stranded(sales, after, moved) == stranded(sales, piles, i)
 
-  stays_by_day(piles, at, added)
   uses_its_run(sales, piles, i, horizon + 1)
   uses_its_run(sales, after, moved, horizon + 1)
-  prove after[moved] == piles[i]
   if i < at {
     earlier_runs_stay(sales, piles, after, i, 0)
   } else {
     later_runs_move(sales, piles, at, added, i)
     later_runs_move(sales, piles, at, added, i + 1)
-    room_shrinks(sales, piles, i, added.day)
     room_shrinks(sales, piles, i + 1, added.day)
   }
 }

@@ -6,15 +6,6 @@ proof fn one_window(window: Span, from: Int, to: Int) {
     == max(min(window.last + 1, to) - max(window.first, from), 0)
 }
 
-proof fn one_more_window(windows: [Span], days: [Int]) {
-  require are_apart(windows) and windows.size > 0
-
-  spec last = windows[windows.size - 1]
-  claim days.count(day => is_in_any(windows, day))
-    == days.count(day => is_in_any(windows[..windows.size - 1], day))
-      + days.count(day => last.first <= day <= last.last)
-}
-
 pub proof fn windows_add_up(windows: [Span], from: Int, to: Int) {
   require are_apart(windows)
 
@@ -24,6 +15,5 @@ pub proof fn windows_add_up(windows: [Span], from: Int, to: Int) {
   if windows.last() is some(last) {
     windows_add_up(windows[..windows.size - 1], from, to)
     one_window(last, from, to)
-    one_more_window(windows, range_list(from, to))
   }
 }

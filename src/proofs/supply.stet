@@ -27,11 +27,6 @@ proof fn days_add_up(counted: Stock, windows: [Span], day: Int) {
 
   days_before(windows, from, horizon + 1, day)
   stock.windows_add_up(windows, from, min(horizon + 1, day))
-  sum_same(
-    windows,
-    it => max(min(it.last + 1, day) - max(it.first, from), 0),
-    it => max(min(it.last + 1, min(horizon + 1, day)) - max(it.first, from), 0),
-  )
 }
 
 proof fn none_before_count(counted: Stock, windows: [Span]) {
@@ -58,8 +53,6 @@ proof fn misses_end(counted: Stock, windows: [Span], piles: [Pile], from: Int) {
     from <= horizon
   }
 
-  prove every day in sales.days { day <= horizon }
-  if from > horizon { usage.no_calls(sales, from, horizon + 1) }
   if missed(sales, piles, from) == missed(sales, piles, horizon + 1) {
     usage.none_short(sales, piles, from, horizon + 1)
   }

@@ -5,15 +5,11 @@ part of usage
 pub proof fn calls_grow(sales: Sales, from: Int, to: Int) {
   require from <= to
   claim sales.before(from) <= sales.before(to)
-
-  prove sales.days.count(day => day < from) <= sales.days.count(day => day < to)
 }
 
 pub proof fn no_calls(sales: Sales, from: Int, to: Int) {
   require every day in sales.days { (day < from) == (day < to) }
   claim sales.before(from) == sales.before(to)
-
-  count_same(sales.days, day => day < from, day => day < to)
 }
 
 // The number after the last call that the first `count` piles could meet.
@@ -73,15 +69,10 @@ proof fn takes_its_run(sales: Sales, piles: [Pile], at: Int, day: Int) {
     == in_run(sales, piles, at, sales.before(day + 1)) - in_run(sales, piles, at, sales.before(day))
   decreases (at, max(day - piles[at].day, 0), 2)
 
-  calls_grow(sales, day, day + 1)
-  if day < piles[at].day {
-    calls_grow(sales, day + 1, piles[at].day)
-  } else {
+  if day >= piles[at].day {
     wants_the_unmet(sales, piles, at, day)
     uses_its_run(sales, piles, at, day)
-    prove every i in 0..at + 1 { sales.before(piles[i].day) <= sales.before(day) } by {
-      calls_grow(sales, piles[i].day, day)
-    }
+    prove every i in 0..at + 1 { sales.before(piles[i].day) <= sales.before(day) }
 
     unmet_past_reach(sales, piles, at, sales.before(day), sales.before(day + 1))
   }
@@ -92,9 +83,7 @@ pub proof fn uses_its_run(sales: Sales, piles: [Pile], at: Int, day: Int) {
   claim used_before(sales, piles, at, day) == in_run(sales, piles, at, sales.before(day))
   decreases (at, max(day - piles[at].day, 0), 1)
 
-  if day <= piles[at].day {
-    calls_grow(sales, day, piles[at].day)
-  } else {
+  if day > piles[at].day {
     uses_its_run(sales, piles, at, day - 1)
     takes_its_run(sales, piles, at, day - 1)
   }
@@ -109,7 +98,6 @@ pub proof fn misses_grow(sales: Sales, piles: [Pile], from: Int, to: Int) {
   require from <= to
   claim missed(sales, piles, from) <= missed(sales, piles, to)
 
-  calls_grow(sales, from, to)
   unmet_past_reach(sales, piles, piles.size, sales.before(from), sales.before(to))
 }
 
@@ -135,5 +123,4 @@ pub proof fn short_only_if_allowed(sales: Sales, piles: [Pile], day: Int) {
   claim if is_short(sales, piles, day) { sales.days.has(day) }
 
   short_if_missed(sales, piles, day)
-  if not sales.days.has(day) { no_calls(sales, day, day + 1) }
 }
