@@ -1,9 +1,10 @@
 # Package Claim Expirations
 
 An HTTP service that follows the expiring evidence behind advertising claims to the last dates when
-each package can be printed, filled and shipped. It also says when new studies are due, and how
-many printed boxes are likely to be stranded. Each answer is worked out from the records as they
-are, so it follows a new study, a recipe change or the passing of a day at once.
+each package can be printed, filled and shipped. It also says when new studies are due, how many
+printed boxes are likely to be stranded, and when to order how many more. Each answer is worked out
+from the records as they are, so it follows a new study, a recipe change, a recount or the passing
+of a day at once.
 
     order ─ print_days → fill ─ fill_days → ship ─ ship_days → shelf ─ shelf_days → sold
                          └──── every claim needs evidence for the recipe in the box ────┘
@@ -41,8 +42,26 @@ call $brand GET '/designs/big/markets/us/plan?on=2027-03-01'
  "shipping":[{"recipe":"powder-1","first_ship":"2027-01-01","last_ship":"2027-09-27"}],
  "stock":{"boxes":50000,"used":20600,"stranded":29400},
  "deadlines":[{"claim":"twice","recipe":"powder-1","needed_from":"2028-01-01","needed_through":null,
-   "filling_stops_on":"2027-09-23","due_on":"2027-09-03","start_by":"2027-07-05","is_late":false}]}
+   "filling_stops_on":"2027-09-23","due_on":"2027-09-03","start_by":"2027-07-05","is_late":false}],
+ "orders":[],"runs_out_on":null,"next_order":null}
 ```
+
+With only 5,000 boxes, and 10,000 more on order, the plan says when to order the rest:
+
+```sh
+call $brand PUT /designs/big/markets/us '{"ship_days":15,"shelf_days":80,"stock":{"boxes":5000,"counted_on":"2027-03-01","sales_per_week":700}}'
+call $brand PUT /designs/big/markets/us/orders/po-1 '{"boxes":10000,"arrives_on":"2027-04-20"}'
+call $brand GET '/designs/big/markets/us/plan?on=2027-03-01'
+```
+```json
+{…,"orders":[{"id":"po-1","arrives_on":"2027-04-20","boxes":10000,"used":10000,"stranded":0}],
+ "runs_out_on":"2027-07-29",
+ "next_order":{"order_by":"2027-07-09","arrives_on":"2027-07-29","most_boxes":5600}}
+```
+
+**If an order is delayed, move its `arrives_on` before you recount.** An order that arrives on or
+before `counted_on` is taken to be in that count, so plans would ignore it, and advise you to order
+those boxes again.
 
 To replace an admin who has left or lost their password, restart with a new `ADMIN_NAME` and an
 `ADMIN_PASSWORD`. The new admin replaces all earlier ones, whose passwords and sessions stop working.
@@ -60,11 +79,14 @@ added stay. Look through `/people`, since that admin chose each one's first pass
 | `shipping` | The same for shipping, for each of the product's recipes, from its first day on. A recipe that isn't listed can't be shipped. |
 | `stock` | Of the boxes that were counted, how many get filled at the sales rate, and how many never do. |
 | `deadlines` | Each lapse in evidence that isn't over. A study has to be valid on the `needed` days, linked by `due_on` so that printing can go on, and so started by `start_by`. |
+| `orders` | The orders that arrive after the count, in the order of use: by `arrives_on`, and then by id. They're used once the counted boxes are gone. |
+| `runs_out_on` | The first *short* day from `on` on, or null. That's a day when filling is allowed, but the boxes in hand don't cover its sales. What it misses is never made up. |
+| `next_order` | The first short day after the count that an order can still reach (`arrives_on`), the last day to place that order (`order_by`), and the largest one that strands no more boxes (`most_boxes`, up to a trillion). It's null if there's no such day. |
 
 ## Routes
 
 Everyone who is signed in may read everything. `PUT` adds or replaces a record, and `GET` and
-`DELETE` work at the same path. The example above shows every body.
+`DELETE` work at the same path. The examples above show every body.
 
 | Path | Who may change it | List |
 |-|-|-|
@@ -72,10 +94,14 @@ Everyone who is signed in may read everything. `PUT` adds or replaces a record, 
 | `/claims/:id/links/:market/:recipe/:study` (no `GET`) | `legal_reviewer` | `/claims/:id/links` |
 | `/recipes/:id`, `/products/:id`, `/designs/:id` | `brand_manager` | `/recipes`, `/products`, `/designs` |
 | `/designs/:id/markets/:market` | `brand_manager` | `/designs/:id/markets` |
+| `/designs/:id/markets/:market/orders/:order` | `brand_manager` | `/designs/:id/markets/:market/orders` |
 | `POST /people`, `PUT /people/:id/role` with `role`, `DELETE /people/:id` | the admin | `/people` |
 
-- `GET /designs/:id/markets/:market/plan` is one plan, `GET /plans` lists them all, and
-  `GET /deadlines` lists all deadlines, most urgent first. Add `?on=` for a day other than today.
+- `GET /designs/:id/markets/:market/plan` is one plan, and `GET /plans` lists them all.
+  `GET /deadlines` lists all deadlines, and `GET /reorders` each plan's next order, both with the
+  most urgent first. Add `?on=` for a day other than today.
+- A design has up to 200 orders in a market, including those that plans ignore. Remove old ones to
+  make room, and all of them before you remove the design from that market.
 - To change a recipe, add the new one, and put it in the product's `recipes` with its first day.
   Keep the earlier ones there too, since a save gets 409 if a day before today would lose or change
   its recipe. To mend a mistake in the past, use `PUT /products/:id?correct_past=true`.
@@ -91,7 +117,7 @@ Everyone who is signed in may read everything. `PUT` adds or replaces a record, 
 
 ## What's proved, and what isn't
 
-**Proved** of the value that each of the three planning routes answers with, against the stored
+**Proved** of the value that each of the four planning routes answers with, against the stored
 records (src/promises.stet). *Evidence* is a study that's valid on that day, that's linked for that
 claim, market and recipe, and that covers the recipe. All of it that's on record is found.
 - A plan calls a design usable just when each of its claims has evidence for that day's recipe.
@@ -110,10 +136,19 @@ claim, market and recipe, and that covers the recipe. All of it that's on record
   the first box that the lapse catches, by the lead times and by that claim's `study_days`.
 - Each page of `/deadlines` is cut from one list, which is in order of `start_by` and has those
   deadlines for every design in every market. `next` is null only at its end.
+- A plan lists just the stored orders that arrive after the count, in the order of use. Each one's
+  used and stranded boxes add up exactly. They, `runs_out_on` and the dates of `next_order` are what
+  you get by going through the days one by one (src/usage.stet), and there no box is used before it
+  arrives, or on a day when filling isn't allowed.
+- If an order of `most_boxes` is added for the advised day, under any new id, none of it is stranded,
+  and nor is any more of the stock or of another order. Any larger order would add to the stranded
+  boxes. That's while the other records stay as they are.
+- Each page of `/reorders` is cut from one list, with each plan's next order once, by `order_by`,
+  then design, then market. `next` is null only at its end.
 
 **Proved for every route:** only a legal reviewer changes markets, claims, studies or links, only a
-brand manager changes recipes, products, designs or stock, and only the admin changes people. A
-study that's added or changed gets the name of the reviewer who did that, and the time.
+brand manager changes recipes, products, designs, stock or orders, and only the admin changes people.
+A study that's added or changed gets the name of the reviewer who did that, and the time.
 
 **Proved of the function that saves a product:** unless it's told to correct the past, each day
 before today that had a recipe still has that one. It refuses a product just when such a day would
@@ -127,14 +162,15 @@ recipes as they're listed now, so nothing is said of boxes whose recipe was take
 `correct_past`, or by removing the product and adding it again.
 
 **Checked at every change:** a link's study covers its recipe, no record names one that doesn't
-exist, and nobody alters a claim's wording, a recipe, or a design's product and claims, even by
-removing it and adding it again. That last check reads only the rows that changed, and it's proved
-that this covers every id. Rule 7 in NOTES.md says what it can't see.
+exist, an order's design is in its market and has at most 200 there, and nobody alters a claim's
+wording, a recipe, or a design's product and claims, even by removing it and adding it again. That
+last check reads only the rows that changed, and it's proved that this covers every id. Rule 7 in
+NOTES.md says what it can't see.
 
 **Only tested:** that the checks refuse what they should and let valid changes through, that a route
 reads the current records and saves what it was sent, that no deadline is repeated, that the pages of
 `/plans` and the other lists leave nothing out, the JSON, signing in and looking up a role, and that
 saved changes survive crashes. So are reading `correct_past` and today's date for a product, the
 wording of its refusal, that an unchanged study keeps its reviewer, that older data opens, and all of
-replacing an admin, including crashes during that start. Plans and deadlines are also compared with a
-model that follows each day's boxes forward, both directly and through the server.
+replacing an admin, including crashes during that start. Plans, deadlines and reorders are also
+compared with a model that follows each day's boxes forward, both directly and through the server.
