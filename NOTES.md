@@ -1,7 +1,10 @@
 # Notes
 
 ## Open questions about the spec
-None.
+- What should a plan advise when the boxes that can still be used aren't a whole number of pallets?
+  The ticket doesn't say, and all of its cases come out even. Rounding up would strand boxes, against
+  rule 11, so the advice rounds down, and there's none if even one pallet is too many. Such a design
+  still runs out, as its plan's `runs_out_on` says, but `/reorders` doesn't list it. Should it?
 
 ## Rules that must always hold
 1. A design is usable only while every claim on it has valid evidence in that market.
@@ -23,6 +26,9 @@ None.
 11. If I order what a plan advises, none of those boxes is stranded, and no other box becomes
     stranded.
 12. No box is used before it arrives, or on a day when filling isn't allowed.
+13. Every order that a plan advises is one that the printer will take: one or more whole pallets.
+14. A design with a pallet size of 1 gets the same dates and boxes as it did before there were
+    pallets.
 
 ## Other rules that a user would notice
 - One company uses a server.
@@ -52,6 +58,9 @@ None.
 - A link outlasts an edit to its study, and keeps its own reviewer and time.
 - A recipe's `first_ship` can be the product's first day with it. It doesn't add `fill_days`.
 - Stock is projected from its `counted_on`, so `used` includes what has been filled since then.
+- A design's `boxes_per_pallet` is the same in every market, and may change at any time, even as a
+  removed design is added again. It's 1 for older data, and whenever a design is saved without it.
+  Stock and saved orders are in boxes, and needn't be whole pallets.
 - An order is saved even if it strands boxes. It gets 409 if its design isn't in that market, or if
   it would be the 201st there. A design can't leave a market while it has orders there, and saving
   its stock again keeps them.
@@ -66,11 +75,13 @@ None.
   up. A day whose share is no box isn't short.
 - `runs_out_on` is the first short day on or after `on`. The next order arrives on the first short
   day that's after `counted_on` and at least `print_days` after `on`, so its `order_by` is never
-  before `on`. Its `most_boxes` is the largest order, up to a trillion, that adds no stranded box.
+  before `on`. It's for the most whole `pallets` that add no stranded box and hold up to a trillion,
+  and `most_boxes` is the boxes on them. If even one pallet would add one, there's no next order.
 - `?on=` doesn't change an order's `used` or `stranded`. A plan's `stock` is about the counted boxes
   alone, and orders move no last date or deadline.
 - `/reorders` lists the designs and markets that have a next order, by `order_by`, then design, then
-  market. One that runs out too late for an order to help isn't listed.
+  market. One that runs out too late for an order to help isn't listed, and nor is one that can't use
+  a whole pallet.
 - A lapse that has already begun keeps its true dates, so its deadline may be long past.
 - A lapse has one deadline for its claim and recipe, even if the product leaves that recipe and goes
   back to it. It's only split by a day when no box of the recipe would be out.
@@ -86,8 +97,8 @@ None.
   repeat an item.
 - Ids are 1 to 64 of a-z, 0-9, - and _. Any other id in a path gets 404.
 - Dates are in the years 1900 to 2999, lead times are up to 3,650 days, stock and weekly sales are
-  up to a trillion boxes, an order is 1 to a trillion, and texts are up to 2,000 bytes. A study, a
-  product and a design list up to 100 recipes or claims, and a claim has up to 1,000 links in a
-  market.
+  up to a trillion boxes, an order is 1 to a trillion, a pallet is 1 to a million, and texts are up to
+  2,000 bytes. A study, a product and a design list up to 100 recipes or claims, and a claim has up
+  to 1,000 links in a market.
 - An answer that has to hold hundreds of thousands of deadlines at once gets 507. So may the plan of
   a design with 100,000 lapses, if its product lists the same recipe a hundred times.
