@@ -12,6 +12,9 @@ pub type Day = Date where 1900 <= it.year <= 2999, "must be in the years 1900 to
 
 pub type Days = Int where 0 <= it <= 3_650
 
+// How many printed boxes are on one pallet.
+pub type PalletSize = Int where 1 <= it <= 1_000_000
+
 pub type Codes = List<Code>
   where 1 <= it.size <= 100 and Set.of(it).size == it.size, "must list 1 to 100 different codes"
 

@@ -1046,6 +1046,53 @@ test "reorders that tie are listed by design before market" {
   })
 }
 
+// The body of a design like "big", with this JSON as its `boxes_per_pallet`.
+fn packed_by(size: Str) -> Text { big_box.replace("}", `,"boxes_per_pallet":` + size + "}") }
+
+fn set_pallet_size(bo: TestClient, size: Int) {
+  saved = bo.put("/designs/big", packed_by("{size}"))
+  expect saved.status() == 200 and saved.int_at("boxes_per_pallet") == size
+}
+
+test "a design is shown with its pallet size, which is 1 whenever it's saved without one" {
+  with_server(() => {
+    (lee, bo) = set_up_low_stock()
+    expect lee.get("/designs/big").int_at("boxes_per_pallet") == 1
+    expect lee.get("/designs").int_at("items.0.boxes_per_pallet") == 1
+
+    for size in [1, 1_000_000, 1_200] { set_pallet_size(bo, size) }
+    kill()
+    start([])
+    expect lee.get("/designs/big").int_at("boxes_per_pallet") == 1_200
+    expect lee.get("/designs").int_at("items.0.boxes_per_pallet") == 1_200
+
+    expect bo.put("/designs/big", big_box).status() == 200
+    expect lee.get("/designs/big").int_at("boxes_per_pallet") == 1
+  })
+}
+
+test "a pallet size needs a brand manager, and a whole number from 1 to a million" {
+  with_server(() => {
+    (lee, bo) = set_up_low_stock()
+    for bad in ["0", "-1", "1000001", "1.5", `"12"`, "null"] {
+      expect bo.put("/designs/big", packed_by(bad)).status() == 400
+    }
+
+    expect lee.put("/designs/big", packed_by("1200")).status() == 403
+    expect bo.get("/designs/big").int_at("boxes_per_pallet") == 1
+  })
+}
+
+test "a removed design may come back with another pallet size" {
+  with_server(() => {
+    (_, bo) = set_up_low_stock()
+    add(bo, "/designs/bag", packed_by("300"))
+    expect bo.delete("/designs/bag").status() == 204
+    add(bo, "/designs/bag", packed_by("600"))
+    expect bo.get("/designs/bag").int_at("boxes_per_pallet") == 600
+  })
+}
+
 // Enters the world's design as "big", in both of its markets. Returns a legal reviewer.
 fn enter(world: World) -> TestClient {
   (lee, bo) = (hire("lee", "legal_reviewer"), hire("bo", "brand_manager"))
@@ -1185,7 +1232,7 @@ fn set_up_team(name: Str) -> Customer {
   both = json.encode(["{name}", "{name}-2"])
   add(lee, "/studies/{name}", wash_trial.replace(`["old"]`, both))
   add(lee, "/claims/{name}/links/{name}/{name}/{name}", "")
-  add(bo, "/designs/{name}", big_box.replace("suds", name).replace(`["twice"]`, both))
+  add(bo, "/designs/{name}", packed_by("1200").replace("suds", name).replace(`["twice"]`, both))
   add(bo, "/designs/{name}/markets/{name}", us_sales)
 
   // The search seldom removes a record by chance, since most are in use.

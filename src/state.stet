@@ -3,7 +3,7 @@ import json { Json }
 import server/saved_state { Tx }
 import server/store
 import ./evidence { Study }
-import ./fields { Code, Codes, Days, Words }
+import ./fields { Code, Codes, Days, PalletSize, Words }
 import ./recipe_changes { Changes }
 import ./stock { Stock }
 import ./supply { Order }
@@ -67,6 +67,7 @@ pub data Design is Json {
   claims: Codes,
   print_days: Days,
   fill_days: Days,
+  boxes_per_pallet: PalletSize = 1,
 }
 
 pub data DesignIndexes { product: store.Index<Code>, claim_id: store.Index<Code> }
