@@ -110,7 +110,12 @@ fn package(state: State, design_id: Code, market: Code, listing: Listing) -> Pac
   }
 
   claims = design.claims.map(id => printed_claim(state, id, market))
-  Package { case: Case { claims, market }, changes: product.recipes, lead }
+  Package {
+    case: Case { claims, market },
+    changes: product.recipes,
+    lead,
+    boxes_per_pallet: design.boxes_per_pallet,
+  }
 }
 
 spec fn are_orders_of(state: State, key: ListingKey, orders: [(Code, Order)]) -> Bool {

@@ -1009,8 +1009,8 @@ test "reorders are listed by when they must be placed, and then by design" {
       add(bo, "/designs/{id}/markets/us", sales(boxes, "2027-03-01", 700))
     }
 
-    small = `{"design":"small","market":"us","runs_out_on":"2027-03-31","order_by":"2027-03-11","arrives_on":"2027-03-31","most_boxes":17600}`
-    big = `{"design":"big","market":"us","runs_out_on":"2027-04-20","order_by":"2027-03-31","arrives_on":"2027-04-20","most_boxes":15600}`
+    small = `{"design":"small","market":"us","runs_out_on":"2027-03-31","order_by":"2027-03-11","arrives_on":"2027-03-31","most_boxes":17600,"pallets":17600}`
+    big = `{"design":"big","market":"us","runs_out_on":"2027-04-20","order_by":"2027-03-31","arrives_on":"2027-04-20","most_boxes":15600,"pallets":15600}`
     bag = big.replace("big", "bag")
     reader = hire("ann", "reader")
     expect reader.get("/reorders?on=2027-03-01").json_at("items") == "[{small},{bag},{big}]"
@@ -1093,6 +1093,97 @@ test "a removed design may come back with another pallet size" {
   })
 }
 
+// The same as `advice`, with the number of pallets after the boxes.
+fn pallet_advice(client: TestClient, on: Str = "2027-03-01") -> Text {
+  plan = client.get("{us_plan}?on={on}")
+  if plan.json_at("next_order") == "null" { return advice(client, on) }
+  advice(client, on).replace(")", ", {plan.int_at("next_order.pallets")})")
+}
+
+test "a plan advises pallets, and follows their size at once" {
+  with_server(() => {
+    (_, bo) = set_up_low_stock()
+    by_the_box = "2027-04-20 (2027-03-31, 2027-04-20, 15600, 15600)"
+    expect pallet_advice(bo) == by_the_box
+
+    set_pallet_size(bo, 1_200)
+    expect pallet_advice(bo) == "2027-04-20 (2027-03-31, 2027-04-20, 15600, 13)"
+    kill()
+    start([])
+    expect pallet_advice(bo) == "2027-04-20 (2027-03-31, 2027-04-20, 15600, 13)"
+
+    set_pallet_size(bo, 200)
+    expect pallet_advice(bo) == "2027-04-20 (2027-03-31, 2027-04-20, 15600, 78)"
+    expect pallet_advice(bo, "2027-04-10") == "2027-04-20 (2027-04-10, 2027-04-30, 14600, 73)"
+
+    expect bo.put("/designs/big", big_box).status() == 200
+    expect pallet_advice(bo) == by_the_box
+  })
+}
+
+test "a saved order needn't be whole pallets" {
+  with_server(() => {
+    (_, bo) = set_up_low_stock()
+    set_pallet_size(bo, 1_000)
+    add(bo, "{us_orders}/po-1", order(5_600, "2027-04-20"))
+    expect order_uses(bo.get(us_plan)) == ["po-1 5600 0"]
+    expect pallet_advice(bo) == "2027-06-15 (2027-05-26, 2027-06-15, 10000, 10)"
+
+    add(bo, "{us_orders}/po-2", order(10_000, "2027-06-15"))
+    expect pallet_advice(bo) == "null null"
+  })
+}
+
+test "the advised pallets follow the evidence, the stock and the fastest sales" {
+  with_server(() => {
+    (lee, bo) = set_up_low_stock()
+    set_pallet_size(bo, 500)
+    expect lee.put("/studies/wash", wash_trial.replace("12-31", "10-31")).status() == 200
+    expect pallet_advice(bo) == "2027-04-20 (2027-03-31, 2027-04-20, 9500, 19)"
+
+    count_stock(bo, 50_000, "2027-03-01", 700)
+    expect bo.get(us_plan).json_at("stock") == `{"boxes":50000,"used":14500,"stranded":35500}`
+    expect pallet_advice(bo) == "null null"
+
+    set_pallet_size(bo, 1_000_000)
+    count_stock(bo, 5_000, "2027-03-01", 1_000_000_000_000)
+    expect lee.put("/studies/wash", wash_trial.replace("2027", "2999")).status() == 200
+    expect pallet_advice(bo) == "2027-03-01 (2027-03-01, 2027-03-21, 1000000000000, 1000000)"
+  })
+}
+
+test "the advice leaves out a pallet that would only partly be used" {
+  with_server(() => {
+    (_, bo) = set_up_low_stock()
+    set_pallet_size(bo, 1_000)
+    expect pallet_advice(bo) == "2027-04-20 (2027-03-31, 2027-04-20, 15000, 15)"
+
+    // The last 600 boxes don't make a pallet.
+    add(bo, "{us_orders}/po-1", order(15_000, "2027-04-20"))
+    expect order_uses(bo.get(us_plan)) == ["po-1 15000 0"]
+    expect pallet_advice(bo) == "2027-09-17 null"
+    expect bo.get("/reorders").json_at("items") == "[]"
+
+    set_pallet_size(bo, 601)
+    expect pallet_advice(bo) == "2027-09-17 null"
+    set_pallet_size(bo, 600)
+    expect pallet_advice(bo) == "2027-09-17 (2027-08-28, 2027-09-17, 600, 1)"
+  })
+}
+
+test "reorders are in each design's own pallets" {
+  with_server(() => {
+    (_, bo) = set_up_low_stock()
+    set_pallet_size(bo, 1_200)
+    add(bo, "/designs/small", packed_by("800"))
+    add(bo, "/designs/small/markets/us", sales(3_000, "2027-03-01", 700))
+
+    small = `{"design":"small","market":"us","runs_out_on":"2027-03-31","order_by":"2027-03-11","arrives_on":"2027-03-31","most_boxes":17600,"pallets":22}`
+    big = `{"design":"big","market":"us","runs_out_on":"2027-04-20","order_by":"2027-03-31","arrives_on":"2027-04-20","most_boxes":15600,"pallets":13}`
+    expect bo.get("/reorders?on=2027-03-01").json_at("items") == "[{small},{big}]"
+  })
+}
+
 // Enters the world's design as "big", in both of its markets. Returns a legal reviewer.
 fn enter(world: World) -> TestClient {
   (lee, bo) = (hire("lee", "legal_reviewer"), hire("bo", "brand_manager"))
@@ -1113,6 +1204,7 @@ fn enter(world: World) -> TestClient {
     claims,
     print_days,
     fill_days,
+    boxes_per_pallet: world.boxes_per_pallet,
   }))
 
   for market in ["us", "ca"] {

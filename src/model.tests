@@ -18,6 +18,7 @@ pub type Today = Int where 0 <= it <= last_day
 pub type Offset = Int where 0 <= it <= 30
 pub type Short = Int where 0 <= it <= 3
 pub type Wait = Int where 1 <= it <= 12
+pub type SmallPallet = Int where 1 <= it <= 12
 pub type Recipe = old | new
 
 pub table Wording | study_days: Int {
@@ -53,6 +54,7 @@ pub data World {
   boxes: u8,
   sales_per_week: Offset,
   orders: Orders,
+  boxes_per_pallet: SmallPallet,
 }
 
 pub fn on_day(offset: Int) -> Date { date("2027-01-01").plus_days(offset) else panic("it's near") }
@@ -197,15 +199,23 @@ fn World.hand_out(self, may_fill: fn(Int) -> Bool, extra: Pile? = none) -> Endin
   Ending { piles, short_days }
 }
 
-// Tries larger and larger orders, until one adds to the stranded boxes.
-fn World.most_boxes(self, may_fill: fn(Int) -> Bool, day: Int) -> Int {
+// Tries orders of more and more pallets, and returns the last that adds no stranded box.
+fn World.best_order(self, may_fill: fn(Int) -> Bool, day: Int) -> NextOrder? {
   stranded = @hand_out(may_fill).stranded()
-  var boxes = 1
+  var best: NextOrder? = none, pallets = 1, boxes: Int = @boxes_per_pallet
   while @hand_out(may_fill, Pile { id: "", day, boxes, left: boxes }).stranded() <= stranded {
-    boxes += 1
+    best = NextOrder {
+      order_by: on_day(day - @lead.0),
+      arrives_on: on_day(day),
+      most_boxes: boxes,
+      pallets,
+    }
+
+    pallets += 1
+    boxes += @boxes_per_pallet
   }
 
-  boxes - 1
+  best
 }
 
 pub fn World.outlook(self, may_fill: fn(Int) -> Bool, today: Int) -> Outlook {
@@ -222,11 +232,7 @@ pub fn World.outlook(self, may_fill: fn(Int) -> Bool, today: Int) -> Outlook {
   Outlook {
     orders,
     runs_out_on: ending.short_days.first_where(day => day >= today).map(day => on_day(day)),
-    next_order: arrival.map(day => NextOrder {
-      order_by: on_day(day - @lead.0),
-      arrives_on: on_day(day),
-      most_boxes: @most_boxes(may_fill, day),
-    }),
+    next_order: if arrival is some(day) { @best_order(may_fill, day) } else { none },
   }
 }
 

@@ -165,7 +165,7 @@ pub fn outlook(
   claim is_outlook_for(result, package, counted, orders, on.day_number())
 
   prove every window in windows { is_in_any(windows, window.last) }
-  supply.outlook(counted, windows, orders, package.lead.print_days, on)
+  supply.outlook(counted, windows, orders, package.lead.print_days, package.boxes_per_pallet, on)
 }
 
 pub fn make(package: Package, counted: Stock, orders: [(Code, Order)], on: Day) -> Plan {

@@ -72,6 +72,7 @@ fn real_plan(world: World, today: Int) -> Plan {
     case: Case { claims, market: "us" },
     changes: world.changes(),
     lead: schedule.Lead { print_days, fill_days, ship_days, shelf_days },
+    boxes_per_pallet: world.boxes_per_pallet,
   }
 
   make(box, world.stock(), world.placed(), on_day(today))

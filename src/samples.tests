@@ -37,5 +37,5 @@ pub fn package(changes: Changes, supports: [Support]) -> Package {
     PrintedClaim { id: "twice", study_days: 60, supports: copy supports },
   ]
   lead = Lead { print_days: 20, fill_days: 5, ship_days: 15, shelf_days: 80 }
-  Package { case: Case { claims, market: "us" }, changes, lead }
+  Package { case: Case { claims, market: "us" }, changes, lead, boxes_per_pallet: 1 }
 }

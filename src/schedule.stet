@@ -1,5 +1,5 @@
 // The days on which a design's boxes may be filled and shipped for one market.
-import ./fields { Code, Days }
+import ./fields { Code, Days, PalletSize }
 import ./recipe_changes { Changes, horizon, is_in_force }
 import ./spans { Span, are_apart, is_in_any }
 import ./stops { Case, Period, is_safe }
@@ -17,8 +17,8 @@ pub fn Lead.days_to_sale(self) -> Size {
   @fill_days + @ship_days + @shelf_days
 }
 
-// All that decides the dates of one design in one market.
-pub data Package { case: Case, changes: Changes, lead: Lead }
+// All that decides the dates of one design in one market, and how its boxes are ordered.
+pub data Package { case: Case, changes: Changes, lead: Lead, boxes_per_pallet: PalletSize }
 
 // A box that's filled on this day, with that day's recipe, has evidence until it leaves the shelf.
 pub spec fn can_fill(package: Package, day: Int) -> Bool {

@@ -5,7 +5,7 @@ part proofs/supply
 
 import json { Json }
 import time { Date }
-import ./fields { Code, Day, Days }
+import ./fields { Code, Day, Days, PalletSize }
 import ./recipe_changes { horizon }
 import ./spans { Span, are_apart, is_in_any }
 import ./stock { Boxes, Stock }
@@ -26,8 +26,9 @@ pub data OrderUse is Json {
   stranded: Boxes,
 }
 
-// `most_boxes` is the largest order that could arrive on that day without stranding any more boxes.
-pub data NextOrder is Json { order_by: Date, arrives_on: Date, most_boxes: OrderSize }
+// The largest order of whole pallets that could arrive on that day without stranding any more
+// boxes. `most_boxes` is the number of boxes on them.
+pub data NextOrder is Json { order_by: Date, arrives_on: Date, most_boxes: OrderSize, pallets: Int }
 
 pub data Outlook { orders: List<OrderUse>, runs_out_on: Date?, next_order: NextOrder? }
 
@@ -138,8 +139,9 @@ fn Supply.first_short_day(self, from: Int) -> Int? {
 }
 
 // Each call that's missed from an order's day on has room for one more box, whether that comes from
-// the order itself or from a later one that it holds back.
-fn Supply.next_order(self, print_days: Days, on: Day) -> NextOrder? {
+// the order itself or from a later one that it holds back. A later day has no more room, so if
+// a pallet doesn't fit on the first short day, there's no order to advise.
+fn Supply.next_order(self, print_days: Days, boxes_per_pallet: PalletSize, on: Day) -> NextOrder? {
   spec from = max(on.day_number() + print_days, @stock.counted_on.day_number() + 1)
   claim if result is some(next) {
     usage.is_right_next_order(@sales(), @piles, from, print_days, next)
@@ -150,6 +152,8 @@ fn Supply.next_order(self, print_days: Days, on: Day) -> NextOrder? {
   earliest = max(on.day_number() + print_days, @stock.counted_on.day_number() + 1)
   day = try @first_short_day(earliest)
   room = @missed_before(horizon + 1) - @missed_before(day)
+  pallets = min(room, largest_order) / boxes_per_pallet
+  if pallets == 0 { return none }
   proof usage.short_if_missed(@sales(), @piles, day)
   proof usage.misses_grow(@sales(), @piles, day + 1, horizon + 1)
   proof usage.room_is_most(@sales(), @piles, day, min(room, largest_order))
@@ -157,7 +161,8 @@ fn Supply.next_order(self, print_days: Days, on: Day) -> NextOrder? {
   NextOrder {
     order_by: Date.from_day_number(day - print_days),
     arrives_on: Date.from_day_number(day),
-    most_boxes: min(room, largest_order),
+    most_boxes: pallets * boxes_per_pallet,
+    pallets,
   }
 }
 
@@ -179,6 +184,7 @@ pub fn outlook(
   windows: [Span],
   orders: [(Code, Order)],
   print_days: Days,
+  boxes_per_pallet: PalletSize,
   on: Day,
 ) -> Outlook {
   proved require are_windows(windows)
@@ -211,6 +217,6 @@ pub fn outlook(
   Outlook {
     orders: uses,
     runs_out_on: runs_out.map(day => Date.from_day_number(day)),
-    next_order: supply.next_order(print_days, on),
+    next_order: supply.next_order(print_days, boxes_per_pallet, on),
   }
 }

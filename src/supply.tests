@@ -5,7 +5,7 @@ import ./samples { date, days }
 fn outlook_for(windows: [Span], orders: [(Code, Int, Str)]) -> Outlook {
   counted = Stock { boxes: 100, counted_on: date("2027-03-01"), sales_per_week: 70 }
   placed = orders.map(((id, boxes, day)) => (id, Order { boxes, arrives_on: date(day) }))
-  outlook(counted, windows, placed, 20, date("2027-03-01"))
+  outlook(counted, windows, placed, 20, 1, date("2027-03-01"))
 }
 
 test "the sales that were missed before an order arrived aren't made up" {
@@ -34,11 +34,23 @@ test "the largest numbers fit, at both ends of the calendar" {
   orders: List<(Code, Order)> =
     List.filled_by(200, id => ("{id}", Order { boxes: largest_order, arrives_on: last }))
 
-  early = outlook(counted, windows, orders, 3_650, first)
+  early = outlook(counted, windows, orders, 3_650, 1, first)
   expect early.runs_out_on == date("1900-01-08") and early.next_order?.most_boxes == largest_order
   expect early.orders.sum(it => it.used) == 142_857_142_857
-  expect outlook(counted, windows, [], 0, last).next_order?.arrives_on == last
-  expect outlook(counted, windows, [], 3_650, last).next_order is none
+  expect outlook(counted, windows, [], 0, 1, last).next_order?.arrives_on == last
+  expect outlook(counted, windows, [], 3_650, 1, last).next_order is none
+}
+
+test "the advice is the most whole pallets that hold up to a trillion boxes" {
+  first = date("1900-01-01")
+  counted = Stock { boxes: 0, counted_on: first, sales_per_week: largest_order }
+  for (size, boxes, pallets) in [
+    (7, 999_999_999_999, 142_857_142_857),
+    (999_999, 999_999_999_999, 1_000_001),
+  ] {
+    advice = outlook(counted, [days("1900-01-01", "2999-12-31")], [], 0, size, first).next_order
+    expect advice?.most_boxes == boxes and advice?.pallets == pallets
+  }
 }
 
 // A world's own evidence seldom allows much filling, so this takes the days as they're given.
@@ -61,11 +73,14 @@ test "an outlook agrees with handing out the boxes one by one" (
   today: Offset,
 ) {
   world = with_less_stock(drawn, quarterings)
-  expect outlook(world.stock(), windows_of(calendar), world.placed(), world.lead.0, on_day(today))
-    == world.outlook(day => calendar.get(day) == true, today)
+  (counted, windows, on) = (world.stock(), windows_of(calendar), on_day(today))
+  for size in [1, world.boxes_per_pallet] {
+    expect outlook(counted, windows, world.placed(), world.lead.0, size, on)
+      == World { ..world, boxes_per_pallet: size }.outlook(day => calendar.get(day) == true, today)
+  }
 }
 
-test "ordering what's advised strands nothing, whatever its id, and one more box would" (
+test "ordering what's advised strands nothing, whatever its id, and one more pallet would" (
   drawn: World,
   quarterings: Short,
   calendar: Calendar,
@@ -73,13 +88,15 @@ test "ordering what's advised strands nothing, whatever its id, and one more box
 ) {
   world = with_less_stock(drawn, quarterings)
   (counted, windows, on) = (world.stock(), windows_of(calendar), on_day(today))
-  before = outlook(counted, windows, world.placed(), world.lead.0, on)
+  size = each(1, world.boxes_per_pallet)
+  before = outlook(counted, windows, world.placed(), world.lead.0, size, on)
   advice = before.next_order else return
   id: Code = each("a", "po-7a", "z")
   for more in 0..=1 {
-    added = Order { boxes: advice.most_boxes + more, arrives_on: advice.arrives_on }
-    after = outlook(counted, windows, world.placed() + [(id, added)], world.lead.0, on).orders
-    expect after.sum(it => it.stranded) == before.orders.sum(it => it.stranded) + more
+    added = Order { boxes: (advice.pallets + more) * size, arrives_on: advice.arrives_on }
+    after = outlook(counted, windows, world.placed() + [(id, added)], world.lead.0, size, on).orders
+    newly_stranded = after.sum(it => it.stranded) - before.orders.sum(it => it.stranded)
+    expect more <= newly_stranded <= more * size
     if more == 0 { expect after.filter(it => it.id != id) == before.orders }
   }
 }
