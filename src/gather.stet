@@ -88,6 +88,7 @@ spec fn is_package_for(state: State, offer: Offer, box: Package) -> Bool {
     and (every printed in box.case.claims { is_as_stored(state, printed, offer.market) })
     and box.changes == offer.changes
     and box.lead == offer.lead
+    and box.boxes_per_pallet == offer.boxes_per_pallet
 }
 
 fn package(state: State, design_id: Code, market: Code, listing: Listing) -> Package {
@@ -98,6 +99,7 @@ fn package(state: State, design_id: Code, market: Code, listing: Listing) -> Pac
     and state.products.row(design.product)?.recipes == result.changes
     and result.lead.print_days == design.print_days
     and result.lead.fill_days == design.fill_days
+    and result.boxes_per_pallet == design.boxes_per_pallet
   claim result.lead.ship_days == listing.ship_days and result.lead.shelf_days == listing.shelf_days
 
   design = state.designs.get(design_id) else panic("a listing's design exists")

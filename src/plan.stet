@@ -147,8 +147,9 @@ pub spec fn is_outlook_for(
 ) -> Bool {
   opaque
   sales = usage.sales_for(counted, day => can_fill(package, day))
-  usage.is_right_outlook(sales, counted, package.lead.print_days, today, found)
-    and if orders.all_distinct(entry => entry.0) { supply.lists(found.orders, counted, orders) }
+  usage.is_right_outlook(
+    sales, counted, package.lead.print_days, package.boxes_per_pallet, today, found,
+  ) and if orders.all_distinct(entry => entry.0) { supply.lists(found.orders, counted, orders) }
 }
 
 // `windows` has the package's days for filling.

@@ -1,7 +1,7 @@
 // What an answer has to mean, in terms of the stored records alone. Only claims use this module, so
 // keep it apart from the code that it judges.
 import ./deadlines { Deadline }
-import ./fields { Code, Codes, Day }
+import ./fields { Code, Codes, Day, PalletSize }
 import ./plan { Plan }
 import ./recipe_changes { Changes, horizon, is_in_force }
 import ./schedule { Lead }
@@ -18,6 +18,7 @@ pub spec data Offer {
   market: Code,
   changes: Changes,
   lead: Lead,
+  boxes_per_pallet: PalletSize,
   stock: Stock,
 }
 
@@ -38,6 +39,7 @@ pub spec fn offer_for(state: State, key: ListingKey, listing: Listing) -> Offer?
     market: key.1,
     changes: product.recipes,
     lead,
+    boxes_per_pallet: design.boxes_per_pallet,
     stock: listing.stock,
   }
 }
@@ -118,12 +120,14 @@ pub spec fn are_right_orders(state: State, offer: Offer, found: [OrderUse]) -> B
     }
 }
 
-// Rules 3, 11 and 12, which usage.stet spells out.
+// Rules 3 and 11 to 14, which usage.stet spells out.
 pub spec fn is_right_outlook(state: State, offer: Offer, found: Outlook, today: Int) -> Bool {
   opaque
   sales = usage.sales_for(offer.stock, day => may_fill(state, offer, day))
   are_right_orders(state, offer, found.orders)
-    and usage.is_right_outlook(sales, offer.stock, offer.lead.print_days, today, found)
+    and usage.is_right_outlook(
+      sales, offer.stock, offer.lead.print_days, offer.boxes_per_pallet, today, found,
+    )
 }
 
 // Rule 4, for printing and filling.

@@ -120,6 +120,8 @@ fn Supply.first_short_day(self, from: Int) -> Int? {
     is_never_short(@sales(), @piles, from)
   }
 
+  claim missed(@sales(), @piles, result else horizon + 1) == missed(@sales(), @piles, from)
+
   so_far = @missed_before(from)
   var first = from, end = horizon + 1
   proof misses_end(@stock, @windows, @piles, from)
@@ -144,24 +146,27 @@ fn Supply.first_short_day(self, from: Int) -> Int? {
 fn Supply.next_order(self, print_days: Days, boxes_per_pallet: PalletSize, on: Day) -> NextOrder? {
   spec from = max(on.day_number() + print_days, @stock.counted_on.day_number() + 1)
   claim if result is some(next) {
-    usage.is_right_next_order(@sales(), @piles, from, print_days, next)
+    usage.is_right_next_order(@sales(), @piles, from, print_days, boxes_per_pallet, next)
   } else {
-    is_never_short(@sales(), @piles, from)
+    usage.is_right_to_advise_none(@sales(), @piles, from, boxes_per_pallet)
   }
 
   earliest = max(on.day_number() + print_days, @stock.counted_on.day_number() + 1)
+  proof usage.no_pallet_fits(@sales(), @piles, earliest, boxes_per_pallet)
   day = try @first_short_day(earliest)
   room = @missed_before(horizon + 1) - @missed_before(day)
   pallets = min(room, largest_order) / boxes_per_pallet
-  if pallets == 0 { return none }
   proof usage.short_if_missed(@sales(), @piles, day)
   proof usage.misses_grow(@sales(), @piles, day + 1, horizon + 1)
-  proof usage.room_is_most(@sales(), @piles, day, min(room, largest_order))
-  proof usage.room_is_safe(@sales(), @piles, Pile { day, boxes: min(room, largest_order) })
+  if pallets == 0 { return none }
+
+  most_boxes = pallets * boxes_per_pallet
+  proof usage.room_is_most(@sales(), @piles, day, boxes_per_pallet, most_boxes)
+  proof usage.room_is_safe(@sales(), @piles, Pile { day, boxes: most_boxes })
   NextOrder {
     order_by: Date.from_day_number(day - print_days),
     arrives_on: Date.from_day_number(day),
-    most_boxes: pallets * boxes_per_pallet,
+    most_boxes,
     pallets,
   }
 }
@@ -188,7 +193,14 @@ pub fn outlook(
   on: Day,
 ) -> Outlook {
   proved require are_windows(windows)
-  claim usage.is_right_outlook(sales_in(stock, windows), stock, print_days, on.day_number(), result)
+  claim usage.is_right_outlook(
+    sales_in(stock, windows),
+    stock,
+    print_days,
+    boxes_per_pallet,
+    on.day_number(),
+    result,
+  )
   claim if orders.all_distinct(entry => entry.0) { lists(result.orders, stock, orders) }
 
   coming = in_order_of_use(stock, orders)

@@ -2,6 +2,7 @@
 // from supply.stet, which it judges.
 part proofs/usage, proofs/advice
 
+import ./fields { PalletSize }
 import ./recipe_changes { horizon }
 import ./stock { Boxes, Stock }
 import ./supply { NextOrder, OrderSize, OrderUse, Outlook }
@@ -113,12 +114,19 @@ spec fn with_pile(piles: [Pile], at: Int, added: Pile) -> [Pile] {
   if 0 <= at <= piles.size { piles[..at] + [added] + piles[at..] } else { piles }
 }
 
-// An order for that day adds to the stranded boxes just if it's larger than `most`.
-pub spec fn is_most(sales: Sales, piles: [Pile], day: Int, most: Int) -> Bool {
+// An order of whole pallets for that day adds to the stranded boxes just if it has more boxes than
+// `most`.
+pub spec fn is_most(
+  sales: Sales,
+  piles: [Pile],
+  day: Int,
+  boxes_per_pallet: PalletSize,
+  most: Int,
+) -> Bool {
   opaque
   every boxes: OrderSize {
     every at in 0..=piles.size {
-      if is_place_for(piles, at, day) {
+      if boxes % boxes_per_pallet == 0 and is_place_for(piles, at, day) {
         after = with_pile(piles, at, Pile { day, boxes })
         (all_stranded(sales, after) > all_stranded(sales, piles)) == (boxes > most)
       }
@@ -144,13 +152,29 @@ pub spec fn is_right_next_order(
   piles: [Pile],
   earliest: Int,
   print_days: Int,
+  boxes_per_pallet: PalletSize,
   next: NextOrder,
 ) -> Bool {
   day = next.arrives_on.day_number()
   is_first_short(sales, piles, earliest, day)
     and next.order_by.day_number() + print_days == day
-    and is_most(sales, piles, day, next.most_boxes)
+    and next.pallets >= 1
+    and next.most_boxes == next.pallets * boxes_per_pallet
+    and is_most(sales, piles, day, boxes_per_pallet, next.most_boxes)
     and strands_nothing(sales, piles, Pile { day, boxes: next.most_boxes })
+}
+
+// The harm: advising nothing when a pallet could be used. Any order of whole pallets that can still
+// arrive would add to the stranded boxes. If they're sold by the box, no day is even short.
+pub spec fn is_right_to_advise_none(
+  sales: Sales,
+  piles: [Pile],
+  earliest: Int,
+  boxes_per_pallet: PalletSize,
+) -> Bool {
+  opaque
+  (every day in earliest..=horizon { is_most(sales, piles, day, boxes_per_pallet, 0) })
+    and if boxes_per_pallet == 1 { is_never_short(sales, piles, earliest) }
 }
 
 // It's right for the orders that it lists.
@@ -158,6 +182,7 @@ pub spec fn is_right_outlook(
   sales: Sales,
   stock: Stock,
   print_days: Int,
+  boxes_per_pallet: PalletSize,
   today: Int,
   found: Outlook,
 ) -> Bool {
@@ -172,9 +197,9 @@ pub spec fn is_right_outlook(
       is_never_short(sales, piles, today)
     })
     and if found.next_order is some(next) {
-      is_right_next_order(sales, piles, earliest, print_days, next)
+      is_right_next_order(sales, piles, earliest, print_days, boxes_per_pallet, next)
     } else {
-      is_never_short(sales, piles, earliest)
+      is_right_to_advise_none(sales, piles, earliest, boxes_per_pallet)
     }
 }
 

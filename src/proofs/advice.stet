@@ -77,22 +77,60 @@ proof fn excess_is_stranded(sales: Sales, piles: [Pile], at: Int, added: Pile) {
   later_runs_move(sales, piles, at, added, piles.size)
 }
 
-pub proof fn room_is_most(sales: Sales, piles: [Pile], day: Int, most: Int) {
+// The most whole pallets that fit in the room, and in one order.
+spec fn pallets_for(sales: Sales, piles: [Pile], day: Int, boxes_per_pallet: PalletSize) -> Int {
+  min(missed(sales, piles, horizon + 1) - missed(sales, piles, day), 1_000_000_000_000)
+    / boxes_per_pallet
+}
+
+proof fn whole_pallets_fit(boxes: Int, space: Int, boxes_per_pallet: PalletSize) {
+  require boxes >= 0 and space >= 0 and boxes % boxes_per_pallet == 0
+  claim (boxes > space) == (boxes > space / boxes_per_pallet * boxes_per_pallet)
+}
+
+pub proof fn room_is_most(
+  sales: Sales,
+  piles: [Pile],
+  day: Int,
+  boxes_per_pallet: PalletSize,
+  most: Int,
+) {
   require are_by_day(piles) and day <= horizon
-  require most
-    == min(missed(sales, piles, horizon + 1) - missed(sales, piles, day), 1_000_000_000_000)
+  require most == pallets_for(sales, piles, day, boxes_per_pallet) * boxes_per_pallet
 
-  claim is_most(sales, piles, day, most)
+  claim is_most(sales, piles, day, boxes_per_pallet, most)
 
+  misses_grow(sales, piles, day, horizon + 1)
   prove every boxes: OrderSize {
     every at in 0..=piles.size {
-      if is_place_for(piles, at, day) {
-        all_stranded(sales, with_pile(piles, at, Pile { day, boxes }))
-          == all_stranded(sales, piles) + max(boxes - most, 0)
+      if boxes % boxes_per_pallet == 0 and is_place_for(piles, at, day) {
+        (all_stranded(sales, with_pile(piles, at, Pile { day, boxes }))
+            > all_stranded(sales, piles))
+          == (boxes > most)
       }
     }
   } by {
     excess_is_stranded(sales, piles, at, Pile { day, boxes })
+    whole_pallets_fit(
+      boxes,
+      min(room(sales, piles, piles.size, day), 1_000_000_000_000),
+      boxes_per_pallet,
+    )
+  }
+}
+
+// The room only shrinks from day to day, so if it's less than a pallet, it stays that way.
+pub proof fn no_pallet_fits(sales: Sales, piles: [Pile], from: Int, boxes_per_pallet: PalletSize) {
+  require are_by_day(piles)
+
+  claim if missed(sales, piles, horizon + 1) - missed(sales, piles, from) < boxes_per_pallet {
+    every day in from..=horizon { is_most(sales, piles, day, boxes_per_pallet, 0) }
+  } by {
+    prove every day in from..=horizon { is_most(sales, piles, day, boxes_per_pallet, 0) } by {
+      misses_grow(sales, piles, from, day)
+      misses_grow(sales, piles, day, horizon + 1)
+      room_is_most(sales, piles, day, boxes_per_pallet, 0)
+    }
   }
 }
 
