@@ -69,11 +69,12 @@ fn correct_longest_past(brand: web.Client) {
   put(brand, "/products/foam?correct_past=true", corrected)
 }
 
+const tub = `{"name":"Tub","product":"suds","claims":["1"],"print_days":20,"fill_days":5}`
+
 // This design may be filled for over 970 years, from day 99 on, at a million boxes a day. It has no
 // stock, and an order for 999 of every 1,000 days from day 100 on.
 fn enter_most_orders(brand: web.Client) {
-  design = `{"name":"Tub","product":"suds","claims":["1"],"print_days":20,"fill_days":5}`
-  put(brand, "/designs/tub", design)
+  put(brand, "/designs/tub", tub)
   stock = `{"boxes":0,"counted_on":"2027-01-01","sales_per_week":7000000}`
   put(brand, "/designs/tub/markets/us", `{"ship_days":15,"shelf_days":80,"stock":` + stock + "}")
   for i in 0..200 {
@@ -96,6 +97,18 @@ fn check_most_orders(api: web.Client) {
     advice.at("most_boxes").int() == (355_281 - 100 - 200 * 999) * 1_000_000,
     "it may cover each day that the orders don't",
   )
+}
+
+// Each of those days' million boxes is one of the largest pallets, or one box over a smaller one.
+fn check_largest_pallets(brand: web.Client) {
+  pallets = 355_281 - 100 - 200 * 999
+  for size in [1_000_000, 999_999] {
+    put(brand, "/designs/tub", tub.replace("}", `,"boxes_per_pallet":` + "{size}}"))
+    reorders = json.parse(get(brand, "/reorders?on=2027-04-01"))
+    advice = reorders.at("items").item(0)
+    check(advice.at("pallets").int() == pallets, "there's a pallet for each day")
+    check(advice.at("most_boxes").int() == pallets * size, "the boxes are those on the pallets")
+  }
 }
 
 fn main() {
@@ -121,6 +134,7 @@ fn main() {
   _ = admin.get("/plans?on=2027-01-01")
   _ = admin.get("/deadlines?on=2027-01-01&from=9800&limit=200")
   check_most_orders(admin)
+  check_largest_pallets(brand)
 
   check(exec.stop(server, :term, 10s) is :exited(0), "the server stops cleanly")
 }

@@ -1,0 +1,2 @@
+
+182917606 8408 21 2 5153
