@@ -83,11 +83,6 @@ spec fn pallets_for(sales: Sales, piles: [Pile], day: Int, boxes_per_pallet: Pal
     / boxes_per_pallet
 }
 
-proof fn whole_pallets_fit(boxes: Int, space: Int, boxes_per_pallet: PalletSize) {
-  require boxes >= 0 and space >= 0 and boxes % boxes_per_pallet == 0
-  claim (boxes > space) == (boxes > space / boxes_per_pallet * boxes_per_pallet)
-}
-
 pub proof fn room_is_most(
   sales: Sales,
   piles: [Pile],
@@ -100,7 +95,6 @@ pub proof fn room_is_most(
 
   claim is_most(sales, piles, day, boxes_per_pallet, most)
 
-  misses_grow(sales, piles, day, horizon + 1)
   prove every boxes: OrderSize {
     every at in 0..=piles.size {
       if boxes % boxes_per_pallet == 0 and is_place_for(piles, at, day) {
@@ -111,11 +105,6 @@ pub proof fn room_is_most(
     }
   } by {
     excess_is_stranded(sales, piles, at, Pile { day, boxes })
-    whole_pallets_fit(
-      boxes,
-      min(room(sales, piles, piles.size, day), 1_000_000_000_000),
-      boxes_per_pallet,
-    )
   }
 }
 

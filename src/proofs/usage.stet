@@ -72,6 +72,8 @@ proof fn takes_its_run(sales: Sales, piles: [Pile], at: Int, day: Int) {
   if day >= piles[at].day {
     wants_the_unmet(sales, piles, at, day)
     uses_its_run(sales, piles, at, day)
+
+    // This pile has arrived, and so have all that are used before it.
     prove every i in 0..at + 1 { sales.before(piles[i].day) <= sales.before(day) }
 
     unmet_past_reach(sales, piles, at, sales.before(day), sales.before(day + 1))
