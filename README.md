@@ -32,7 +32,7 @@ call $legal PUT /markets/us '{"name":"United States"}'
 call $legal PUT /claims/twice '{"wording":"Lasts twice as long","study_days":60}'
 call $legal PUT /studies/wash '{"title":"Wash trial","recipes":["powder-1"],"valid_from":"2026-01-01","valid_through":"2027-12-31"}'
 call $legal PUT /claims/twice/links/us/powder-1/wash
-call $brand PUT /designs/big '{"name":"Big box","product":"suds","claims":["twice"],"print_days":20,"fill_days":5}'
+call $brand PUT /designs/big '{"name":"Big box","product":"suds","claims":["twice"],"print_days":20,"fill_days":5,"boxes_per_pallet":1200}'
 call $brand PUT /designs/big/markets/us '{"ship_days":15,"shelf_days":80,"stock":{"boxes":50000,"counted_on":"2027-03-01","sales_per_week":700}}'
 call $brand GET '/designs/big/markets/us/plan?on=2027-03-01'
 ```
@@ -46,7 +46,8 @@ call $brand GET '/designs/big/markets/us/plan?on=2027-03-01'
  "orders":[],"runs_out_on":null,"next_order":null}
 ```
 
-With only 5,000 boxes, and 10,000 more on order, the plan says when to order the rest:
+With only 5,000 boxes, and 10,000 more on order, the plan says when to order again. Another 5,600
+could be used, which is four whole pallets:
 
 ```sh
 call $brand PUT /designs/big/markets/us '{"ship_days":15,"shelf_days":80,"stock":{"boxes":5000,"counted_on":"2027-03-01","sales_per_week":700}}'
@@ -56,7 +57,7 @@ call $brand GET '/designs/big/markets/us/plan?on=2027-03-01'
 ```json
 {…,"orders":[{"id":"po-1","arrives_on":"2027-04-20","boxes":10000,"used":10000,"stranded":0}],
  "runs_out_on":"2027-07-29",
- "next_order":{"order_by":"2027-07-09","arrives_on":"2027-07-29","most_boxes":5600}}
+ "next_order":{"order_by":"2027-07-09","arrives_on":"2027-07-29","most_boxes":4800,"pallets":4}}
 ```
 
 **If an order is delayed, move its `arrives_on` before you recount.** An order that arrives on or
@@ -81,7 +82,7 @@ added stay. Look through `/people`, since that admin chose each one's first pass
 | `deadlines` | Each lapse in evidence that isn't over. A study has to be valid on the `needed` days, linked by `due_on` so that printing can go on, and so started by `start_by`. |
 | `orders` | The orders that arrive after the count, in the order of use: by `arrives_on`, and then by id. They're used once the counted boxes are gone. |
 | `runs_out_on` | The first *short* day from `on` on, or null. That's a day when filling is allowed, but the boxes in hand don't cover its sales. What it misses is never made up. |
-| `next_order` | The first short day after the count that an order can still reach (`arrives_on`), the last day to place that order (`order_by`), and the largest one that strands no more boxes (`most_boxes`, up to a trillion). It's null if there's no such day. |
+| `next_order` | The first short day after the count that an order can still reach (`arrives_on`), the last day to place that order (`order_by`), and the most whole `pallets` that strand no more boxes, with the boxes on them (`most_boxes`, up to a trillion). It's null if there's no such day, or if even one pallet would strand boxes. The design then isn't in `/reorders`, though `runs_out_on` still shows its shortage. |
 
 ## Routes
 
@@ -100,6 +101,8 @@ Everyone who is signed in may read everything. `PUT` adds or replaces a record, 
 - `GET /designs/:id/markets/:market/plan` is one plan, and `GET /plans` lists them all.
   `GET /deadlines` lists all deadlines, and `GET /reorders` each plan's next order, both with the
   most urgent first. Add `?on=` for a day other than today.
+- A design's `boxes_per_pallet` is 1 to 1,000,000. A save that leaves it out sets it to 1, so send
+  it every time. Stock and orders are in boxes, and needn't be whole pallets.
 - A design has up to 200 orders in a market, including those that plans ignore. Remove old ones to
   make room, and all of them before you remove the design from that market.
 - To change a recipe, add the new one, and put it in the product's `recipes` with its first day.
@@ -140,9 +143,14 @@ claim, market and recipe, and that covers the recipe. All of it that's on record
   used and stranded boxes add up exactly. They, `runs_out_on` and the dates of `next_order` are what
   you get by going through the days one by one (src/usage.stet), and there no box is used before it
   arrives, or on a day when filling isn't allowed.
+- An advised order is one or more whole pallets of the design's stored size, and `most_boxes` is the
+  boxes on them.
 - If an order of `most_boxes` is added for the advised day, under any new id, none of it is stranded,
-  and nor is any more of the stock or of another order. Any larger order would add to the stranded
-  boxes. That's while the other records stay as they are.
+  and nor is any more of the stock or of another order. Any larger order of whole pallets, up to a
+  trillion boxes, would add to the stranded boxes. That's while the other records stay as they are.
+- `next_order` is null only if every order of whole pallets that could still arrive, after the count,
+  would add to the stranded boxes. With a pallet size of 1, it's null only if no such day is short,
+  and the advice is the largest safe number of boxes, as it was before there were pallets.
 - Each page of `/reorders` is cut from one list, with each plan's next order once, by `order_by`,
   then design, then market. `next` is null only at its end.
 
@@ -171,6 +179,7 @@ NOTES.md says what it can't see.
 reads the current records and saves what it was sent, that no deadline is repeated, that the pages of
 `/plans` and the other lists leave nothing out, the JSON, signing in and looking up a role, and that
 saved changes survive crashes. So are reading `correct_past` and today's date for a product, the
-wording of its refusal, that an unchanged study keeps its reviewer, that older data opens, and all of
-replacing an admin, including crashes during that start. Plans, deadlines and reorders are also
-compared with a model that follows each day's boxes forward, both directly and through the server.
+wording of its refusal, that an unchanged study keeps its reviewer, that older data opens, that a
+missing pallet size is 1, and all of replacing an admin, including crashes during that start. Plans,
+deadlines and reorders are also compared with a model that follows each day's boxes forward, both
+directly and through the server.
