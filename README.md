@@ -120,9 +120,9 @@ Everyone who is signed in may read everything. `PUT` adds or replaces a record, 
 
 ## What's proved, and what isn't
 
-**Proved** of the value that each of the four planning routes answers with, against the stored
-records (src/promises.stet). *Evidence* is a study that's valid on that day, that's linked for that
-claim, market and recipe, and that covers the recipe. All of it that's on record is found.
+**Proved** of plans, `/deadlines` and `/reorders`, against the stored records (src/promises.stet).
+*Evidence* is a study that's valid on that day, that's linked for that claim, market and recipe, and
+that covers the recipe. All of it that's on record is found.
 - A plan calls a design usable just when each of its claims has evidence for that day's recipe.
 - A box that's filled or shipped within a plan's dates has evidence until it leaves the shelf, if it
   keeps to the lead times. The day before a first date is too early, and the day after a last date
@@ -140,17 +140,18 @@ claim, market and recipe, and that covers the recipe. All of it that's on record
 - Each page of `/deadlines` is cut from one list, which is in order of `start_by` and has those
   deadlines for every design in every market. `next` is null only at its end.
 - A plan lists just the stored orders that arrive after the count, in the order of use. Each one's
-  used and stranded boxes add up exactly. They, `runs_out_on` and the dates of `next_order` are what
-  you get by going through the days one by one (src/usage.stet), and there no box is used before it
-  arrives, or on a day when filling isn't allowed.
+  used and stranded boxes add up exactly. No box is used before it arrives, or on a day when filling
+  isn't allowed.
+- Those numbers, `runs_out_on` and the dates of `next_order` are what you get by going through the
+  days one by one (src/usage.stet).
 - An advised order is one or more whole pallets of the design's stored size, and `most_boxes` is the
   boxes on them.
 - If an order of `most_boxes` is added for the advised day, under any new id, none of it is stranded,
   and nor is any more of the stock or of another order. Any larger order of whole pallets, up to a
-  trillion boxes, would add to the stranded boxes. That's while the other records stay as they are.
-- `next_order` is null only if every order of whole pallets that could still arrive, after the count,
-  would add to the stranded boxes. With a pallet size of 1, it's null only if no such day is short,
-  and the advice is the largest safe number of boxes, as it was before there were pallets.
+  trillion boxes, would add to the stranded boxes.
+- `next_order` is null only if even one pallet would add to the stranded boxes, on every day after
+  the count that an order can still reach. With a pallet size of 1, that means none of those days is
+  short. With larger pallets, the boxes may still run out.
 - Each page of `/reorders` is cut from one list, with each plan's next order once, by `order_by`,
   then design, then market. `next` is null only at its end.
 
@@ -162,12 +163,18 @@ A study that's added or changed gets the name of the reviewer who did that, and 
 before today that had a recipe still has that one. It refuses a product just when such a day would
 get another or none, and the day that it finds is the first.
 
-**Where the proofs stop:** they trust the store, and say nothing of a request that gets no answer,
-as after a panic or at a limit. Deadlines are about boxes that keep to the lead times, so none warns
-that filled boxes of a retired recipe are waiting too long. Only `shipping` shows their last date,
-and it doesn't ask whether they had evidence while they waited. All of it takes a product's past
-recipes as they're listed now, so nothing is said of boxes whose recipe was taken off the list by
-`correct_past`, or by removing the product and adding it again.
+**Where the proofs stop:**
+- They take the records as they are now, even for past days. Boxes count as filled on each day since
+  `counted_on` that today's evidence allows, whatever really happened. **So recount before you order
+  if a study was linked late, changed or withdrawn.** Otherwise the advice may strand boxes, or come
+  too late. Any later change to the records may also strand an order that was safe.
+- They say nothing of boxes whose recipe was taken off the product's list by `correct_past`, or by
+  removing the product and adding it again.
+- Deadlines are about boxes that keep to the lead times, so none warns that filled boxes of a retired
+  recipe are waiting too long. Only `shipping` shows their last date, and it doesn't ask whether they
+  had evidence while they waited.
+- They trust the store, and say nothing of a request that gets no answer, as after a panic or at a
+  limit. With a very large catalog, `/deadlines` and `/reorders` get 504 after 30 seconds.
 
 **Checked at every change:** a link's study covers its recipe, no record names one that doesn't
 exist, an order's design is in its market and has at most 200 there, and nobody alters a claim's
