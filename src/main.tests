@@ -1291,6 +1291,60 @@ test "the server's plans, deadlines and reorders agree with the model" (
   })
 }
 
+// The designs from d`first` through d`last`.
+fn numbered(first: Int, last: Int) -> List<Text> {
+  List.filled_by(last - first + 1, at => "d{(first + at).zero_pad(3)}")
+}
+
+// Enters "big", and 119 designs like it with the same stock. Returns a brand manager.
+fn set_up_many_designs() -> TestClient {
+  (_, bo) = set_up_low_stock()
+  set_pallet_size(bo, 1_200)
+  for id in numbered(0, 118) {
+    add(bo, "/designs/{id}", packed_by("1200"))
+    add(bo, "/designs/{id}/markets/us", sales(5_000, "2027-03-01", 700))
+  }
+
+  bo
+}
+
+fn designs_on(page: Reply) -> List<Text> {
+  List.filled_by(page.int_at("items.size"), at => page.text_at("items.{at}.design"))
+}
+
+fn place_advised_orders(bo: TestClient, page: Reply) {
+  for at, design in designs_on(page) {
+    advised = order(page.int_at("items.{at}.most_boxes"), page.text_at("items.{at}.arrives_on"))
+    add(bo, "/designs/{design}/markets/us/orders/po-1", advised)
+  }
+}
+
+test "placing the orders on each page of reorders skips no design" {
+  with_server(() => {
+    bo = set_up_many_designs()
+    first = bo.get("/reorders?on=2027-03-01")
+    expect designs_on(first)[0] == "big" and designs_on(first)[1..] == numbered(0, 48)
+
+    place_advised_orders(bo, first)
+    second = bo.get("/reorders?on=2027-03-01&from={first.text_at("next")}")
+    expect designs_on(second) == numbered(49, 98)
+
+    place_advised_orders(bo, second)
+    third = bo.get("/reorders?on=2027-03-01&from={second.text_at("next")}")
+    expect designs_on(third) == numbered(99, 118) and third.json_at("next") == "null"
+  })
+}
+
+test "deadlines go on after the last one shown, even if it has gone" {
+  with_server(() => {
+    bo = set_up_many_designs()
+    first = bo.get("/deadlines?on=2027-03-01")
+    for id in designs_on(first) { expect bo.delete("/designs/{id}/markets/us").status() == 204 }
+    second = bo.get("/deadlines?on=2027-03-01&from={first.text_at("next")}")
+    expect designs_on(second) == numbered(49, 98)
+  })
+}
+
 test "whatever fails, an acknowledged withdrawal of evidence is kept" {
   with_server(() => {
     (lee, bo) = set_up_design()
