@@ -1345,6 +1345,84 @@ test "deadlines go on after the last one shown, even if it has gone" {
   })
 }
 
+type Listed = plans | deadlines | reorders
+type Boxed = big | bag | tub
+
+type Meanwhile =
+  | toggle_order(Boxed)
+  | toggle_market(Boxed)
+  | speed_up_printing(Boxed)
+  | swap_claims(Boxed)
+  | shorten_study
+  | next_day
+
+type BetweenPages = List<Meanwhile> where 1 <= it.size <= 6
+
+// Removes the record if it's there, and otherwise adds it. Either may not fit the other records.
+fn toggle(client: TestClient, path: Str, body: Str) {
+  if client.get(path).status() == 200 {
+    expect client.delete(path).status() is 204 | 409
+  } else {
+    expect client.put(path, body).status() is 201 | 409
+  }
+}
+
+fn make_change(lee: TestClient, bo: TestClient, change: Meanwhile) {
+  design = big_box.replace(`"twice"`, `"twice","gentle"`)
+  match change {
+    :toggle_order(id) =>
+      toggle(bo, "/designs/{id}-2/markets/us/orders/po-1", order(15_600, "2027-04-20"))
+    :toggle_market(id) => toggle(bo, "/designs/{id}-2/markets/us", sales(5_000, "2027-03-01", 700))
+    :speed_up_printing(id) =>
+      expect bo.put("/designs/{id}-2", design.replace("20", "10")).status() == 200
+    :swap_claims(id) => expect bo.put(
+      "/designs/{id}-2",
+      big_box.replace(`"twice"`, `"gentle","twice"`),
+    ).status() == 200
+    :shorten_study =>
+      expect lee.put("/studies/wool", wash_trial.replace("12-31", "10-31")).status() == 200
+    :next_day => move_clock(day)
+  }
+}
+
+fn items_on(page: Reply) -> List<Text> {
+  List.filled_by(page.int_at("items.size"), at => page.json_at("items.{at}"))
+}
+
+test "following next shows each unchanged item just once, whatever else changes" (
+  list: Listed,
+  limit: SmallPage,
+  changes: BetweenPages,
+) {
+  set_time_limit(2m)
+  with_server(() => {
+    (lee, bo) = set_up_low_stock()
+
+    // Each design's two deadlines tie with each other, and with those of the other designs.
+    add(lee, "/claims/gentle", `{"wording":"Gentle on wool","study_days":60}`)
+    add(lee, "/studies/wool", wash_trial)
+    add(lee, "/claims/gentle/links/us/old/wool", "")
+    for id in Boxed.all {
+      add(bo, "/designs/{id}-2", big_box.replace(`"twice"`, `"twice","gentle"`))
+      add(bo, "/designs/{id}-2/markets/us", sales(5_000, "2027-03-01", 700))
+    }
+
+    var stayed = items_on(bo.get("/{list}")), seen = List<Text>(), from = "", pages = 0
+    loop {
+      page = bo.get("/{list}?limit={limit}&from={from}")
+      seen.append(items_on(page))
+      if page.json_at("next") == "null" { break }
+      from = page.text_at("next")
+      if changes.get(pages) is some(change) { make_change(lee, bo, change) }
+      pages += 1
+      listed = items_on(bo.get("/{list}"))
+      stayed.retain(item => listed.has(item))
+    }
+
+    for item in stayed { expect seen.count(it => it == item) == 1 }
+  })
+}
+
 test "whatever fails, an acknowledged withdrawal of evidence is kept" {
   with_server(() => {
     (lee, bo) = set_up_design()
