@@ -29,6 +29,8 @@
 13. Every order that a plan advises is one that the printer will take: one or more whole pallets.
 14. A design with a pallet size of 1 gets the same dates and boxes as it did before there were
     pallets.
+15. If I follow `next` to the end, I see each item that stayed in the list unchanged exactly once,
+    whatever else changes meanwhile.
 
 ## Other rules that a user would notice
 - One company uses a server.
@@ -93,8 +95,9 @@
   request is served. The people whom they added stay, and the passwords that they chose for those
   people keep working. A start that adds no admin removes none.
 - The admin has no role, so they can read the records but need another account to change them.
-- `/deadlines` and `/reorders` are paged by position, so an edit between two pages may skip or
-  repeat an item.
+- `/deadlines` goes by `start_by`, then design, market, claim, recipe and `needed_from`.
+- An item whose date changes between two pages of `/deadlines` or `/reorders` may be seen twice, or
+  not at all. One list's `next` gets 400 from the other.
 - Ids are 1 to 64 of a-z, 0-9, - and _. Any other id in a path gets 404.
 - Dates are in the years 1900 to 2999, lead times are up to 3,650 days, stock and weekly sales are
   up to a trillion boxes, an order is 1 to a trillion, a pallet is 1 to a million, and texts are up to

@@ -114,6 +114,8 @@ Everyone who is signed in may read everything. `PUT` adds or replaces a record, 
 - The id of a removed claim, recipe or design can only be used again for the same wording, formula,
   or product and claims.
 - A list has `items` and `next`. Pass that as `?from=` for the next page, and up to 200 as `?limit=`.
+  The next page goes on after the last item shown, even if that has since gone, so you can place
+  each page's orders as you go. A malformed `from` gets 400.
 - `POST /login` takes `name` and `password`, `POST /password` takes `password` and `new_password`,
   and `POST /logout` ends a session. The third role, `reader`, changes nothing.
 - An error has `error` and `message`. A change that doesn't fit the other records gets 409.
@@ -138,7 +140,7 @@ that covers the recipe. All of it that's on record is found.
   any needed day. Those days are a whole lapse, and never a piece of one. Its dates count back from
   the first box that the lapse catches, by the lead times and by that claim's `study_days`.
 - Each page of `/deadlines` is cut from one list, which is in order of `start_by` and has those
-  deadlines for every design in every market. `next` is null only at its end.
+  deadlines for every design in every market, each once. `next` is null only at its end.
 - A plan lists just the stored orders that arrive after the count, in the order of use. Each one's
   used and stranded boxes add up exactly. No box is used before it arrives, or on a day when filling
   isn't allowed.
@@ -154,6 +156,9 @@ that covers the recipe. All of it that's on record is found.
   short. With larger pallets, the boxes may still run out.
 - Each page of `/reorders` is cut from one list, with each plan's next order once, by `order_by`,
   then design, then market. `next` is null only at its end.
+- If you follow `next` to the end of either list, you see each item that stayed in it unchanged
+  exactly once, however the records change between pages. That `next` reads back from its text is
+  only tested.
 
 **Proved for every route:** only a legal reviewer changes markets, claims, studies or links, only a
 brand manager changes recipes, products, designs, stock or orders, and only the admin changes people.
@@ -183,7 +188,7 @@ last check reads only the rows that changed, and it's proved that this covers ev
 NOTES.md says what it can't see.
 
 **Only tested:** that the checks refuse what they should and let valid changes through, that a route
-reads the current records and saves what it was sent, that no deadline is repeated, that the pages of
+reads the current records and saves what it was sent, that the pages of
 `/plans` and the other lists leave nothing out, the JSON, signing in and looking up a role, and that
 saved changes survive crashes. So are reading `correct_past` and today's date for a product, the
 wording of its refusal, that an unchanged study keeps its reviewer, that older data opens, that a

@@ -3,42 +3,52 @@ part proofs/agenda
 
 import format { Flat }
 import json { Json }
+import time { Date }
 import ./deadlines { Deadline }
 import ./fields { Code, Day }
 import ./gather
 import ./promises { offer_for }
+import ./ranking { Draft, Ranked, is_page_of }
 import ./records { Page, PageSize }
 import ./state { Listing, ListingKey, State }
 
 pub data DeadlineView is Json { design: Code, market: Code, deadline: Flat<Deadline> }
 
-spec fn is_sooner(a: DeadlineView, b: DeadlineView) -> Bool {
-  a.deadline.value.start_by < b.deadline.value.start_by
+// A deadline's place in the list. Its text is a page's `next`.
+pub data Rank is Ordered {
+  start_by: Date,
+  design: Code,
+  market: Code,
+  claim_id: Code,
+  recipe: Code,
+  needed_from: Date,
 }
 
-// Where a view goes in a list that's in order, which is after any that it ties with.
-spec fn place_for(view: DeadlineView, ranked: [DeadlineView]) -> Int {
-  claim 0 <= result <= ranked.size
+pub Rank is Shown, FromText {
+  misfit = "must be the next of an earlier page"
 
-  ranked.find_where(other => is_sooner(view, other)) else ranked.size
+  fn text(self) -> Text {
+    "{@start_by}.{@design}.{@market}.{@claim_id}.{@recipe}.{@needed_from}"
+  }
+
+  fn read(text: Str) -> Rank? {
+    [start_by, design, market, claim_id, recipe, needed_from] =
+      text.split('.').list() else return none
+    Rank {
+      start_by: try Date.read(start_by),
+      design: try Code.of(design),
+      market: try Code.of(market),
+      claim_id: try Code.of(claim_id),
+      recipe: try Code.of(recipe),
+      needed_from: try Date.read(needed_from),
+    }
+  }
 }
 
-spec fn by_urgency(views: [DeadlineView]) -> [DeadlineView] {
-  claim result.size == views.size
-
-  last = views.last() else return []
-  ranked = by_urgency(views[..views.size - 1])
-  at = place_for(last, ranked)
-  ranked[..at] + [last] + ranked[at..]
-}
-
-spec fn top(views: [DeadlineView], count: Int) -> [DeadlineView] {
-  views[..max(min(count, views.size), 0)]
-}
-
-spec fn is_in_order(views: [DeadlineView]) -> Bool {
-  every j in 0..views.size {
-    every i in 0..j { not is_sooner(views[j], views[i]) }
+pub DeadlineView is Ranked {
+  fn rank(self) -> Rank {
+    Deadline { start_by, claim_id, recipe, needed_from, .. } = @deadline.value
+    Rank { start_by, design: @design, market: @market, claim_id, recipe, needed_from }
   }
 }
 
@@ -70,6 +80,10 @@ fn views_for(state: State, key: ListingKey, listing: Listing, on: Day) -> List<D
       views.all(view => view.is_real(state, on)) and leave_none_out(views, state, key, on)
     }
 
+  claim result is some(views)
+    and views.all_distinct(view => view.rank())
+    and every view in views { (view.design, view.market) == key }
+
   (design, market) = key
   found = gather.deadlines_for(state, key, listing, on)
   found.map(deadline => DeadlineView { design, market, deadline: Flat(deadline) })
@@ -83,50 +97,54 @@ spec fn all_views(state: State, keys: [ListingKey], on: Day) -> [DeadlineView] {
   })
 }
 
-// The list that the pages are cut from. The code never holds all of it.
+// What the pages are cut from, in no special order. The code never holds all of it.
 spec fn whole_list(state: State, on: Day) -> [DeadlineView] {
-  by_urgency(all_views(state, state.listings.entries().map(entry => entry.0), on))
+  all_views(state, state.listings.entries().map(entry => entry.0), on)
 }
 
-// The list is in order, has only real deadlines, and leaves out none of any listing.
+// The list has only real deadlines, repeats none, and leaves out none of any listing.
 spec fn is_right_list(views: [DeadlineView], state: State, on: Day) -> Bool {
-  is_in_order(views)
+  views.all_distinct(view => view.rank())
     and (every view in views { view.is_real(state, on) })
     and every key: ListingKey {
       state.listings.row(key) is none or leave_none_out(views, state, key, on)
     }
 }
 
-// Returns the first `count` deadlines of all designs and markets.
-fn most_urgent(state: State, on: Day, count: Size) -> List<DeadlineView> {
-  claim result == top(whole_list(state, on), count)
+// Returns the first deadlines that rank after `from`.
+pub fn page(state: State, on: Day, from: Rank?, limit: PageSize) -> Page<DeadlineView, Rank> {
   claim is_right_list(whole_list(state, on), state, on)
+  claim is_page_of(result, whole_list(state, on), from, limit)
+  claim every j in 0..result.items.size {
+    every i in 0..j {
+      result.items[i].deadline.value.start_by <= result.items[j].deadline.value.start_by
+    }
+  }
 
   spec keys = state.listings.entries().map(entry => entry.0)
   prove every j in 0..keys.size {
     every i in 0..j { keys[i] < keys[j] }
   }
 
-  var found = List<DeadlineView>()
+  var draft = Draft<DeadlineView>.new(from, limit)
   spec var seen: [DeadlineView] = []
   spec var at = 0
   for row in state.listings.all() {
     invariant every i in 0..at { _rest.rows_left().get(keys[i]) is none }
     invariant every i in at..keys.size { _rest.rows_left().get(keys[i]) is not none }
     invariant seen == all_views(state, keys[..at], on)
-
-    // What has been dropped would never have made the top.
-    invariant top(by_urgency(found), count) == top(by_urgency(seen), count)
+    invariant draft.offered == seen and draft.from == from and draft.limit == limit
 
     // What has been seen is right for the listings so far.
     invariant (every view in seen { view.is_real(state, on) })
       and every earlier in keys[..at] { leave_none_out(seen, state, earlier, on) }
+    invariant every view in seen { _rest.rows_left().get((view.design, view.market)) is none }
+    invariant seen.all_distinct(view => view.rank())
 
     key = row.key()
     prove keys.has(key)
     prove at < keys.size and key == keys[at]
     views = views_for(state, key, row.value(), on) else panic("it's never none")
-    proof same_top(found, seen, views, count)
     prove every earlier in keys[..at] { leave_none_out(seen + views, state, earlier, on) } by {
       more_views(seen, seen + views, state, earlier, on)
     }
@@ -134,47 +152,27 @@ fn most_urgent(state: State, on: Day, count: Size) -> List<DeadlineView> {
     proof more_views(views, seen + views, state, key, on)
     spec seen = seen + views
     spec at += 1
-    found.append(views)
-    if found.size > 2 * count {
-      proof trimming_is_harmless(found, count)
-      keep_most_urgent(edit found, count)
-    }
+    draft.offer(views)
   }
 
   // The walk has missed no listing.
   prove at == keys.size
     and every key: ListingKey { state.listings.row(key) is none or keys.has(key) }
-  proof ranking_is_right(seen, state, on)
-  keep_most_urgent(edit found, count)
-  found
+  draft.finish()
 }
 
-// The sort is stable, so ties stay in the order of their designs and markets on every page.
-fn keep_most_urgent(edit found: List<DeadlineView>, count: Size) {
-  claim found == top(by_urgency(old found), count)
+// Following `next` to the end shows a deadline that stays in the list just once.
+pub proof fn shown_once(
+  pages: [Page<DeadlineView, Rank>],
+  lists: [List<DeadlineView>],
+  limits: [Int],
+  view: DeadlineView,
+) {
+  require ranking.are_followed(pages, lists, limits)
+    and pages.last() is some(last)
+    and last.next is none
+  require every list in lists { list.has(view) }
+  claim pages.sum(each_page => each_page.items.count_of(view)) == 1
 
-  found.sort_by(view => view.deadline.value.start_by)
-  proof is_stable_sort(old found)
-  proof stable_sorts_agree(found, by_urgency(old found), old found, (a, b) => is_sooner(a, b))
-  found.truncate(count)
-}
-
-pub type Position = Int where 0 <= it <= 1_000_000_000
-
-// Returns the deadlines from position `start` on, and where the next page starts if there's one.
-pub fn page(state: State, on: Day, start: Position, limit: PageSize) -> Page<DeadlineView> {
-  spec all = whole_list(state, on)
-  claim is_right_list(all, state, on)
-  claim result.items == all[min(start, all.size)..min(start + limit, all.size)]
-  claim if all.size > start + limit {
-    result.next is some(next) and next == signed_decimal(start + limit)
-  } else {
-    result.next is none
-  }
-
-  // One more than the page needs shows whether there's another page.
-  end = start + limit
-  found = most_urgent(state, on, end + 1)
-  items = found.first_items(end)[min(start, found.size)..]
-  Page { items: copy items, next: if found.size > end { "{end}" } else { none } }
+  ranking.shown_when_passed(pages, lists, limits, view)
 }

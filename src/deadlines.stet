@@ -28,6 +28,9 @@ pub Deadline is Json {
   claim_id as "claim"
 }
 
+// What tells it from the other deadlines of its design and market.
+pub spec fn Deadline.lapse_id(self) -> (Code, Code, Date) { (@claim_id, @recipe, @needed_from) }
+
 spec fn warns_of(deadline: Deadline, day: Int) -> Bool {
   deadline.filling_stops_on.day_number() <= day
     and if deadline.needed_through is some(last) { day <= last.day_number() }
@@ -120,6 +123,7 @@ spec fn is_lacking(package: Package, printed: PrintedClaim, recipe: Code, day: I
 
 fn lapses(package: Package, printed: PrintedClaim, recipe: Code) -> List<Span> {
   claim every lapse in result { is_lapse(package, printed, recipe, lapse) }
+  claim result.all_distinct(lapse => lapse.first)
   claim every day: Int {
     is_in_any(result, day)
       == (is_lacking(package, printed, recipe, day) and day <= horizon + package.lead.life())
@@ -137,6 +141,11 @@ fn lapses(package: Package, printed: PrintedClaim, recipe: Code) -> List<Span> {
   for at, run in runs {
     // No box is out just before or after a run, so a lapse that's whole within it is whole.
     invariant every lapse in found { is_lapse(package, printed, recipe, lapse) }
+    invariant found.all_distinct(lapse => lapse.first)
+    invariant every lapse in found {
+      every later in runs[at..] { lapse.first < later.first }
+    }
+
     invariant every day: Int {
       is_in_any(found, day)
         == (is_in_any(runs[..at], day) and not has_evidence(package.case, printed, recipe, day))
@@ -158,6 +167,7 @@ fn deadline_for(
   proved require is_lapse(package, printed, recipe, lapse) and today <= lapse.last
 
   claim result.is_for(package, printed, today)
+  claim result.recipe == recipe and result.needed_from.day_number() == lapse.first
   claim every day in lapse.first..=lapse.last {
     every filled in day - package.lead.life()..=day {
       if is_filled_with(package.changes, recipe, filled) {
@@ -210,6 +220,11 @@ fn for_claim(
 ) -> List<Deadline> {
   claim every deadline in result { deadline.is_for(package, printed, today) }
   claim cover(result, package, printed, recipe, today)
+  claim every deadline in result {
+    deadline.claim_id == printed.id and deadline.recipe == recipe
+  }
+
+  claim result.all_distinct(deadline => deadline.lapse_id())
 
   lapses(package, printed, recipe)
     .filter(lapse => lapse.last >= today)
@@ -219,8 +234,22 @@ fn for_claim(
 fn for_recipe(package: Package, recipe: Code, today: DayNumber) -> List<Deadline> {
   claim every deadline in result { is_real(deadline, package, today) }
   claim every printed in package.case.claims { cover(result, package, printed, recipe, today) }
+  claim every deadline in result { deadline.recipe == recipe }
+  claim if package.case.claims.all_distinct(printed => printed.id) {
+    result.all_distinct(deadline => deadline.lapse_id())
+  }
 
-  package.case.claims.flat_map(printed => for_claim(package, printed, recipe, today))
+  found = package.case.claims.flat_map(printed => for_claim(package, printed, recipe, today))
+  proof if package.case.claims.all_distinct(printed => printed.id) {
+    no_repeats(
+      package.case.claims,
+      printed => for_claim(package, printed, recipe, today),
+      printed => printed.id,
+      id => id.0,
+    )
+  }
+
+  found
 }
 
 // Returns a deadline for each lapse that isn't over, with the most urgent first. That includes one
@@ -241,6 +270,10 @@ pub fn outstanding(package: Package, today: DayNumber) -> List<Deadline> {
 
   claim every deadline in result { is_real(deadline, package, today) }
   claim is_complete(result, package, today)
+  claim if package.case.claims.all_distinct(printed => printed.id) {
+    result.all_distinct(deadline => deadline.lapse_id())
+  }
+
   claim every j in 0..result.size {
     every i in 0..j { result[i].start_by <= result[j].start_by }
   }
@@ -254,6 +287,10 @@ pub fn outstanding(package: Package, today: DayNumber) -> List<Deadline> {
   }
 
   proof none_missing(found, package, today)
+  proof if package.case.claims.all_distinct(printed => printed.id) {
+    no_repeats(recipes, recipe => for_recipe(package, recipe, today), recipe => recipe, id => id.1)
+  }
+
   in_order = found.sorted_by(deadline => deadline.start_by)
   prove every deadline in in_order { is_real(deadline, package, today) }
   prove every deadline in in_order {

@@ -1,7 +1,7 @@
 // Studies, and which claims they support on which days.
 import json { Json }
 import ./fields { Code, Codes, Day, Words }
-import ./spans { Span, is_in_any, is_whole_run }
+import ./spans { Span, are_apart, is_in_any, is_whole_run }
 
 // `reviewer` and `saved_at` say who added it or last changed it, and when. The name outlasts their
 // account. Both are none for a study that was last saved before the server began to keep them.
@@ -52,6 +52,8 @@ pub fn lapses(supports: [Support], subject: Subject, whole: Span) -> List<Span> 
   claim every lapse in result {
     is_whole_run(lapse, whole.first, whole.last, day => not is_backed(supports, subject, day))
   }
+
+  claim are_apart(result)
 
   valid = supports.filter_map(given => if given.subject == subject { given.valid } else { none })
   found = spans.gaps(whole, valid)

@@ -165,6 +165,7 @@ pub fn plan_for(state: State, key: ListingKey, listing: Listing, on: Day) -> Pla
 pub fn deadlines_for(state: State, key: ListingKey, listing: Listing, on: Day) -> List<Deadline> {
   claim offer_for(state, key, listing) is some(offer)
     and promises.are_right_deadlines(state, offer, result, on.day_number())
+  claim result.all_distinct(deadline => deadline.lapse_id())
 
   box = package(state, key.0, key.1, listing)
   found = deadlines.outstanding(box, on.day_number())

@@ -544,14 +544,17 @@ test "plans are listed by design, and deadlines by when their studies must start
     expect plans.json_at("items.0") == lee.get("{us_plan}?on=2027-04-01").body
     expect lee.get("/plans?from={plans.text_at("next")}").text_at("items.0.design") == "d"
 
-    for at, design in ["d", "h", "g", "big", "e", "c", "f"] {
-      page = lee.get("/deadlines?limit=1&from={at}")
+    var from = ""
+    for design in ["d", "h", "g", "big", "e", "c", "f"] {
+      page = lee.get("/deadlines?limit=1&from={from}")
       expect page.int_at("items.size") == 1 and page.text_at("items.0.design") == design
-      expect page.json_at("next") == if at < 6 { json.quote("{at + 1}") } else { "null" }
+      expect (page.json_at("next") == "null") == (design == "f")
+      if design != "f" { from = page.text_at("next") }
     }
 
     expect lee.get("/deadlines?from=").text_at("items.0.start_by") == "2027-06-15"
-    expect lee.get("/deadlines?from=99").body == `{"items":[],"next":null}`
+    expect bo.delete("/designs/f/markets/us").status() == 204
+    expect lee.get("/deadlines?from={from}").body == `{"items":[],"next":null}`
   })
 }
 
@@ -1021,11 +1024,11 @@ test "reorders are listed by when they must be placed, and then by design" {
     second = reader.get("/reorders?on=2027-03-01&limit=2&from={first.text_at("next")}")
     expect second.json_at("items") == "[{big}]" and second.json_at("next") == "null"
     expect reader.get("/reorders?limit=3").json_at("next") == "null"
-    expect reader.get("/reorders?from=99").body == `{"items":[],"next":null}`
     expect reader.get("/reorders?on=2027-09-03").json_at("items") == "[]"
 
     add(bo, "{us_orders}/po-1", order(15_600, "2027-04-20"))
     expect reader.get("/reorders").json_at("items") == "[{small},{bag}]"
+    expect reader.get("/reorders?from={first.text_at("next")}").body == `{"items":[],"next":null}`
   })
 }
 
@@ -1286,7 +1289,9 @@ test "the server's plans, deadlines and reorders agree with the model" (
 
     query = "on={on_day(today)}&limit={limit}"
     expect all_pages(lee, "/plans?{query}") == plans
-    expect all_pages(lee, "/deadlines?{query}") == deadlines.sorted_by(it => it.0).map(it => it.1)
+
+    // Ties go by market, claim, recipe and first needed day, which is the order of their JSON.
+    expect all_pages(lee, "/deadlines?{query}") == deadlines.sorted().map(it => it.1)
     expect all_pages(lee, "/reorders?{query}") == reorders.sorted_by(it => it.0).map(it => it.1)
   })
 }
@@ -1342,6 +1347,47 @@ test "deadlines go on after the last one shown, even if it has gone" {
     for id in designs_on(first) { expect bo.delete("/designs/{id}/markets/us").status() == 204 }
     second = bo.get("/deadlines?on=2027-03-01&from={first.text_at("next")}")
     expect designs_on(second) == numbered(49, 98)
+  })
+}
+
+test "a malformed from is refused" {
+  with_server(() => {
+    (_, bo) = set_up_low_stock()
+    add(bo, "/designs/bag", big_box)
+    add(bo, "/designs/bag/markets/us", sales(5_000, "2027-03-01", 700))
+    for (list, other) in [("deadlines", "reorders"), ("reorders", "deadlines")] {
+      next = bo.get("/{list}?limit=1").text_at("next")
+      expect designs_on(bo.get("/{list}?from={next}")) == ["big"]
+      expect bo.get("/{other}?from={next}").status() == 400
+      for bad in [
+        "50",
+        "soon",
+        "%FF",
+        next[1..],
+        "{next}.",
+        next.replace("bag", "BAG"),
+        next.replace("bag", ""),
+      ] {
+        expect bo.get("/{list}?from={bad}").status() == 400
+      }
+    }
+  })
+}
+
+test "next goes on from deadlines at both ends of the calendar" {
+  with_server(() => {
+    (lee, bo) = set_up_design()
+    expect bo.put("/products/suds", one_recipe.replace("2027", "1900")).status() == 200
+    centuries = wash_trial.replace("2026", "1901").replace("2027", "2999")
+    expect lee.put("/studies/wash", centuries).status() == 200
+    add(lee, wash_link, "")
+    add(bo, "/designs/bag", big_box)
+    add(bo, "/designs/bag/markets/us", us_sales)
+
+    whole = bo.get("/deadlines?on=1900-01-01")
+    expect whole.text_at("items.0.start_by") == "1899-10-13"
+    expect whole.text_at("items.2.needed_from") == "3000-01-01"
+    expect all_pages(bo, "/deadlines?on=1900-01-01&limit=1") == items_on(whole)
   })
 }
 

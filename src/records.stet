@@ -10,8 +10,8 @@ pub type PageSize = Int where 1 <= it <= 200
 // `from` is the `next` of the page before.
 pub data Paging is http.Query { from: Text = "", limit: PageSize = 50 }
 
-pub data Page<T> { items: List<T>, next: Text? }
-pub Page<T: Json> is Json { writes_null = true }
+pub data Page<T, Cursor = Text> { items: List<T>, next: Cursor? }
+pub Page<T: Json, Cursor: Json> is Json { writes_null = true }
 
 // A row's fields, with its id beside them.
 pub data Entry<T> { id: Text, row: Flat<T> }

@@ -2,15 +2,39 @@
 import format { Flat }
 import json { Json }
 import time { Date }
-import ./agenda { Position }
 import ./fields { Code, Day }
 import ./gather
 import ./promises { offer_for }
+import ./ranking { Draft, Ranked, is_page_of }
 import ./records { Page, PageSize }
 import ./state { Listing, ListingKey, State }
 import ./supply { NextOrder, Outlook }
 
 pub data Reorder is Json { design: Code, market: Code, runs_out_on: Date, order: Flat<NextOrder> }
+
+// A reorder's place in the list. Its text is a page's `next`.
+pub data Rank is Ordered { order_by: Date, design: Code, market: Code }
+
+pub Rank is Shown, FromText {
+  misfit = "must be the next of an earlier page"
+
+  fn text(self) -> Text { "{@order_by}.{@design}.{@market}" }
+
+  fn read(text: Str) -> Rank? {
+    [order_by, design, market] = text.split('.').list() else return none
+    Rank {
+      order_by: try Date.read(order_by),
+      design: try Code.of(design),
+      market: try Code.of(market),
+    }
+  }
+}
+
+pub Reorder is Ranked {
+  fn rank(self) -> Rank {
+    Rank { order_by: @order.value.order_by, design: @design, market: @market }
+  }
+}
 
 spec fn Reorder.key(self) -> ListingKey { (@design, @market) }
 
@@ -37,15 +61,9 @@ spec fn needs_no_order(state: State, key: ListingKey, on: Day) -> Bool {
   }
 }
 
-// The list is in order with no repeats, its items are right, and it leaves out no next order.
+// The list has no repeats, its items are right, and it leaves out no next order.
 spec fn is_right_list(all: [Reorder], state: State, on: Day) -> Bool {
-  (every j in 0..all.size {
-    every i in 0..j {
-      (all[i].order.value.order_by, all[i].design, all[i].market)
-        < (all[j].order.value.order_by, all[j].design, all[j].market)
-    }
-  })
-    and all.all_distinct(reorder => reorder.key())
+  all.all_distinct(reorder => reorder.key())
     and (every reorder in all { reorder.is_right(state, on) })
     and every key: ListingKey {
       state.listings.row(key) is none
@@ -70,7 +88,7 @@ fn reorder_for(state: State, key: ListingKey, listing: Listing, on: Day) -> Reor
   Reorder { design: key.0, market: key.1, runs_out_on, order: Flat(order) }
 }
 
-fn ranked(state: State, on: Day) -> List<Reorder> {
+fn whole_list(state: State, on: Day) -> List<Reorder> {
   claim is_right_list(result, state, on)
 
   var found = List<Reorder>()
@@ -90,23 +108,38 @@ fn ranked(state: State, on: Day) -> List<Reorder> {
     if reorder_for(state, row.key(), row.value(), on) is some(reorder) { found.push(reorder) }
   }
 
-  found.sort_by(it => (it.order.value.order_by, it.design[..], it.market[..]))
   found
 }
 
-// Returns the reorders from position `start` on, and where the next page starts if there's one.
-pub fn page(state: State, on: Day, start: Position, limit: PageSize) -> Page<Reorder> {
-  spec whole = ranked(state, on)
-  claim is_right_list(whole, state, on)
-  claim result.items == whole[min(start, whole.size)..min(start + limit, whole.size)]
-  claim if whole.size > start + limit {
-    result.next is some(next) and next == signed_decimal(start + limit)
-  } else {
-    result.next is none
+// Returns the first reorders that rank after `from`.
+pub fn page(state: State, on: Day, from: Rank?, limit: PageSize) -> Page<Reorder, Rank> {
+  spec all = whole_list(state, on)
+  claim is_right_list(all, state, on)
+  claim is_page_of(result, all, from, limit)
+  claim every j in 0..result.items.size {
+    every i in 0..j {
+      (result.items[i].order.value.order_by, result.items[i].design, result.items[i].market)
+        < (result.items[j].order.value.order_by, result.items[j].design, result.items[j].market)
+    }
   }
 
-  all = ranked(state, on)
-  end = start + limit
-  items = all[min(start, all.size)..min(end, all.size)]
-  Page { items: copy items, next: if all.size > end { "{end}" } else { none } }
+  var draft = Draft<Reorder>.new(from, limit)
+  draft.offer(whole_list(state, on))
+  draft.finish()
+}
+
+// Following `next` to the end shows a reorder that stays in the list just once.
+pub proof fn shown_once(
+  pages: [Page<Reorder, Rank>],
+  lists: [List<Reorder>],
+  limits: [Int],
+  reorder: Reorder,
+) {
+  require ranking.are_followed(pages, lists, limits)
+    and pages.last() is some(last)
+    and last.next is none
+  require every list in lists { list.has(reorder) }
+  claim pages.sum(each_page => each_page.items.count_of(reorder)) == 1
+
+  ranking.shown_when_passed(pages, lists, limits, reorder)
 }

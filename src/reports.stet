@@ -5,7 +5,7 @@ import json { Json }
 import time
 import server/http { Request, SignedIn }
 import server/verbs { Verbs }
-import ./agenda { DeadlineView, Position }
+import ./agenda { DeadlineView }
 import ./fields { Code, Day }
 import ./gather
 import ./plan { Plan }
@@ -105,38 +105,44 @@ fn list_plans(_: SignedIn<Text>, request: Request, as_of: AsOf, paging: Paging) 
   database.read(request, state => page_of_plans(state, paging, on))
 }
 
-// Deadlines and reorders aren't stored, so a page starts at a position and not at a key.
-data Ranks is http.Query { from: Position?, limit: PageSize = 50 }
+// `from` is the `next` of the page before.
+data RankPaging<Rank> { from: Rank?, limit: PageSize = 50 }
+RankPaging<Rank: http.Query> is http.Query
 
 fn list_deadlines(
   _: SignedIn<Text>,
   request: Request,
   as_of: AsOf,
-  ranks: Ranks,
-) -> Page<DeadlineView> {
+  paging: RankPaging<agenda.Rank>,
+) -> Page<DeadlineView, agenda.Rank> {
   claim if succeeds {
-    any agenda.page(_, day, start, limit) returned found {
+    any agenda.page(_, day, from, limit) returned found {
       found == result
-        and start == (ranks.from else 0)
-        and limit == ranks.limit
+        and from == paging.from
+        and limit == paging.limit
         and day_to_use(as_of.on) returned day
     }
   }
 
   on = day_to_use(as_of.on)
-  database.read(request, state => agenda.page(state, on, ranks.from else 0, ranks.limit))
+  database.read(request, state => agenda.page(state, on, paging.from, paging.limit))
 }
 
-fn list_reorders(_: SignedIn<Text>, request: Request, as_of: AsOf, ranks: Ranks) -> Page<Reorder> {
+fn list_reorders(
+  _: SignedIn<Text>,
+  request: Request,
+  as_of: AsOf,
+  paging: RankPaging<reorders.Rank>,
+) -> Page<Reorder, reorders.Rank> {
   claim if succeeds {
-    any reorders.page(_, day, start, limit) returned found {
+    any reorders.page(_, day, from, limit) returned found {
       found == result
-        and start == (ranks.from else 0)
-        and limit == ranks.limit
+        and from == paging.from
+        and limit == paging.limit
         and day_to_use(as_of.on) returned day
     }
   }
 
   on = day_to_use(as_of.on)
-  database.read(request, state => reorders.page(state, on, ranks.from else 0, ranks.limit))
+  database.read(request, state => reorders.page(state, on, paging.from, paging.limit))
 }

@@ -132,7 +132,8 @@ fn main() {
   check(plan.at("stock").at("used").int() == 1_801, "a box is used on each of those days")
   check(plan.at("deadlines").items().count() == 10_000, "each claim has a deadline for each recipe")
   _ = admin.get("/plans?on=2027-01-01")
-  _ = admin.get("/deadlines?on=2027-01-01&from=9800&limit=200")
+  next = json.parse(get(admin, "/deadlines?on=2027-01-01&limit=200")).at("next").text()
+  _ = admin.get("/deadlines?on=2027-01-01&from={next}&limit=200")
   check_most_orders(admin)
   check_largest_pallets(brand)
 

@@ -34,3 +34,27 @@ proof fn warns(found: [Deadline], package: Package, today: Int, day: Int) {
   require max(today, package.changes[0].from.day_number()) <= day <= horizon
   claim can_fill(package, day) or any deadline in found { warns_of(deadline, day) }
 }
+
+// Lists that each have no repeats have none when they're joined, if a part of each deadline's id
+// says which list it's from.
+proof fn no_repeats<T: Exact>(
+  sources: [T],
+  list_for: fn(T) -> List<Deadline>,
+  name: fn(T) -> Code,
+  name_in: fn((Code, Code, Date)) -> Code,
+) {
+  require sources.all_distinct(name)
+  require every source in sources {
+    list_for(source).all_distinct(deadline => deadline.lapse_id())
+      and every deadline in list_for(source) { name_in(deadline.lapse_id()) == name(source) }
+  }
+
+  claim sources.flat_map(list_for).all_distinct(deadline => deadline.lapse_id())
+
+  if sources.last() is some(last) {
+    rest = sources[..sources.size - 1]
+    no_repeats(rest, list_for, name, name_in)
+    flat_map_join(rest, [last], list_for)
+    prove every deadline in rest.flat_map(list_for) { name_in(deadline.lapse_id()) != name(last) }
+  }
+}
