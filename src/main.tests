@@ -558,14 +558,16 @@ test "plans are listed by design, and deadlines by when their studies must start
   })
 }
 
-// Starts the server at about 09:00 on 2027-01-07.
-fn with_january_server(scene: fn()) {
+// Starts the server at about 09:00 on that day.
+fn with_server_on(today: Str, scene: fn()) {
   scenarios.run(main, autostart: false, () => {
-    move_clock(day * -53)
+    move_clock(day * (samples.day(today) - samples.day("2027-03-01")))
     start(["ADMIN_NAME=admin", "ADMIN_PASSWORD=admin password"])
     scene()
   })
 }
+
+fn with_january_server(scene: fn()) { with_server_on("2027-01-07", scene) }
 
 // Each pair is a first day and a recipe.
 fn suds(changes: [(Str, Str)]) -> Text {
@@ -1466,6 +1468,88 @@ test "following next shows each unchanged item just once, whatever else changes"
     }
 
     for item in stayed { expect seen.count(it => it == item) == 1 }
+  })
+}
+
+// Returns big's `needs_recount` in us, which its plan and `/plans` have to agree on.
+fn needs_recount(client: TestClient, query: Str = "") -> Bool {
+  flag = client.get("{us_plan}{query}").json_at("needs_recount")
+  expect flag is "true" | "false"
+  expect client.get("/plans{query}").json_at("items.0.needs_recount") == flag
+  flag == "true"
+}
+
+test "after a late study, the advice asks for a recount until there's one" {
+  with_server_on("2026-12-01", () => {
+    (early_lee, early_bo) = set_up_low_stock()
+    set_pallet_size(early_bo, 1_200)
+    expect early_bo.put("/products/suds", one_recipe.replace("2027", "2026")).status() == 200
+    expect early_lee.put("/studies/wash", wash_trial.replace("12-31", "03-10")).status() == 200
+    count_stock(early_bo, 7_000, "2026-12-01", 700)
+    expect not needs_recount(early_bo)
+
+    move_clock(day * 37)
+    (lee, bo) = (log_in("lee"), log_in("bo"))
+    add(lee, "/studies/late", wash_trial.replace("2026-01-01", "2027-03-11"))
+    expect not needs_recount(bo)
+    add(lee, "/claims/twice/links/us/old/late", "")
+    expect pallet_advice(bo, "2027-01-07") == "2027-02-09 (2027-01-20, 2027-02-09, 21600, 18)"
+
+    for _ in 0..2 {
+      for query in ["", "?on=2026-12-01"] {
+        expect needs_recount(bo, query)
+        expect bo.get("/reorders{query}").json_at("items.0.needs_recount") == "true"
+      }
+
+      kill()
+      start([])
+    }
+
+    count_stock(bo, 7_000, "2027-01-07", 700)
+    expect not needs_recount(bo)
+    expect bo.get("/reorders").json_at("items.0.needs_recount") == "false"
+    expect pallet_advice(bo, "2027-01-07") == "2027-03-18 (2027-02-26, 2027-03-18, 18000, 15)"
+  })
+}
+
+// Enters README.md's example with 5,000 boxes, and lets a day pass. Returns a legal reviewer.
+fn set_up_day_after_count() -> TestClient {
+  _ = set_up_low_stock()
+  move_clock(day)
+  log_in("lee")
+}
+
+test "an unlinked study asks for a recount, even once it's removed" {
+  with_server(() => {
+    lee = set_up_day_after_count()
+    expect lee.delete(wash_link).status() == 204 and needs_recount(lee)
+    kill()
+    start([])
+    expect needs_recount(lee)
+    expect lee.delete("/studies/wash").status() == 204 and needs_recount(lee)
+  })
+}
+
+test "a changed study asks for a recount" {
+  with_server(() => {
+    lee = set_up_day_after_count()
+    expect lee.put("/studies/wash", wash_trial.replace("12-31", "10-31")).status() == 200
+    expect needs_recount(lee)
+  })
+}
+
+test "repeats, and the evidence for other markets and claims, ask for no recount" {
+  with_server(() => {
+    lee = set_up_day_after_count()
+    expect lee.put(wash_link, "").status() == 200
+    expect lee.put("/studies/wash", wash_trial).status() == 200
+    add(lee, "/markets/us-west", `{"name":"West"}`)
+    add(lee, "/claims/gentle", `{"wording":"Gentle on wool","study_days":30}`)
+    for other in [wash_link.replace("us", "us-west"), wash_link.replace("twice", "gentle")] {
+      add(lee, other, "")
+      expect not needs_recount(lee)
+      expect lee.delete(other).status() == 204 and not needs_recount(lee)
+    }
   })
 }
 
