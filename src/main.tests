@@ -1553,6 +1553,120 @@ test "repeats, and the evidence for other markets and claims, ask for no recount
   })
 }
 
+type Region = us | ca
+type Trial = wash | rinse
+type Backing = (model.Wording, Region, Trial)
+
+type Event =
+  | link(Backing)
+  | unlink(Backing)
+  | save_study(Trial, Bool)
+  | remove_study(Trial)
+  | count(Region)
+  | next_day
+  | crash
+
+type Events = List<Event> where it.size <= 12
+
+// A plain record of the evidence, and of the day of each change to a claim's evidence in a market.
+type Diary {
+  today: Int = 0,
+  studies: Map<Trial, Bool> = Map(),
+  links: List<Backing> = [],
+  changes: List<(Int, model.Wording, Region)> = [],
+  counted: List<Int> = [0, 0],
+}
+
+// Has the server do it too.
+fn Diary.enter(edit self, lee: TestClient, bo: TestClient, event: Event) {
+  match event {
+    :link(link) => if @studies.has(link.2) {
+      is_new = not @links.has(link)
+      status = lee.put("/claims/{link.0}/links/{link.1}/old/{link.2}", "").status()
+      expect status == if is_new { 201 } else { 200 }
+      if is_new { @changes.push((@today, link.0, link.1)) }
+      @links.push_unique(link)
+    }
+    :unlink(link) => {
+      was_there = @links.has(link)
+      status = lee.delete("/claims/{link.0}/links/{link.1}/old/{link.2}").status()
+      expect status == if was_there { 204 } else { 404 }
+      if was_there { @changes.push((@today, link.0, link.1)) }
+      @links.retain(it => it != link)
+    }
+    :save_study(id, is_retitled) => {
+      body = if is_retitled { wash_trial.replace("Wash", "Soak") } else { wash_trial }
+      expect lee.put("/studies/{id}", body).status() == if @studies.has(id) { 200 } else { 201 }
+      if @studies.get(id) != is_retitled {
+        for link in @links.filter(it => it.2 == id) { @changes.push((@today, link.0, link.1)) }
+      }
+
+      @studies[id] = is_retitled
+    }
+    :remove_study(id) => if @studies.has(id) and @links.all(it => it.2 != id) {
+      expect lee.delete("/studies/{id}").status() == 204
+      _ = @studies.swap_remove(id)
+    }
+    :count(market) => {
+      counted = sales(5_000, "2027-03-{(1 + @today).zero_pad(2)}", 700)
+      for id in ["big", "tub"] {
+        expect bo.put("/designs/{id}/markets/{market}", counted).status() == 200
+      }
+
+      @counted[Int(market)] = @today
+    }
+    :next_day => {
+      move_clock(day)
+      @today += 1
+    }
+    :crash => {
+      kill()
+      start([])
+    }
+  }
+}
+
+test "a plan asks for a recount just when its evidence changed on a day after its count" (
+  linked: List<Backing>,
+  events: Events,
+) {
+  set_time_limit(2m)
+  with_server(() => {
+    // "big" says only "twice", and "tub" also says "gentle".
+    (lee, bo) = set_up_low_stock()
+    add(lee, "/markets/ca", `{"name":"Canada"}`)
+    add(lee, "/claims/gentle", `{"wording":"Gentle on wool","study_days":30}`)
+    add(bo, "/designs/tub", big_box.replace(`"twice"`, `"twice","gentle"`))
+    for listing in ["big/markets/ca", "tub/markets/ca", "tub/markets/us"] {
+      add(bo, "/designs/{listing}", sales(5_000, "2027-03-01", 700))
+    }
+
+    var diary = Diary {
+      studies: Map.of_pairs([(Trial.wash, false)]),
+      links: [(:twice, :us, :wash)],
+    }
+
+    diary.enter(lee, bo, :save_study(:rinse, false))
+    for link in Set.of(linked) { diary.enter(lee, bo, :link(link)) }
+    diary.enter(lee, bo, :next_day)
+
+    for event in events {
+      diary.enter(lee, bo, event)
+      for page in [bo.get("/plans"), bo.get("/reorders")] {
+        for at, design in designs_on(page) {
+          expected = diary.changes.any(((changed, wording, market)) => {
+            market.name == page.text_at("items.{at}.market")
+              and (design == "tub" or wording == :twice)
+              and changed > diary.counted[Int(market)]
+          })
+
+          expect page.json_at("items.{at}.needs_recount") == "{expected}"
+        }
+      }
+    }
+  })
+}
+
 test "whatever fails, an acknowledged withdrawal of evidence is kept" {
   with_server(() => {
     (lee, bo) = set_up_design()
