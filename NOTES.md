@@ -31,6 +31,7 @@
     pallets.
 15. If I follow `next` to the end, I see each item that stayed in the list unchanged exactly once,
     whatever else changes meanwhile.
+16. If a design's evidence changed on a day after its count, its plan asks for a recount.
 
 ## Other rules that a user would notice
 - One company uses a server.
@@ -60,6 +61,9 @@
 - A link outlasts an edit to its study, and keeps its own reviewer and time.
 - A recipe's `first_ship` can be the product's first day with it. It doesn't add `fill_days`.
 - Stock is projected from its `counted_on`, so `used` includes what has been filled since then.
+- `needs_recount` goes by the day of a change, and not by what it did. So a mended title sets it, as
+  does a link for a recipe that the product doesn't have, or one that's removed and added again. In
+  older data, it misses links that were removed, and studies whose `saved_at` is null.
 - A design's `boxes_per_pallet` is the same in every market, and may change at any time, even as a
   removed design is added again. It's 1 for older data, and whenever a design is saved without it.
   Stock and saved orders are in boxes, and needn't be whole pallets.

@@ -43,7 +43,7 @@ call $brand GET '/designs/big/markets/us/plan?on=2027-03-01'
  "stock":{"boxes":50000,"used":20600,"stranded":29400},
  "deadlines":[{"claim":"twice","recipe":"powder-1","needed_from":"2028-01-01","needed_through":null,
    "filling_stops_on":"2027-09-23","due_on":"2027-09-03","start_by":"2027-07-05","is_late":false}],
- "orders":[],"runs_out_on":null,"next_order":null}
+ "orders":[],"runs_out_on":null,"next_order":null,"needs_recount":false}
 ```
 
 With only 5,000 boxes, and 10,000 more on order, the plan says when to order again. Another 5,600
@@ -57,7 +57,8 @@ call $brand GET '/designs/big/markets/us/plan?on=2027-03-01'
 ```json
 {…,"orders":[{"id":"po-1","arrives_on":"2027-04-20","boxes":10000,"used":10000,"stranded":0}],
  "runs_out_on":"2027-07-29",
- "next_order":{"order_by":"2027-07-09","arrives_on":"2027-07-29","most_boxes":4800,"pallets":4}}
+ "next_order":{"order_by":"2027-07-09","arrives_on":"2027-07-29","most_boxes":4800,"pallets":4},
+ "needs_recount":false}
 ```
 
 **If an order is delayed, move its `arrives_on` before you recount.** An order that arrives on or
@@ -83,6 +84,14 @@ added stay. Look through `/people`, since that admin chose each one's first pass
 | `orders` | The orders that arrive after the count, in the order of use: by `arrives_on`, and then by id. They're used once the counted boxes are gone. |
 | `runs_out_on` | The first *short* day from `on` on, or null. That's a day when filling is allowed, but the boxes in hand don't cover its sales. What it misses is never made up. |
 | `next_order` | The first short day after the count that an order can still reach (`arrives_on`), the last day to place that order (`order_by`), and the most whole `pallets` that strand no more boxes, with the boxes on them (`most_boxes`, up to a trillion). It's null if there's no such day, or if even one pallet would strand boxes. The design then isn't in `/reorders`, though `runs_out_on` still shows its shortage. |
+| `needs_recount` | On a day after `counted_on`, a link for one of the design's claims in this market was added or removed, or a study with such a link was changed. Each item of `/reorders` has it too. It changes no date or number, and `?on=` doesn't affect it. |
+
+**If `needs_recount` is true, count the boxes before you order.** A plan takes boxes to have been
+filled on each day since the count that today's evidence allows, so its advice may strand boxes or
+come too late. A count can be out of date while it's false, too. It can't see changed lead times,
+changes to a product's recipes, sales that weren't at the given rate, deliveries that came early or
+late, or a change to the evidence on the day of the count. In older data, it only sees the changes
+whose time was kept.
 
 ## Routes
 
@@ -154,6 +163,7 @@ that covers the recipe. All of it that's on record is found.
 - `next_order` is null only if even one pallet would add to the stranded boxes, on every day after
   the count that an order can still reach. With a pallet size of 1, that means none of those days is
   short. With larger pallets, the boxes may still run out.
+- `needs_recount` is true just when the records show such a change on a day after the count.
 - Each page of `/reorders` is cut from one list, with each plan's next order once, by `order_by`,
   then design, then market. `next` is null only at its end.
 - If you follow `next` to the end of either list, you see each item that stayed in it unchanged
@@ -162,7 +172,8 @@ that covers the recipe. All of it that's on record is found.
 
 **Proved for every route:** only a legal reviewer changes markets, claims, studies or links, only a
 brand manager changes recipes, products, designs, stock or orders, and only the admin changes people.
-A study that's added or changed gets the name of the reviewer who did that, and the time.
+A study that's added or changed gets the name of the reviewer who did that, and the time. The time
+is also kept whenever a link is added or removed.
 
 **Proved of the function that saves a product:** unless it's told to correct the past, each day
 before today that had a recipe still has that one. It refuses a product just when such a day would
@@ -170,9 +181,8 @@ get another or none, and the day that it finds is the first.
 
 **Where the proofs stop:**
 - They take the records as they are now, even for past days. Boxes count as filled on each day since
-  `counted_on` that today's evidence allows, whatever really happened. **So recount before you order
-  if a study was linked late, changed or withdrawn.** Otherwise the advice may strand boxes, or come
-  too late. Any later change to the records may also strand an order that was safe.
+  `counted_on` that today's evidence allows, whatever really happened, which is why there's
+  `needs_recount`. Any later change to the records may also strand an order that was safe.
 - They say nothing of boxes whose recipe was taken off the product's list by `correct_past`, or by
   removing the product and adding it again.
 - Deadlines are about boxes that keep to the lead times, so none warns that filled boxes of a retired

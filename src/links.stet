@@ -6,6 +6,7 @@ import server/verbs { Verbs }
 import ./access { write_as_legal }
 import ./fields { Code }
 import ./records { Page, Paging }
+import ./recount
 import ./state { database, Link, LinkKey }
 
 pub fn add_routes(edit router: http.Router<Text>) {
@@ -57,9 +58,10 @@ fn unlink(
   recipe: Code,
   study: Code,
 ) -> Response {
-  write_as_legal(
-    caller,
-    request,
-    (state, _) => records.remove(edit state.links, (id, market, recipe, study)),
-  )
+  write_as_legal(caller, request, (state, tx) => {
+    // An earlier change has a later time if the clock has been set back.
+    earlier = recount.last_change(state, id, market) else tx.now
+    state.unlinked.put((id, market), max(earlier, tx.now))
+    records.remove(edit state.links, (id, market, recipe, study))
+  })
 }

@@ -438,7 +438,8 @@ test "a plan has the last dates, the stranded boxes and the deadline for a study
       `"stock":{"boxes":50000,"used":20600,"stranded":29400},`,
       `"deadlines":[{"claim":"twice","recipe":"old","needed_from":"2028-01-01",`,
       `"needed_through":null,"filling_stops_on":"2027-09-23","due_on":"2027-09-03",`,
-      `"start_by":"2027-07-05","is_late":false}],"orders":[],"runs_out_on":null,"next_order":null}`,
+      `"start_by":"2027-07-05","is_late":false}],"orders":[],"runs_out_on":null,"next_order":null,`,
+      `"needs_recount":false}`,
     ]
 
     expect bo.get(us_plan).body == expected.join("")
@@ -1014,8 +1015,8 @@ test "reorders are listed by when they must be placed, and then by design" {
       add(bo, "/designs/{id}/markets/us", sales(boxes, "2027-03-01", 700))
     }
 
-    small = `{"design":"small","market":"us","runs_out_on":"2027-03-31","order_by":"2027-03-11","arrives_on":"2027-03-31","most_boxes":17600,"pallets":17600}`
-    big = `{"design":"big","market":"us","runs_out_on":"2027-04-20","order_by":"2027-03-31","arrives_on":"2027-04-20","most_boxes":15600,"pallets":15600}`
+    small = `{"design":"small","market":"us","runs_out_on":"2027-03-31","order_by":"2027-03-11","arrives_on":"2027-03-31","most_boxes":17600,"pallets":17600,"needs_recount":false}`
+    big = `{"design":"big","market":"us","runs_out_on":"2027-04-20","order_by":"2027-03-31","arrives_on":"2027-04-20","most_boxes":15600,"pallets":15600,"needs_recount":false}`
     bag = big.replace("big", "bag")
     reader = hire("ann", "reader")
     expect reader.get("/reorders?on=2027-03-01").json_at("items") == "[{small},{bag},{big}]"
@@ -1183,8 +1184,8 @@ test "reorders are in each design's own pallets" {
     add(bo, "/designs/small", packed_by("800"))
     add(bo, "/designs/small/markets/us", sales(3_000, "2027-03-01", 700))
 
-    small = `{"design":"small","market":"us","runs_out_on":"2027-03-31","order_by":"2027-03-11","arrives_on":"2027-03-31","most_boxes":17600,"pallets":22}`
-    big = `{"design":"big","market":"us","runs_out_on":"2027-04-20","order_by":"2027-03-31","arrives_on":"2027-04-20","most_boxes":15600,"pallets":13}`
+    small = `{"design":"small","market":"us","runs_out_on":"2027-03-31","order_by":"2027-03-11","arrives_on":"2027-03-31","most_boxes":17600,"pallets":22,"needs_recount":false}`
+    big = `{"design":"big","market":"us","runs_out_on":"2027-04-20","order_by":"2027-03-31","arrives_on":"2027-04-20","most_boxes":15600,"pallets":13,"needs_recount":false}`
     expect bo.get("/reorders?on=2027-03-01").json_at("items") == "[{small},{big}]"
   })
 }
@@ -1252,6 +1253,11 @@ fn under(market: Str, object: Str) -> Text {
   `{"design":"big","market":` + json.quote(market) + "," + object[1..]
 }
 
+// Puts `needs_recount` after an object's own fields.
+fn with_recount(object: Str, is_needed: Bool) -> Text {
+  object[..object.size - 1] + `,"needs_recount":` + "{is_needed}}"
+}
+
 // Follows `next` to the end of a list, and returns each item's JSON.
 fn all_pages(client: TestClient, path: Str) -> List<Text> {
   var found = List<Text>(), from = ""
@@ -1275,8 +1281,10 @@ test "the server's plans, deadlines and reorders agree with the model" (
     lee = enter(world)
     var plans = List<Text>(), deadlines = List<(time.Date, Text)>()
     var reorders = List<(time.Date, Text)>()
-    for (market, expected) in [("ca", world.abroad().plan(today)), ("us", world.plan(today))] {
-      plans.push(under(market, json.encode(expected)))
+    for (market, local) in [("ca", world.abroad()), ("us", world)] {
+      // The links are entered on 2027-03-01, which is after every count.
+      (expected, is_outdated) = (local.plan(today), local.has_links())
+      plans.push(under(market, with_recount(json.encode(expected), is_outdated)))
       expect lee.get("/designs/big/markets/{market}/plan?on={on_day(today)}").body == plans.last()
       for it in expected.deadlines {
         deadlines.push((it.start_by, under(market, json.encode(it))))
@@ -1285,7 +1293,7 @@ test "the server's plans, deadlines and reorders agree with the model" (
       outlook = expected.outlook.value
       if outlook.next_order is some(next) {
         item = `{"runs_out_on":` + json.encode(outlook.runs_out_on) + "," + json.encode(next)[1..]
-        reorders.push((next.order_by, under(market, item)))
+        reorders.push((next.order_by, under(market, with_recount(item, is_outdated))))
       }
     }
 
@@ -1535,6 +1543,17 @@ test "a changed study asks for a recount" {
     lee = set_up_day_after_count()
     expect lee.put("/studies/wash", wash_trial.replace("12-31", "10-31")).status() == 200
     expect needs_recount(lee)
+  })
+}
+
+test "evidence that changes on the day of the count in UTC asks for no recount" {
+  with_server(() => {
+    (lee, _) = set_up_low_stock()
+    move_clock(14h + 50m)
+    expect lee.delete(wash_link).status() == 204 and not needs_recount(lee)
+    move_clock(10m)
+    expect lee.delete(wash_link).status() == 404 and not needs_recount(lee)
+    expect lee.put(wash_link, "").status() == 201 and needs_recount(lee)
   })
 }
 

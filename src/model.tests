@@ -125,6 +125,15 @@ pub fn World.may_say(self, wording: Wording, recipe: Recipe, day: Int) -> Bool {
   })
 }
 
+// One of the design's claims has a link in this market. A link's study has to cover its recipe.
+pub fn World.has_links(self) -> Bool {
+  @links.any(link => {
+    @wordings().has(link.wording)
+      and not link.is_abroad
+      and (link.covers_both or link.covers == link.linked_to)
+  })
+}
+
 fn World.is_usable(self, recipe: Recipe, day: Int) -> Bool {
   @wordings().all(wording => @may_say(wording, recipe, day))
 }

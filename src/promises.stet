@@ -1,5 +1,6 @@
 // What an answer has to mean, in terms of the stored records alone. Only claims use this module, so
 // keep it apart from the code that it judges.
+import time
 import ./deadlines { Deadline }
 import ./fields { Code, Codes, Day, PalletSize }
 import ./plan { Plan }
@@ -188,6 +189,28 @@ pub spec fn is_complete(state: State, offer: Offer, found: [Deadline], today: In
 pub spec fn are_right_deadlines(state: State, offer: Offer, found: [Deadline], today: Int) -> Bool {
   (every deadline in found { is_real(state, offer, deadline, today) })
     and is_complete(state, offer, found, today)
+}
+
+// The records show that at this moment a link for the claim in this market was added or removed,
+// or a study with such a link was saved.
+pub spec fn is_change_time(state: State, claim_id: Code, market: Code, moment: Moment) -> Bool {
+  state.unlinked.row((claim_id, market)) == moment or any recipe: Code {
+    any study_id: Code {
+      state.links.row((claim_id, market, recipe, study_id)) is some(link)
+        and (link.linked_at == moment or state.studies.row(study_id)?.saved_at == moment)
+    }
+  }
+}
+
+// Rule 16: the evidence for one of the design's claims changed on a day after the count.
+pub spec fn needs_recount(state: State, offer: Offer) -> Bool {
+  opaque
+  any claim_id in offer.claims {
+    any moment: Moment {
+      is_change_time(state, claim_id, offer.market, moment)
+        and time.date(moment) > offer.stock.counted_on
+    }
+  }
 }
 
 pub spec fn is_right_plan(state: State, offer: Offer, found: Plan, on: Day) -> Bool {

@@ -36,7 +36,7 @@ pub Reorder is Ranked {
   }
 }
 
-spec fn Reorder.key(self) -> ListingKey { (@design, @market) }
+pub spec fn Reorder.key(self) -> ListingKey { (@design, @market) }
 
 spec fn is_outlook_of(state: State, key: ListingKey, on: Day, outlook: Outlook) -> Bool {
   state.listings.row(key) is some(listing)

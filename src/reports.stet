@@ -11,6 +11,7 @@ import ./gather
 import ./plan { Plan }
 import ./promises { is_right_plan, is_supported, offer_for }
 import ./records { Page, PageSize, Paging }
+import ./recount
 import ./reorders { Reorder }
 import ./state { database, Listing, ListingKey, State }
 
@@ -36,13 +37,14 @@ fn day_to_use(asked: Day?) -> Day {
   asked else fields.day_of(Clock.now())
 }
 
-data PlanView is Json { design: Code, market: Code, plan: Flat<Plan> }
+data PlanView is Json { design: Code, market: Code, plan: Flat<Plan>, needs_recount: Bool }
 
 // It's the right plan for the stored listing that it names.
 spec fn PlanView.is_right(self, state: State, on: Day) -> Bool {
   state.listings.row((@design, @market)) is some(listing)
     and offer_for(state, (@design, @market), listing) is some(offer)
     and is_right_plan(state, offer, @plan.value, on)
+    and @needs_recount == promises.needs_recount(state, offer)
 }
 
 fn plan_view(state: State, key: ListingKey, listing: Listing, on: Day) -> PlanView {
@@ -62,7 +64,12 @@ fn plan_view(state: State, key: ListingKey, listing: Listing, on: Day) -> PlanVi
 
   (design, market) = key
   found = gather.plan_for(state, key, listing, on)
-  PlanView { design, market, plan: Flat(found) }
+  PlanView {
+    design,
+    market,
+    plan: Flat(found),
+    needs_recount: recount.is_needed(state, key, listing),
+  }
 }
 
 fn find_plan(state: State, key: ListingKey, on: Day) -> PlanView? {
@@ -128,21 +135,47 @@ fn list_deadlines(
   database.read(request, state => agenda.page(state, on, paging.from, paging.limit))
 }
 
+data ReorderView is Json { reorder: Flat<Reorder>, needs_recount: Bool }
+
+fn reorder_view(state: State, reorder: Reorder) -> ReorderView {
+  claim result.reorder.value == reorder
+  claim state.listings.row(reorder.key()) is some(listing)
+    and if offer_for(state, reorder.key(), listing) is some(offer) {
+      result.needs_recount == promises.needs_recount(state, offer)
+    }
+
+  key: ListingKey = (reorder.design, reorder.market)
+  listing = state.listings.get(key) else panic("a reorder's listing exists")
+  ReorderView { reorder: Flat(reorder), needs_recount: recount.is_needed(state, key, listing) }
+}
+
+// Finding `needs_recount` takes nearly as long as finding the order, so it's only done for the
+// reorders that are on the page.
+fn page_of_reorders(
+  state: State,
+  on: Day,
+  paging: RankPaging<reorders.Rank>,
+) -> Page<ReorderView, reorders.Rank> {
+  spec cut = reorders.page(state, on, paging.from, paging.limit)
+  claim result.next == cut.next and result.items.size == cut.items.size
+  claim every at, view in result.items { view == reorder_view(state, cut.items[at]) }
+
+  page = reorders.page(state, on, paging.from, paging.limit)
+  Page { items: page.items.map(reorder => reorder_view(state, reorder)), next: page.next }
+}
+
 fn list_reorders(
   _: SignedIn<Text>,
   request: Request,
   as_of: AsOf,
   paging: RankPaging<reorders.Rank>,
-) -> Page<Reorder, reorders.Rank> {
+) -> Page<ReorderView, reorders.Rank> {
   claim if succeeds {
-    any reorders.page(_, day, from, limit) returned found {
-      found == result
-        and from == paging.from
-        and limit == paging.limit
-        and day_to_use(as_of.on) returned day
+    any page_of_reorders(_, day, asked) returned found {
+      found == result and asked == paging and day_to_use(as_of.on) returned day
     }
   }
 
   on = day_to_use(as_of.on)
-  database.read(request, state => reorders.page(state, on, paging.from, paging.limit))
+  database.read(request, state => page_of_reorders(state, on, paging))
 }

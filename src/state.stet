@@ -109,6 +109,9 @@ pub type State {
   pub listings: store.Table<ListingKey, Listing, store.InMemory, ListingIndexes> = store.Table(),
   pub orders: store.Table<OrderKey, Order> = store.Table(),
 
+  // When a claim last lost a link in a market. It stands in for the times that went with the link.
+  pub unlinked: store.Table<(Code, Code), Moment> = store.Table(),
+
   // These keep what was last removed under each id, so that the id can't come back as something
   // else. No route shows them.
   pub removed_claims: store.Table<Code, Claim> = store.Table(),
@@ -138,6 +141,7 @@ pub State is saved_state.Stored {
       designs,
       listings,
       orders,
+      unlinked,
       removed_claims,
       removed_recipes,
       removed_designs,
@@ -153,6 +157,7 @@ pub State is saved_state.Stored {
       and claims.all_changes(before.claims, (_, _, _) => is_legal)
       and studies.all_changes(before.studies, (_, _, _) => is_legal)
       and links.all_changes(before.links, (_, _, _) => is_legal)
+      and unlinked.all_changes(before.unlinked, (_, _, _) => is_legal)
       and removed_claims.all_changes(before.removed_claims, (_, _, _) => is_legal)
     kept_by_legal = tx.keeps_rule("only legal reviewers change the evidence", by_legal)
     proved require kept_by_legal
@@ -164,6 +169,17 @@ pub State is saved_state.Stored {
 
     kept_signed = tx.keeps_rule("a study names who last changed it, and when", is_signed)
     proved require kept_signed
+
+    is_dated = links.all_changes(before.links, ((claim_id, market, _, _), _, now) => {
+      if now is some(link) {
+        link.linked_at == tx.now
+      } else {
+        unlinked.get((claim_id, market)) is some(moment) and moment >= tx.now
+      }
+    })
+
+    kept_dated = tx.keeps_rule("a link's time is kept when it's added or removed", is_dated)
+    proved require kept_dated
 
     is_brand = before.has_role(tx.user_id, :brand_manager)
     by_brand = recipes.all_changes(before.recipes, (_, _, _) => is_brand)

@@ -33,6 +33,11 @@ fn company() -> State {
   for id in ["old", "spare"] { state.recipes.put(id, Recipe { formula: "A" }) }
   state.claims.put("gentle", gentle())
   state.studies.put("wash", wash_trial())
+  state.links.put(("gentle", "de", "old", "wash"), Link {
+    reviewer: "lee",
+    linked_at: Moment.epoch(),
+  })
+
   state.products.put("suds", suds())
   state.designs.put("big", big_box())
   state.markets.put("de", Market { name: "Germany" })
@@ -60,7 +65,7 @@ test "nobody but the admin changes a role, even their own" {
   }))
 }
 
-type Evidence = markets | claims | studies | links | removed_claims
+type Evidence = markets | claims | studies | links | unlinked | removed_claims
 
 test "only legal reviewers change the evidence" {
   (who, kind) = (each("lee", "bo", ""), each(Evidence.all))
@@ -71,6 +76,7 @@ test "only legal reviewers change the evidence" {
     :studies =>
       state.studies.put("rinse", Study { ..wash_trial(), reviewer: state.people.get(who)?.name })
     :links => state.links.put(("gentle", "us", "old", "wash"), link)
+    :unlinked => state.unlinked.put(("gentle", "us"), Moment.epoch())
     :removed_claims => state.removed_claims.put("soft", gentle())
   })
 
@@ -89,6 +95,21 @@ test "a study that's added or changed has its reviewer's name and the time" {
   ] {
     expect not is_allowed("lee", state => state.studies.put(id, wrong))
   }
+}
+
+test "a link that's added or removed leaves its time" {
+  (moment, is_now) = each((Moment.epoch(), true), (Moment.from_ms(-1), false))
+  link = Link { reviewer: "lee", linked_at: moment }
+  expect is_allowed("lee", state => state.links.put(("gentle", "us", "old", "wash"), link))
+    == is_now
+
+  market = each("de", "us")
+  was_allowed = is_allowed("lee", state => {
+    state.links.remove(("gentle", "de", "old", "wash"))
+    state.unlinked.put(("gentle", market), moment)
+  })
+
+  expect was_allowed == (is_now and market == "de")
 }
 
 type Packaging =

@@ -13,7 +13,7 @@ const deadline = `"claim":"twice","recipe":"powder-1","needed_from":"2027-02-01"
 const plan = `"on":"2027-01-07","recipe":"powder-1","is_usable":true,"can_fill":false,"filling":{"last_print":"2026-10-03","first_fill":"2026-01-01","last_fill":"2026-10-23"},"shipping":[{"recipe":"powder-1","first_ship":"2026-01-01","last_ship":"2026-10-28"}],"stock":{"boxes":50000,"used":0,"stranded":50000}`
 
 // What a plan has gained since.
-const no_orders = `"orders":[],"runs_out_on":null,"next_order":null`
+const gained = `"orders":[],"runs_out_on":null,"next_order":null,"needs_recount":false`
 
 fn page_of(fields: Str) -> Text {
   `{"items":[{"design":"big","market":"us",` + fields + `}],"next":null}`
@@ -23,14 +23,22 @@ fn check_records() {
   lee = log_in("lee")
   check(
     get(lee, "/plans?on=2027-01-07")
-      == page_of(plan + `,"deadlines":[{` + deadline + "}]," + no_orders),
-    "the plans are the same, with no orders",
+      == page_of(plan + `,"deadlines":[{` + deadline + "}]," + gained),
+    "the plans are the same, with no orders and no need of a recount",
   )
   check(get(lee, "/deadlines?on=2027-01-07") == page_of(deadline), "the deadlines are the same")
 
   order = `{"boxes":500,"arrives_on":"2027-04-01"}`
   put(log_in("bo"), "/designs/big/markets/us/orders/po-1", order)
   check(get(lee, "/plans").contains(`"used":0,"stranded":500}`), "an old design takes orders")
+
+  stock = `{"boxes":50000,"counted_on":"2026-01-01","sales_per_week":700}`
+  put(
+    log_in("bo"),
+    "/designs/big/markets/us",
+    `{"ship_days":15,"shelf_days":80,"stock":` + stock + "}",
+  )
+  check(get(lee, "/plans").contains(`"needs_recount":true`), "an old link's time counts")
 
   wash = `{"title":"Wash trial","recipes":["powder-1"],"valid_from":"2026-01-01","valid_through":"2027-01-31"}`
   nobody = `"reviewer":null,"saved_at":null`
