@@ -1686,6 +1686,52 @@ test "a plan asks for a recount just when its evidence changed on a day after it
   })
 }
 
+const us_listing = "/designs/big/markets/us"
+
+// Enters README.md's example with 20,000 boxes, and goes on to 2027-05-01. Returns a legal reviewer
+// and a brand manager.
+fn set_up_old_count() -> (TestClient, TestClient) {
+  (_, bo) = set_up_low_stock()
+  set_pallet_size(bo, 1_200)
+  count_stock(bo, 20_000, "2027-03-01", 700)
+  move_clock(day * 61)
+  (log_in("lee"), log_in("bo"))
+}
+
+test "a new sales rate needs a new count" {
+  with_server(() => {
+    (_, bo) = set_up_old_count()
+    for query in ["", "?correct_past=false"] {
+      for rate in [1_400, 350, 0] {
+        expect conflict(bo.put("{us_listing}{query}", sales(20_000, "2027-03-01", rate)))
+          .contains("new count")
+      }
+    }
+
+    expect bo.put(us_listing, sales(13_900, "2027-03-01", 1_400)).status() == 409
+    expect bo.get(us_listing).int_at("stock.sales_per_week") == 700
+    count_stock(bo, 19_000, "2027-03-01", 700)
+
+    count_stock(bo, 13_900, "2027-05-01", 1_400)
+    expect pallet_advice(bo, "2027-05-01") == "2027-07-09 (2027-06-19, 2027-07-09, 14400, 12)"
+    count_stock(bo, 13_900, "2027-05-01", 1_500)
+  })
+}
+
+test "only a brand manager corrects a past sales rate, and only by saying true" {
+  with_server(() => {
+    (lee, bo) = set_up_old_count()
+    doubled = sales(20_000, "2027-03-01", 1_400)
+    expect lee.put("{us_listing}?correct_past=true", doubled).status() == 403
+    for word in ["yes", "", "1", "TRUE"] {
+      expect bo.put("{us_listing}?correct_past={word}", doubled).status() == 400
+    }
+
+    expect bo.put("{us_listing}?correct_past=true", doubled).status() == 200
+    expect bo.get(us_listing).int_at("stock.sales_per_week") == 1_400
+  })
+}
+
 test "whatever fails, an acknowledged withdrawal of evidence is kept" {
   with_server(() => {
     (lee, bo) = set_up_design()
