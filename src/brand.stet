@@ -8,7 +8,7 @@ import ./access { write_as_brand }
 import ./fields { Code, Day }
 import ./recipe_changes { is_filled_with, is_rewritten }
 import ./records { Entry, Page, Paging }
-import ./state { database, Design, Listing, Product, Recipe, State }
+import ./state { database, Design, Listing, ListingKey, Product, Recipe, State }
 import ./supply { Order }
 
 pub fn add_routes(edit router: http.Router<Text>) {
@@ -188,11 +188,28 @@ fn put_listing(
   market: Code,
   sent: Listing,
 ) -> Response {
-  write_as_brand(caller, request, (state, _) => {
-    status: u16 = if state.listings.has((id, market)) { 200 } else { 201 }
-    state.listings.put((id, market), sent)
-    http.json_of(status, Entry(market, sent))
+  write_as_brand(caller, request, (state, tx) => {
+    save_listing(edit state, (id, market), sent, fields.day_of(tx.now))
   })
+}
+
+// A plan takes the sales rate to have held since the count.
+fn save_listing(edit state: State, key: ListingKey, sent: Listing, today: Day) -> Response {
+  claim if succeeds { state.listings.row(key) == sent }
+
+  // While a count stands, nothing changes how many boxes were sold before today.
+  claim if (old state).listings.row(key) is some(stored) {
+    state.listings.row(key) is some(saved)
+      and if saved.stock.counted_on == stored.stock.counted_on {
+        every days in 0..=today.day_number() - stored.stock.counted_on.day_number() {
+          saved.stock.sales_per_week * days / 7 == stored.stock.sales_per_week * days / 7
+        }
+      }
+  }
+
+  status: u16 = if state.listings.has(key) { 200 } else { 201 }
+  state.listings.put(key, sent)
+  http.json_of(status, Entry(key.1, sent))
 }
 
 fn remove_listing(caller: SignedIn<Text>, request: Request, id: Code, market: Code) -> Response {
