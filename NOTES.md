@@ -53,7 +53,10 @@
 - Saving a product gets 409 if a day before today that has a recipe would get another, or none. The
   message names the first such day. It's the days that count, and not how the list is written: today
   and later days are free, and a past day that had no recipe may be given one.
-- `?correct_past=true` lets that save through. `false` is the same as leaving it out, and any other
+- Saving stock gets 409 if it has a new `sales_per_week` and the stored `counted_on`, and that's
+  before today. Any other `counted_on` is a new count, even in the past, and so is the stock of a
+  design that's being added to a market.
+- `?correct_past=true` lets either save through. `false` is the same as leaving it out, and any other
   value gets 400.
 - A study shows who added it or last changed it, and when. Saving it exactly as it is keeps both,
   and listing its recipes in another order is a change. The sender can't set either, and a study

@@ -117,6 +117,9 @@ Everyone who is signed in may read everything. `PUT` adds or replaces a record, 
 - To change a recipe, add the new one, and put it in the product's `recipes` with its first day.
   Keep the earlier ones there too, since a save gets 409 if a day before today would lose or change
   its recipe. To mend a mistake in the past, use `PUT /products/:id?correct_past=true`.
+- A plan applies `sales_per_week` from `counted_on` on, so send a new count with a new rate. A save
+  that changes the rate and keeps a `counted_on` that's before today gets 409. To mend a rate that
+  was wrong all along, use `PUT /designs/:id/markets/:market?correct_past=true`.
 - A study is shown with `reviewer` and `saved_at`, which say who added it or last changed it, and
   when. The server sets them, so a body that has either gets 400. Both are null for a study from
   older data, until it's changed.
@@ -179,6 +182,10 @@ is also kept whenever a link is added or removed.
 before today that had a recipe still has that one. It refuses a product just when such a day would
 get another or none, and the day that it finds is the first.
 
+**Proved of the function that saves stock:** unless it's told to correct the past, the sales from a
+count until today stay as they were for as long as `counted_on` does. It refuses just a new rate
+that keeps a `counted_on` from before today.
+
 **Where the proofs stop:**
 - They take the records as they are now, even for past days. Boxes count as filled on each day since
   `counted_on` that today's evidence allows, whatever really happened, which is why there's
@@ -200,8 +207,8 @@ NOTES.md says what it can't see.
 **Only tested:** that the checks refuse what they should and let valid changes through, that a route
 reads the current records and saves what it was sent, that the pages of
 `/plans` and the other lists leave nothing out, the JSON, signing in and looking up a role, and that
-saved changes survive crashes. So are reading `correct_past` and today's date for a product, the
-wording of its refusal, that an unchanged study keeps its reviewer, that older data opens, that a
+saved changes survive crashes. So are reading `correct_past` and today's date for a product or for
+stock, the wording of those refusals, that an unchanged study keeps its reviewer, that older data opens, that a
 missing pallet size is 1, and all of replacing an admin, including crashes during that start. Plans,
 deadlines and reorders are also compared with a model that follows each day's boxes forward, both
 directly and through the server.

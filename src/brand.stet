@@ -186,25 +186,56 @@ fn put_listing(
   request: Request,
   id: Code,
   market: Code,
+  asked: Correction,
   sent: Listing,
 ) -> Response {
   write_as_brand(caller, request, (state, tx) => {
-    save_listing(edit state, (id, market), sent, fields.day_of(tx.now))
+    save_listing(
+      edit state,
+      (id, market),
+      sent,
+      asked.correct_past == "true",
+      fields.day_of(tx.now),
+    )
   })
 }
 
 // A plan takes the sales rate to have held since the count.
-fn save_listing(edit state: State, key: ListingKey, sent: Listing, today: Day) -> Response {
+fn save_listing(
+  edit state: State,
+  key: ListingKey,
+  sent: Listing,
+  corrects_past: Bool,
+  today: Day,
+) -> Response {
+  claim fails
+    == (not corrects_past
+      and (old state).listings.row(key) is some(stored)
+      and sent.stock.sales_per_week != stored.stock.sales_per_week
+      and sent.stock.counted_on == stored.stock.counted_on
+      and stored.stock.counted_on.day_number() < today.day_number())
+
   claim if succeeds { state.listings.row(key) == sent }
 
-  // While a count stands, nothing changes how many boxes were sold before today.
-  claim if (old state).listings.row(key) is some(stored) {
+  // While a count stands, the boxes that were sold before today never change by accident.
+  claim if not corrects_past and (old state).listings.row(key) is some(stored) {
     state.listings.row(key) is some(saved)
       and if saved.stock.counted_on == stored.stock.counted_on {
         every days in 0..=today.day_number() - stored.stock.counted_on.day_number() {
           saved.stock.sales_per_week * days / 7 == stored.stock.sales_per_week * days / 7
         }
       }
+  }
+
+  if not corrects_past
+      and state.listings.get(key) is some(stored)
+      and sent.stock.sales_per_week != stored.stock.sales_per_week
+      and sent.stock.counted_on == stored.stock.counted_on
+      and sent.stock.counted_on < today {
+    fail error.conflict(
+      "A new sales_per_week would apply to every day since counted_on. Send a new count with it, or add ?correct_past=true to correct the past.",
+      code: "past_changed",
+    )
   }
 
   status: u16 = if state.listings.has(key) { 200 } else { 201 }

@@ -1718,6 +1718,20 @@ test "a new sales rate needs a new count" {
   })
 }
 
+test "a count's sales rate is fixed at midnight in UTC, unless the count is still to come" {
+  with_server(() => {
+    (_, bo) = set_up_low_stock()
+    move_clock(14h + 50m)
+    count_stock(bo, 5_000, "2027-03-01", 800)
+    move_clock(10m)
+    expect bo.put(us_listing, sales(5_000, "2027-03-01", 900)).status() == 409
+    for rate in [900, 1_000] { count_stock(bo, 5_000, "2027-04-01", rate) }
+
+    // A count on another day is a new one, even if that day has passed.
+    count_stock(bo, 5_000, "2027-02-01", 1_100)
+  })
+}
+
 test "only a brand manager corrects a past sales rate, and only by saying true" {
   with_server(() => {
     (lee, bo) = set_up_old_count()
