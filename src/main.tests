@@ -1746,6 +1746,64 @@ test "only a brand manager corrects a past sales rate, and only by saying true" 
   })
 }
 
+test "an old copy doesn't bring back a withdrawn study" {
+  with_january_server(() => {
+    (lee, _) = set_up_low_stock()
+    first = lee.get("/studies/wash").body
+    withdrawn = lee.put("/studies/wash", first.replace("2027-12-31", "2027-01-06"))
+    expect withdrawn.status() == 200 and lee.get(us_plan).json_at("is_usable") == "false"
+
+    expect conflict(lee.put("/studies/wash", first.replace("Wash", "Soak")))
+      .contains("Read it again")
+    second = lee.get("/studies/wash").body
+    expect second == withdrawn.body and lee.get(us_plan).json_at("is_usable") == "false"
+
+    expect lee.put("/studies/wash", second.replace("Wash", "Soak")).status() == 200
+    expect lee.put("/studies/other", second.replace(`"wash"`, `"other"`)).status() == 409
+  })
+}
+
+test "each record is accepted as it was read, but not under another id" {
+  with_server(() => {
+    (lee, bo) = set_up_low_stock()
+    add(bo, "{us_orders}/po-1", order(500, "2027-04-01"))
+    move_clock(1h)
+    for (client, path) in [
+      (lee, "/markets/us"),
+      (lee, "/claims/twice"),
+      (lee, "/studies/wash"),
+      (bo, "/recipes/old"),
+      (bo, "/products/suds"),
+      (bo, "/designs/big"),
+      (bo, "/designs/big/markets/us"),
+      (bo, "/designs/big/markets/us/orders/po-1"),
+    ] {
+      found = client.get(path)
+      saved = client.put(path, found.body)
+      expect saved.status() == 200 and saved.body == found.body
+
+      id = `"id":` + found.json_at("id")
+      for wrong in [`"id":"small"`, `"id":""`, `"id":null`, `"id":1`, id + `,"color":"red"`] {
+        expect client.put(path, found.body.replace(id, wrong)).status() == 400
+      }
+
+      expect client.get(path).body == found.body
+    }
+
+    expect bo.put(us_listing, bo.get(us_listing).body.replace(`"us"`, `"big"`)).status() == 400
+  })
+}
+
+test "the reviewer that's sent with a study is ignored" {
+  with_server(() => {
+    (lee, _) = set_up_evidence()
+    sent = lee.get("/studies/wash").body.replace(`"lee"`, `"bo"`).replace("Wash", "Soak")
+    expect lee.put("/studies/wash", sent).status() == 200
+    saved = lee.get("/studies/wash")
+    expect saved.text_at("reviewer") == "lee" and saved.text_at("title") == "Soak trial"
+  })
+}
+
 test "whatever fails, an acknowledged withdrawal of evidence is kept" {
   with_server(() => {
     (lee, bo) = set_up_design()
