@@ -1804,6 +1804,72 @@ test "the reviewer that's sent with a study is ignored" {
   })
 }
 
+type Reviewer = lee | kim
+
+type Revision =
+  | read(Reviewer)
+  | send_copy(Reviewer)
+  | save_afresh
+  | remove
+  | set_clock_back
+  | wait_a_while
+  | crash
+
+type Revisions = List<Revision> where it.size <= 10
+
+test "a copy of a study is saved just when nothing has changed since it was read" (
+  steps: Revisions,
+  has_clock_stopped: Bool,
+) {
+  set_time_limit(2m)
+  with_server(() => {
+    clients = [set_up_evidence().0, hire("kim", "legal_reviewer")]
+
+    // A change's time stands still through a small step back, as it does within a millisecond.
+    if has_clock_stopped { move_clock(-30s) }
+    expect clients[0].put("/studies/wash", wash_trial.replace("Wash", "Soak")).status() == 200
+
+    // `version` counts the changes, and each reviewer's copy has the one that they read.
+    var version = 0, stored: Text? = clients[0].get("/studies/wash").body
+    var copies = List.filled(2, (version, clients[0].get("/studies/wash").body))
+    for at, step in steps {
+      match step {
+        :read(who) => if stored is some(body) { copies[Int(who)] = (version, body) }
+        :send_copy(who) => {
+          (copied, body) = copies[Int(who)]
+          reply = clients[Int(who)].put("/studies/wash", body.replace("trial", "trial {at}"))
+          expect reply.status() == if copied == version { 200 } else { 409 }
+          if copied == version {
+            stored = reply.body
+            version += 1
+          }
+        }
+        :save_afresh => {
+          reply = clients[0].put("/studies/wash", wash_trial.replace("Wash", "Rinse {at}"))
+          expect reply.status() == if stored is none { 201 } else { 200 }
+          stored = reply.body
+          version += 1
+        }
+        :remove => {
+          status = clients[0].delete("/studies/wash").status()
+          expect status == if stored is none { 404 } else { 204 }
+          stored = none
+          version += 1
+        }
+        :set_clock_back => move_clock(-1h)
+        :wait_a_while => move_clock(1h)
+        :crash => {
+          kill()
+          start([])
+        }
+      }
+
+      found = clients[0].get("/studies/wash")
+      expect if stored is some(body) { found.body == body } else { found.status() == 404 }
+    }
+  })
+}
+
 test "whatever fails, an acknowledged withdrawal of evidence is kept" {
   with_server(() => {
     (lee, bo) = set_up_design()

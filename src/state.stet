@@ -170,6 +170,16 @@ pub State is saved_state.Stored {
     kept_signed = tx.keeps_rule("a study names who last changed it, and when", is_signed)
     proved require kept_signed
 
+    // Otherwise a copy's `saved_at` couldn't show whether the study has changed since.
+    is_newer = studies.all_changes(before.studies, (_, was, now) => {
+      now is not some(study)
+        or was?.saved_at is not some(earlier)
+        or (study.saved_at is some(later) and earlier < later)
+    })
+
+    kept_newer = tx.keeps_rule("a study's saved_at only goes forward", is_newer)
+    proved require kept_newer
+
     is_dated = links.all_changes(before.links, ((claim_id, market, _, _), _, now) => {
       if now is some(link) {
         link.linked_at == tx.now
