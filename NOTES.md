@@ -5,6 +5,9 @@
   The ticket doesn't say, and all of its cases come out even. Rounding up would strand boxes, against
   rule 11, so the advice rounds down, and there's none if even one pallet is too many. Such a design
   still runs out, as its plan's `runs_out_on` says, but `/reorders` doesn't list it. Should it?
+- A study from older data is read with a null `saved_at`, and the ticket has such a save go through
+  as before. So rule 17 can't protect a copy that was read before that study's first change since,
+  and the copy can still bring back a withdrawn study. Should a null get 409 once a time is stored?
 
 ## Rules that must always hold
 1. A design is usable only while every claim on it has valid evidence in that market.
@@ -32,6 +35,7 @@
 15. If I follow `next` to the end, I see each item that stayed in the list unchanged exactly once,
     whatever else changes meanwhile.
 16. If a design's evidence changed on a day after its count, its plan asks for a recount.
+17. A study that's sent with the `saved_at` that I read never overwrites a change made since.
 
 ## Other rules that a user would notice
 - One company uses a server.
@@ -49,7 +53,7 @@
 - Evidence counts only through a link, and a link is for one market and one recipe. Studies that
   follow each other without a day's gap carry a box between them.
 - `?on=` looks at another day with today's records. No earlier version of a record is kept, and of
-  two edits the later wins.
+  two edits the later wins, unless it's a study that's sent with its `saved_at`.
 - Saving a product gets 409 if a day before today that has a recipe would get another, or none. The
   message names the first such day. It's the days that count, and not how the list is written: today
   and later days are free, and a past day that had no recipe may be given one.
@@ -61,6 +65,10 @@
 - A study shows who added it or last changed it, and when. Saving it exactly as it is keeps both,
   and listing its recipes in another order is a change. The sender can't set either, and a study
   from older data has null for both until it's changed.
+- Each version of a study has a later `saved_at` than the last, even if its id was removed in between.
+  If the clock hasn't passed the last one, it's a millisecond after that. An outdated `saved_at` gets
+  409 even if the rest of the study is as stored.
+- A body's `id` is the last one in its path, so for stock it's the market's. A null `id` gets 400.
 - A link outlasts an edit to its study, and keeps its own reviewer and time.
 - A recipe's `first_ship` can be the product's first day with it. It doesn't add `fill_days`.
 - Stock is projected from its `counted_on`, so `used` includes what has been filled since then.

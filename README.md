@@ -96,7 +96,8 @@ whose time was kept.
 ## Routes
 
 Everyone who is signed in may read everything. `PUT` adds or replaces a record, and `GET` and
-`DELETE` work at the same path. The examples above show every body.
+`DELETE` work at the same path. The examples above show every body. A record may also be sent back
+just as `GET` gave it. An `id` that differs from the path's gets 400.
 
 | Path | Who may change it | List |
 |-|-|-|
@@ -121,8 +122,10 @@ Everyone who is signed in may read everything. `PUT` adds or replaces a record, 
   that changes the rate and keeps a `counted_on` that's before today gets 409. To mend a rate that
   was wrong all along, use `PUT /designs/:id/markets/:market?correct_past=true`.
 - A study is shown with `reviewer` and `saved_at`, which say who added it or last changed it, and
-  when. The server sets them, so a body that has either gets 400. Both are null for a study from
-  older data, until it's changed.
+  when. The server sets them. Both are null for a study from older data, until it's changed.
+- To edit a study, read it and send it back with its `saved_at`. That gets 409 if the study has been
+  changed or removed since, so read it again. If `saved_at` is null or left out, the save replaces
+  whatever is there. A `reviewer` that's sent is ignored.
 - The id of a removed claim, recipe or design can only be used again for the same wording, formula,
   or product and claims.
 - A list has `items` and `next`. Pass that as `?from=` for the next page, and up to 200 as `?limit=`.
@@ -175,8 +178,13 @@ that covers the recipe. All of it that's on record is found.
 
 **Proved for every route:** only a legal reviewer changes markets, claims, studies or links, only a
 brand manager changes recipes, products, designs, stock or orders, and only the admin changes people.
-A study that's added or changed gets the name of the reviewer who did that, and the time. The time
-is also kept whenever a link is added or removed.
+A study that's added or changed gets the name of the reviewer who did that, and the time. That's
+always later than the last `saved_at` of its id, by a millisecond if the clock hasn't passed that.
+The time is also kept whenever a link is added or removed.
+
+**Proved of the function that saves a study:** it refuses a study just when that has a `saved_at`
+other than the stored one. Since no two versions share one, a copy that has its `saved_at` never
+overwrites a later change.
 
 **Proved of the function that saves a product:** unless it's told to correct the past, each day
 before today that had a recipe still has that one. It refuses a product just when such a day would
@@ -209,6 +217,6 @@ reads the current records and saves what it was sent, that the pages of
 `/plans` and the other lists leave nothing out, the JSON, signing in and looking up a role, and that
 saved changes survive crashes. So are reading `correct_past` and today's date for a product or for
 stock, the wording of those refusals, that an unchanged study keeps its reviewer, that older data opens, that a
-missing pallet size is 1, and all of replacing an admin, including crashes during that start. Plans,
+body's `id` is checked, that a missing pallet size is 1, and all of replacing an admin, including crashes during that start. Plans,
 deadlines and reorders are also compared with a model that follows each day's boxes forward, both
 directly and through the server.

@@ -7,7 +7,7 @@ import server/verbs { Verbs }
 import ./access { write_as_brand }
 import ./fields { Code, Day }
 import ./recipe_changes { is_filled_with, is_rewritten }
-import ./records { Entry, Page, Paging }
+import ./records { Entry, Page, Paging, Sent }
 import ./state { database, Design, Listing, ListingKey, Product, Recipe, State }
 import ./supply { Order }
 
@@ -56,8 +56,9 @@ fn show_recipe(_: SignedIn<Text>, id: Code) -> Entry<Recipe> {
   Entry(id, error.found(database.state().recipes.get(id)))
 }
 
-fn put_recipe(caller: SignedIn<Text>, request: Request, id: Code, sent: Recipe) -> Response {
-  write_as_brand(caller, request, (state, _) => records.put(edit state.recipes, id, sent))
+fn put_recipe(caller: SignedIn<Text>, request: Request, id: Code, sent: Sent<Recipe>) -> Response {
+  recipe = sent.row_for(id)
+  write_as_brand(caller, request, (state, _) => records.put(edit state.recipes, id, recipe))
 }
 
 fn remove_recipe(caller: SignedIn<Text>, request: Request, id: Code) -> Response {
@@ -86,10 +87,11 @@ fn put_product(
   request: Request,
   id: Code,
   asked: Correction,
-  sent: Product,
+  sent: Sent<Product>,
 ) -> Response {
+  product = sent.row_for(id)
   write_as_brand(caller, request, (state, tx) => {
-    save_product(edit state, id, sent, asked.correct_past == "true", fields.day_of(tx.now))
+    save_product(edit state, id, product, asked.correct_past == "true", fields.day_of(tx.now))
   })
 }
 
@@ -150,8 +152,9 @@ fn show_design(_: SignedIn<Text>, id: Code) -> Entry<Design> {
   Entry(id, error.found(database.state().designs.get(id)))
 }
 
-fn put_design(caller: SignedIn<Text>, request: Request, id: Code, sent: Design) -> Response {
-  write_as_brand(caller, request, (state, _) => records.put(edit state.designs, id, sent))
+fn put_design(caller: SignedIn<Text>, request: Request, id: Code, sent: Sent<Design>) -> Response {
+  design = sent.row_for(id)
+  write_as_brand(caller, request, (state, _) => records.put(edit state.designs, id, design))
 }
 
 fn remove_design(caller: SignedIn<Text>, request: Request, id: Code) -> Response {
@@ -187,13 +190,14 @@ fn put_listing(
   id: Code,
   market: Code,
   asked: Correction,
-  sent: Listing,
+  sent: Sent<Listing>,
 ) -> Response {
+  listing = sent.row_for(market)
   write_as_brand(caller, request, (state, tx) => {
     save_listing(
       edit state,
       (id, market),
-      sent,
+      listing,
       asked.correct_past == "true",
       fields.day_of(tx.now),
     )
@@ -272,12 +276,13 @@ fn put_order(
   id: Code,
   market: Code,
   order: Code,
-  sent: Order,
+  sent: Sent<Order>,
 ) -> Response {
+  row = sent.row_for(order)
   write_as_brand(caller, request, (state, _) => {
     status: u16 = if state.orders.has((id, market, order)) { 200 } else { 201 }
-    state.orders.put((id, market, order), sent)
-    http.json_of(status, Entry(order, sent))
+    state.orders.put((id, market, order), row)
+    http.json_of(status, Entry(order, row))
   })
 }
 

@@ -7,8 +7,8 @@ import server/verbs { Verbs }
 import ./access { write_as_legal }
 import ./evidence { Study }
 import ./fields { Code, Codes, Day, Words }
-import ./records { Entry, Page, Paging }
-import ./state { Claim, database, Market }
+import ./records { Entry, Page, Paging, Sent }
+import ./state { Claim, database, Market, State }
 
 pub fn add_routes(edit router: http.Router<Text>) {
   router.read("GET /markets", list_markets)
@@ -39,7 +39,8 @@ fn show_market(_: SignedIn<Text>, id: Code) -> Entry<Market> {
   Entry(id, error.found(database.state().markets.get(id)))
 }
 
-fn put_market(caller: SignedIn<Text>, request: Request, id: Code, market: Market) -> Response {
+fn put_market(caller: SignedIn<Text>, request: Request, id: Code, sent: Sent<Market>) -> Response {
+  market = sent.row_for(id)
   write_as_legal(caller, request, (state, _) => records.put(edit state.markets, id, market))
 }
 
@@ -55,8 +56,9 @@ fn show_claim(_: SignedIn<Text>, id: Code) -> Entry<Claim> {
   Entry(id, error.found(database.state().claims.get(id)))
 }
 
-fn put_claim(caller: SignedIn<Text>, request: Request, id: Code, sent: Claim) -> Response {
-  write_as_legal(caller, request, (state, _) => records.put(edit state.claims, id, sent))
+fn put_claim(caller: SignedIn<Text>, request: Request, id: Code, sent: Sent<Claim>) -> Response {
+  row = sent.row_for(id)
+  write_as_legal(caller, request, (state, _) => records.put(edit state.claims, id, row))
 }
 
 fn remove_claim(caller: SignedIn<Text>, request: Request, id: Code) -> Response {
@@ -75,27 +77,71 @@ fn show_study(_: SignedIn<Text>, id: Code) -> Entry<Study> {
   Entry(id, error.found(database.state().studies.get(id)))
 }
 
-// The fields of a study that its sender may set.
-data SentStudy is Json { title: Words, recipes: Codes, valid_from: Day, valid_through: Day }
-  where valid_from <= valid_through, "valid_through can't be before valid_from"
+// A study as it's sent. `saved_at` says which version was read, and `reviewer` is ignored.
+data SentStudy is Json {
+  title: Words,
+  recipes: Codes,
+  valid_from: Day,
+  valid_through: Day,
+  reviewer: Text?,
+  saved_at: Moment?,
+} where valid_from <= valid_through, "valid_through can't be before valid_from"
 
 fn SentStudy.saved_by(self, reviewer: Text?, saved_at: Moment?) -> Study {
-  SentStudy { title, recipes, valid_from, valid_through } = self
+  SentStudy { title, recipes, valid_from, valid_through, .. } = self
   Study { title, recipes, valid_from, valid_through, reviewer, saved_at }
 }
 
-fn put_study(caller: SignedIn<Text>, request: Request, id: Code, sent: SentStudy) -> Response {
+fn put_study(
+  caller: SignedIn<Text>,
+  request: Request,
+  id: Code,
+  sent: Sent<SentStudy>,
+) -> Response {
+  study = sent.row_for(id)
   write_as_legal(caller, request, (state, tx) => {
-    if state.studies.get(id) is some(stored)
-        and sent.saved_by(stored.reviewer, stored.saved_at) == stored {
-      return http.json_of(200, Entry(id, stored))
-    }
-
     reviewer = state.people.get(tx.user_id) else panic("whoever has a role is a person")
-    records.put(edit state.studies, id, sent.saved_by(reviewer.name, tx.now))
+    save_study(edit state, id, study, reviewer.name, tx.now)
   })
 }
 
+fn save_study(
+  edit state: State,
+  id: Code,
+  sent: SentStudy,
+  reviewer: Text,
+  now: Moment,
+) -> Response {
+  claim fails
+    == (sent.saved_at is not none and sent.saved_at != (old state).studies.row(id)?.saved_at)
+  claim if fails { state.studies.row(id) == (old state).studies.row(id) }
+
+  if sent.saved_at is not none and sent.saved_at != state.studies.get(id)?.saved_at {
+    fail error.conflict(
+      "The study has been changed or removed since that copy was read. Read it again.",
+      code: "stale_copy",
+    )
+  }
+
+  if state.studies.get(id) is some(stored)
+      and sent.saved_by(stored.reviewer, stored.saved_at) == stored {
+    return http.json_of(200, Entry(id, stored))
+  }
+
+  saved_at = next_saved_at(state.last_saved_at(id), now)
+  records.put(edit state.studies, id, sent.saved_by(reviewer, saved_at))
+}
+
+// No two versions of a study may share a time, even if the clock stands still or is set back.
+fn next_saved_at(last: Moment?, now: Moment) -> Moment {
+  earlier = last else return now
+  if earlier < now { return now }
+  Moment.checked_from_ms(earlier.ms() + 1) else panic("it's within 18,000 years of 1970")
+}
+
 fn remove_study(caller: SignedIn<Text>, request: Request, id: Code) -> Response {
-  write_as_legal(caller, request, (state, _) => records.remove(edit state.studies, id))
+  write_as_legal(caller, request, (state, _) => {
+    if state.last_saved_at(id) is some(moment) { state.removed_studies.put(id, moment) }
+    records.remove(edit state.studies, id)
+  })
 }

@@ -739,8 +739,14 @@ test "a study names who last changed it, and its links keep their own reviewer" 
     move_clock(1h)
     repeated = lee.put("/studies/wash", extended)
     expect repeated.status() == 200 and repeated.body == changed.body
-    for field in [`"reviewer":"lee"`, `"reviewer":null`, `"saved_at":"2027-01-01T00:00:00Z"`] {
-      expect lee.put("/studies/wash", extended.replace("}", ",{field}}")).status() == 400
+    for field in [`"reviewer":"lee"`, `"reviewer":null`, `"saved_at":null`] {
+      expect lee.put("/studies/wash", extended.replace("}", ",{field}}")).body == changed.body
+    }
+
+    for (saved_at, status) in [(added.json_at("saved_at"), 409), (`"yesterday"`, 400)] {
+      expect lee.put("/studies/wash", extended.replace("}", `,"saved_at":` + saved_at + "}"))
+          .status()
+        == status
     }
 
     expect log_in("admin").delete("/people/{person_id(bo, "kim")}").status() == 204
@@ -1804,6 +1810,33 @@ test "the reviewer that's sent with a study is ignored" {
   })
 }
 
+test "a copy doesn't match a study that was changed or added again while the clock stood still" {
+  with_server(() => {
+    (lee, _) = set_up_evidence()
+    move_clock(-30s)
+    first = lee.put("/studies/wash", wash_trial.replace("Wash", "Soak")).body
+    if each(false, true) { expect lee.delete("/studies/wash").status() == 204 }
+    second = lee.put("/studies/wash", wash_trial.replace("12-31", "01-06")).body
+    expect lee.put("/studies/wash", first).status() == 409
+    expect lee.put("/studies/wash", second).status() == 200
+  })
+}
+
+test "of two reviewers who send back the same copy at the same time, only one is saved" {
+  with_server(() => {
+    (lee, _) = set_up_evidence()
+    (names, clients) = (["lee", "kim"], [lee, hire("kim", "legal_reviewer")])
+    copied = lee.get("/studies/wash").body
+    statuses = simulate(only: [], () => tasks.map_index(2, i => {
+      clients[i].put("/studies/wash", copied.replace("Wash trial", names[i])).status()
+    }))
+
+    winner = lee.get("/studies/wash").text_at("title")
+    expect statuses == names.map(name => if name == winner { 200 } else { 409 })
+    expect statuses.has(200)
+  })
+}
+
 type Reviewer = lee | kim
 
 type Revision =
@@ -1905,6 +1938,7 @@ fn set_up_team(name: Str) -> Customer {
   add(lee, "/claims/{name}/links/{name}/{name}/{name}", "")
   add(bo, "/designs/{name}", packed_by("1200").replace("suds", name).replace(`["twice"]`, both))
   add(bo, "/designs/{name}/markets/{name}", us_sales)
+  expect bo.put("/designs/{name}", bo.get("/designs/{name}").body).status() == 200
 
   // The search seldom removes a record by chance, since most are in use.
   for (client, kind, body) in [

@@ -19,6 +19,19 @@ pub Entry<T: Json> is Json
 
 pub fn Entry.new<T>(id: Str, take row: T) -> Entry<T> { Entry { id, row: Flat(row) } }
 
+// A row as it's sent to be saved. It may have its id beside it, as in an Entry.
+pub type Sent<T> { id: Text?, row: Flat<T> }
+pub Sent<T: Json> is Json { null_is_none = false }
+
+// Returns the row, unless it was sent with another id than its path's.
+pub fn Sent.row_for<T: Copy>(self, path_id: Str) -> T {
+  if @id is some(id) and id != path_id {
+    fail error.bad_request("The id in the body differs from the one in the path.")
+  }
+
+  @row.value
+}
+
 pub fn list<K: store.SavedKey + Shown, V: Copy + Owned, By: store.Indexes<K, V>>(
   rows: store.Table<K, V, store.InMemory, By>,
   paging: Paging,

@@ -117,6 +117,9 @@ pub type State {
   pub removed_claims: store.Table<Code, Claim> = store.Table(),
   pub removed_recipes: store.Table<Code, Recipe> = store.Table(),
   pub removed_designs: store.Table<Code, Design> = store.Table(),
+
+  // The last `saved_at` of each removed study, so that a copy of it can't match a later one.
+  pub removed_studies: store.Table<Code, Moment> = store.Table(),
 }
 
 pub State is store.Tables
@@ -124,6 +127,11 @@ pub State is store.Tables
 pub const database = saved_state.Database<State>.new()
 
 pub fn State.has_role(self, user_id: Str, role: Role) -> Bool { @people.get(user_id)?.role == role }
+
+// The time of the id's latest version, whether or not the study has been removed.
+pub fn State.last_saved_at(self, id: Code) -> Moment? {
+  @studies.get(id)?.saved_at else @removed_studies.get(id)
+}
 
 pub State is saved_state.Stored {
   keeps_members = true
@@ -145,6 +153,7 @@ pub State is saved_state.Stored {
       removed_claims,
       removed_recipes,
       removed_designs,
+      removed_studies,
     } = after
 
     is_admin = tx.role >= admin_role
@@ -159,24 +168,33 @@ pub State is saved_state.Stored {
       and links.all_changes(before.links, (_, _, _) => is_legal)
       and unlinked.all_changes(before.unlinked, (_, _, _) => is_legal)
       and removed_claims.all_changes(before.removed_claims, (_, _, _) => is_legal)
+      and removed_studies.all_changes(before.removed_studies, (_, _, _) => is_legal)
     kept_by_legal = tx.keeps_rule("only legal reviewers change the evidence", by_legal)
     proved require kept_by_legal
 
     name = before.people.get(tx.user_id)?.name
-    is_signed = studies.all_changes(before.studies, (_, _, now) => {
-      now is not some(study) or (study.reviewer == name and study.saved_at == tx.now)
+    is_signed = studies.all_changes(before.studies, (id, _, now) => {
+      study = now else return true
+      study.reviewer == name
+        and if before.last_saved_at(id) is some(last) and last >= tx.now {
+          study.saved_at?.ms() == last.ms() + 1
+        } else {
+          study.saved_at == tx.now
+        }
     })
 
     kept_signed = tx.keeps_rule("a study names who last changed it, and when", is_signed)
     proved require kept_signed
 
     // Otherwise a copy's `saved_at` couldn't show whether the study has changed since.
-    is_newer = studies.all_changes(before.studies, (_, was, now) => {
-      now is not some(study)
-        or was?.saved_at is not some(earlier)
-        or (study.saved_at is some(later) and earlier < later)
-    })
-
+    is_newer = studies.all_changes(
+      before.studies,
+      (id, _, _) => keeps_versions_apart(before, after, id),
+    )
+      and removed_studies.all_changes(
+        before.removed_studies,
+        (id, _, _) => keeps_versions_apart(before, after, id),
+      )
     kept_newer = tx.keeps_rule("a study's saved_at only goes forward", is_newer)
     proved require kept_newer
 
@@ -209,6 +227,14 @@ pub State is saved_state.Stored {
     guard_orders(before, after, edit tx)
     guard_removals(before, after, edit tx)
   }
+}
+
+// The id's last time is never lost or set back, and a study that's saved gets a later one.
+fn keeps_versions_apart(before: State, after: State, id: Code) -> Bool {
+  earlier = before.last_saved_at(id) else return true
+  later = after.last_saved_at(id) else return false
+  is_saved = after.studies.has(id) and after.studies.get(id) != before.studies.get(id)
+  if is_saved { earlier < later } else { earlier == later }
 }
 
 // What an id stands for, whether or not its record has been removed.

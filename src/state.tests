@@ -32,7 +32,9 @@ fn company() -> State {
   state.markets.put("us", Market { name: "USA" })
   for id in ["old", "spare"] { state.recipes.put(id, Recipe { formula: "A" }) }
   state.claims.put("gentle", gentle())
-  state.studies.put("wash", wash_trial())
+  state.studies.put("wash", Study { ..wash_trial(), saved_at: Moment.from_ms(-1) })
+  state.studies.put("soak", wash_trial())
+  state.removed_studies.put("gone", Moment.epoch())
   state.links.put(("gentle", "de", "old", "wash"), Link {
     reviewer: "lee",
     linked_at: Moment.epoch(),
@@ -65,7 +67,7 @@ test "nobody but the admin changes a role, even their own" {
   }))
 }
 
-type Evidence = markets | claims | studies | links | unlinked | removed_claims
+type Evidence = markets | claims | studies | links | unlinked | removed_claims | removed_studies
 
 test "only legal reviewers change the evidence" {
   (who, kind) = (each("lee", "bo", ""), each(Evidence.all))
@@ -78,6 +80,7 @@ test "only legal reviewers change the evidence" {
     :links => state.links.put(("gentle", "us", "old", "wash"), link)
     :unlinked => state.unlinked.put(("gentle", "us"), Moment.epoch())
     :removed_claims => state.removed_claims.put("soft", gentle())
+    :removed_studies => state.removed_studies.put("rinse", Moment.epoch())
   })
 
   expect was_allowed == (who == "lee")
@@ -95,6 +98,23 @@ test "a study that's added or changed has its reviewer's name and the time" {
   ] {
     expect not is_allowed("lee", state => state.studies.put(id, wrong))
   }
+}
+
+test "a study whose last version has the clock's time gets the next millisecond" {
+  (id, ms) = (each("soak", "gone"), each(0, 1, 2))
+  renamed = Study { ..wash_trial(), title: "Rinse trial", saved_at: Moment.from_ms(ms) }
+  expect is_allowed("lee", state => state.studies.put(id, renamed)) == (ms == 1)
+}
+
+test "no change forgets when a study was last saved" {
+  expect is_allowed("lee", state => {
+    state.removed_studies.put("soak", Moment.epoch())
+    state.studies.remove("soak")
+  })
+
+  expect not is_allowed("lee", state => state.studies.remove("soak"))
+  expect not is_allowed("lee", state => state.removed_studies.remove("gone"))
+  expect not is_allowed("lee", state => state.removed_studies.put("gone", Moment.from_ms(-1)))
 }
 
 test "a link that's added or removed leaves its time" {

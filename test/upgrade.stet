@@ -44,6 +44,7 @@ fn check_records() {
   nobody = `"reviewer":null,"saved_at":null`
   check(get(lee, "/studies/wash").contains(nobody), "an old study names nobody")
   put(lee, "/studies/wash", wash)
+  put(lee, "/studies/wash", get(lee, "/studies/wash"))
   check(get(lee, "/studies").count(nobody) == 2, "saving it as it is doesn't change that")
   put(lee, "/studies/wash", wash.replace("Wash", "Soak"))
   check(get(lee, "/studies/wash").contains(`"reviewer":"lee","saved_at":"`), "changing it does")
