@@ -1,12 +1,10 @@
-// Reads the lists of a large catalog from the built server. It has 1,000 designs, each with five
-// claims and in 25 markets.
+// Times each list that grows with the catalog, on the built server. There are 1,000 designs, each
+// with five claims and in 25 markets.
 import exec
 import json
 import tasks
 import web
 import ./helpers { check, get, hire, log_in, put, start }
-
-const largest_page = 200
 
 fn enter_catalog(legal: web.Client, brand: web.Client) {
   markets = List.filled_by(25, i => "market-{i}")
@@ -40,12 +38,20 @@ fn enter_catalog(legal: web.Client, brand: web.Client) {
   }
 }
 
+// Returns the largest of some round numbers that the list takes as its `limit`.
+fn largest_page(api: web.Client, list: Str) -> Int {
+  [50_000, 25_000, 10_000, 1_000, 200].first_where(
+    limit => api.send("/{list}?limit={limit}", web.Request {}).status() == 200
+  ) else panic("every list takes 200")
+}
+
 // Follows `next` to the end, and returns how many different items there were.
 fn read_all(api: web.Client, list: Str) -> Int {
+  limit = largest_page(api, list)
   began = Clock.monotonic()
   var seen = Set<Text>(), from = ""
   loop {
-    page = json.parse(get(api, "/{list}?on=2027-03-01&limit={largest_page}&from={from}"))
+    page = json.parse(get(api, "/{list}?on=2027-03-01&limit={limit}&from={from}"))
     for item in page.at("items").items() {
       check(not seen.has(item.json()), "no item is repeated")
       seen.add(item.json())
@@ -60,7 +66,14 @@ fn main() {
   var server = start("admin")
   admin = log_in("admin")
   enter_catalog(hire(admin, "lee", "legal_reviewer"), hire(admin, "bo", "brand_manager"))
-  check(read_all(admin, "deadlines") == 125_000, "each claim has a deadline everywhere")
-  check(read_all(admin, "reorders") == 25_000, "each design has a reorder everywhere")
+  for (list, size) in [
+    ("designs", 1_000),
+    ("plans", 25_000),
+    ("reorders", 25_000),
+    ("deadlines", 125_000),
+  ] {
+    check(read_all(admin, list) == size, "the list has every item")
+  }
+
   check(exec.stop(server, :term, 10s) is :exited(0), "the server stops cleanly")
 }
