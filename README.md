@@ -130,7 +130,12 @@ just as `GET` gave it. An `id` that differs from the path's gets 400.
   or product and claims.
 - A list has `items` and `next`. Pass that as `?from=` for the next page, and up to 200 as `?limit=`.
   The next page goes on after the last item shown, even if that has since gone, so you can place
-  each page's orders as you go. A malformed `from` gets 400.
+  each page's orders as you go. A malformed `from` gets 400. A page has 50 items by default.
+- `/deadlines` and `/reorders` take a `limit` of up to 50,000. Each page works out every plan, so ask
+  for large ones: 1,000 designs with five claims in 25 markets then take a second or two in all.
+- Those two get 504 if a page takes 30 seconds. That's at roughly 3,000 such designs if each claim
+  has 200 links in each market, or when designs × markets × claims × links nears 75 million. With one
+  link each, 10,000 designs take about a second a page. `/plans` only works out the plans on its page.
 - `POST /login` takes `name` and `password`, `POST /password` takes `password` and `new_password`,
   and `POST /logout` ends a session. The third role, `reader`, changes nothing.
 - An error has `error` and `message`. A change that doesn't fit the other records gets 409.
@@ -204,7 +209,7 @@ that keeps a `counted_on` from before today.
   recipe are waiting too long. Only `shipping` shows their last date, and it doesn't ask whether they
   had evidence while they waited.
 - They trust the store, and say nothing of a request that gets no answer, as after a panic or at a
-  limit. With a very large catalog, `/deadlines` and `/reorders` get 504 after 30 seconds.
+  limit of time or memory.
 
 **Checked at every change:** a link's study covers its recipe, no record names one that doesn't
 exist, an order's design is in its market and has at most 200 there, and nobody alters a claim's

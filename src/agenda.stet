@@ -8,8 +8,8 @@ import ./deadlines { Deadline }
 import ./fields { Code, Day }
 import ./gather
 import ./promises { offer_for }
-import ./ranking { Draft, Ranked, is_page_of }
-import ./records { Page, PageSize }
+import ./ranking { Draft, PageSize, Ranked, is_page_of }
+import ./records { Page }
 import ./state { Listing, ListingKey, State }
 
 pub data DeadlineView is Json { design: Code, market: Code, deadline: Flat<Deadline> }

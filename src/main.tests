@@ -1366,6 +1366,21 @@ test "deadlines go on after the last one shown, even if it has gone" {
   })
 }
 
+test "only deadlines and reorders have pages of more than 200" {
+  with_server(() => {
+    (_, bo) = set_up_low_stock()
+    for (list, most) in [
+      ("deadlines", 50_000),
+      ("reorders", 50_000),
+      ("plans", 200),
+      ("designs", 200),
+    ] {
+      expect [0, most, most + 1].map(limit => bo.get("/{list}?limit={limit}").status())
+        == [400, 200, 400]
+    }
+  })
+}
+
 test "a malformed from is refused" {
   with_server(() => {
     (_, bo) = set_up_low_stock()

@@ -1,6 +1,9 @@
 // Cuts pages from a list that's worked out, and not stored. A page is a stretch of ranks and not of
 // positions, so an item that comes or goes moves no other to another page.
-import ./records { Page, PageSize }
+import ./records { Page }
+
+// Each page takes as long as working out the whole list, so a long list needs few pages.
+pub type PageSize = Int where 1 <= it <= 50_000
 
 // A rank has to come from its item alone, and no two items of a list may share one.
 pub trait Ranked: Copy + Owned + Equal {

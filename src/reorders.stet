@@ -5,8 +5,8 @@ import time { Date }
 import ./fields { Code, Day }
 import ./gather
 import ./promises { offer_for }
-import ./ranking { Draft, Ranked, is_page_of }
-import ./records { Page, PageSize }
+import ./ranking { Draft, PageSize, Ranked, is_page_of }
+import ./records { Page }
 import ./state { Listing, ListingKey, State }
 import ./supply { NextOrder, Outlook }
 

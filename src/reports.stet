@@ -10,7 +10,8 @@ import ./fields { Code, Day }
 import ./gather
 import ./plan { Plan }
 import ./promises { is_right_plan, is_supported, offer_for }
-import ./records { Page, PageSize, Paging }
+import ./ranking
+import ./records { Page, Paging }
 import ./recount
 import ./reorders { Reorder }
 import ./state { database, Listing, ListingKey, State }
@@ -113,7 +114,7 @@ fn list_plans(_: SignedIn<Text>, request: Request, as_of: AsOf, paging: Paging) 
 }
 
 // `from` is the `next` of the page before.
-data RankPaging<Rank> { from: Rank?, limit: PageSize = 50 }
+data RankPaging<Rank> { from: Rank?, limit: ranking.PageSize = 50 }
 RankPaging<Rank: http.Query> is http.Query
 
 fn list_deadlines(
