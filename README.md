@@ -185,7 +185,8 @@ that covers the recipe. All of it that's on record is found.
 brand manager changes recipes, products, designs, stock or orders, and only the admin changes people.
 A study that's added or changed gets the name of the reviewer who did that, and the time. That's
 always later than the last `saved_at` of its id, by a millisecond if the clock hasn't passed that.
-The time is also kept whenever a link is added or removed.
+The time is also kept whenever a link is added or removed, and no later change loses one of those
+times without leaving one that's at least as late.
 
 **Proved of the function that saves a study:** it refuses a study just when that has a `saved_at`
 other than the stored one. Since no two versions share one, a copy that has its `saved_at` never

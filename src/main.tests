@@ -1578,6 +1578,18 @@ test "evidence that changes on the day of the count in UTC asks for no recount" 
   })
 }
 
+test "setting the clock back doesn't hide a change to the evidence" {
+  with_server(() => {
+    lee = set_up_day_after_count()
+    expect lee.put("/studies/wash", wash_trial.replace("12-31", "10-31")).status() == 200
+    move_clock(day * -1)
+    expect lee.put("/studies/wash", wash_trial).status() == 200 and needs_recount(lee)
+    expect lee.delete(wash_link).status() == 204 and needs_recount(lee)
+    add(lee, wash_link, "")
+    expect lee.delete(wash_link).status() == 204 and needs_recount(lee)
+  })
+}
+
 test "repeats, and the evidence for other markets and claims, ask for no recount" {
   with_server(() => {
     lee = set_up_day_after_count()

@@ -198,13 +198,13 @@ pub State is saved_state.Stored {
     kept_newer = tx.keeps_rule("a study's saved_at only goes forward", is_newer)
     proved require kept_newer
 
-    is_dated = links.all_changes(before.links, ((claim_id, market, _, _), _, now) => {
-      if now is some(link) {
-        link.linked_at == tx.now
-      } else {
-        unlinked.get((claim_id, market)) is some(moment) and moment >= tx.now
-      }
-    })
+    is_dated = links.all_changes(
+      before.links,
+      (key, _, _) => keeps_link_times(before, after, key, tx.now),
+    )
+      and unlinked.all_changes(before.unlinked, (_, was, now) => {
+        was is not some(earlier) or (now is some(later) and earlier <= later)
+      })
 
     kept_dated = tx.keeps_rule("a link's time is kept when it's added or removed", is_dated)
     proved require kept_dated
@@ -227,6 +227,18 @@ pub State is saved_state.Stored {
     guard_orders(before, after, edit tx)
     guard_removals(before, after, edit tx)
   }
+}
+
+// A link that's added has the time. One that's removed leaves a time that's no earlier than that,
+// its own or its study's, so that no change is hidden from `needs_recount`.
+fn keeps_link_times(before: State, after: State, key: LinkKey, now: Moment) -> Bool {
+  (claim_id, market, _, study) = key
+  removed = before.links.get(key) else return after.links.get(key)?.linked_at == now
+  left = after.unlinked.get((claim_id, market)) else return false
+  not after.links.has(key)
+    and now <= left
+    and removed.linked_at <= left
+    and (before.studies.get(study)?.saved_at is not some(saved_at) or saved_at <= left)
 }
 
 // The id's last time is never lost or set back, and a study that's saved gets a later one.

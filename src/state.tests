@@ -33,13 +33,19 @@ fn company() -> State {
   for id in ["old", "spare"] { state.recipes.put(id, Recipe { formula: "A" }) }
   state.claims.put("gentle", gentle())
   state.studies.put("wash", Study { ..wash_trial(), saved_at: Moment.from_ms(-1) })
-  state.studies.put("soak", wash_trial())
+  for id in ["soak", "dry"] { state.studies.put(id, wash_trial()) }
   state.removed_studies.put("gone", Moment.epoch())
   state.links.put(("gentle", "de", "old", "wash"), Link {
     reviewer: "lee",
     linked_at: Moment.epoch(),
   })
 
+  state.links.put(("gentle", "de", "old", "dry"), Link {
+    reviewer: "lee",
+    linked_at: Moment.from_ms(5),
+  })
+
+  state.unlinked.put(("gone", "de"), Moment.epoch())
   state.products.put("suds", suds())
   state.designs.put("big", big_box())
   state.markets.put("de", Market { name: "Germany" })
@@ -130,6 +136,18 @@ test "a link that's added or removed leaves its time" {
   })
 
   expect was_allowed == (is_now and market == "de")
+}
+
+test "no change hides an earlier one to a link" {
+  ms = each(4, 5)
+  was_allowed = is_allowed("lee", state => {
+    state.links.remove(("gentle", "de", "old", "dry"))
+    state.unlinked.put(("gentle", "de"), Moment.from_ms(ms))
+  })
+
+  expect was_allowed == (ms == 5)
+  expect not is_allowed("lee", state => state.unlinked.remove(("gone", "de")))
+  expect not is_allowed("lee", state => state.unlinked.put(("gone", "de"), Moment.from_ms(-1)))
 }
 
 type Packaging =
