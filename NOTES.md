@@ -1,10 +1,6 @@
 # Notes
 
 ## Open questions about the spec
-- What should a plan advise when the boxes that can still be used aren't a whole number of pallets?
-  The ticket doesn't say, and all of its cases come out even. Rounding up would strand boxes, against
-  rule 11, so the advice rounds down, and there's none if even one pallet is too many. Such a design
-  still runs out, as its plan's `runs_out_on` says, but `/reorders` doesn't list it. Should it?
 - A study from older data is read with a null `saved_at`, and the ticket has such a save go through
   as before. So rule 17 can't protect a copy that was read before that study's first change since,
   and the copy can still bring back a withdrawn study. Should a null get 409 once a time is stored?
