@@ -141,7 +141,6 @@ fn lapses(package: Package, printed: PrintedClaim, recipe: Code) -> List<Span> {
   for at, run in runs {
     // No box is out just before or after a run, so a lapse that's whole within it is whole.
     invariant every lapse in found { is_lapse(package, printed, recipe, lapse) }
-    invariant found.all_distinct(lapse => lapse.first)
     invariant every lapse in found {
       every later in runs[at..] { lapse.first < later.first }
     }

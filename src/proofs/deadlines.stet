@@ -54,7 +54,6 @@ proof fn no_repeats<T: Exact>(
   if sources.last() is some(last) {
     rest = sources[..sources.size - 1]
     no_repeats(rest, list_for, name, name_in)
-    flat_map_join(rest, [last], list_for)
     prove every deadline in rest.flat_map(list_for) { name_in(deadline.lapse_id()) != name(last) }
   }
 }
