@@ -56,14 +56,14 @@
 - Saving stock gets 409 if it has a new `sales_per_week` and the stored `counted_on`, and that's
   before today. Any other `counted_on` is a new count, even in the past, and so is the stock of a
   design that's being added to a market.
-- `?correct_past=true` lets either save through. `false` is the same as leaving it out, and any other
-  value gets 400.
+- `?correct_past=true` lets either save through. `false` is the same as leaving it out, and any
+  other value gets 400.
 - A study shows who added it or last changed it, and when. Saving it exactly as it is keeps both,
   and listing its recipes in another order is a change. The sender can't set either, and a study
   from older data has null for both until it's changed.
-- Each version of a study has a later `saved_at` than the last, even if its id was removed in between.
-  If the clock hasn't passed the last one, it's a millisecond after that. An outdated `saved_at` gets
-  409 even if the rest of the study is as stored.
+- Each version of a study has a later `saved_at` than the last, even if its id was removed in
+  between. If the clock hasn't passed the last one, it's a millisecond after that. An outdated
+  `saved_at` gets 409 even if the rest of the study is as stored.
 - A body's `id` is the last one in its path, so for stock it's the market's. A null `id` gets 400.
 - A link outlasts an edit to its study, and keeps its own reviewer and time.
 - A recipe's `first_ship` can be the product's first day with it. It doesn't add `fill_days`.

@@ -128,14 +128,16 @@ just as `GET` gave it. An `id` that differs from the path's gets 400.
   whatever is there. A `reviewer` that's sent is ignored.
 - The id of a removed claim, recipe or design can only be used again for the same wording, formula,
   or product and claims.
-- A list has `items` and `next`. Pass that as `?from=` for the next page, and up to 200 as `?limit=`.
-  The next page goes on after the last item shown, even if that has since gone, so you can place
-  each page's orders as you go. A malformed `from` gets 400. A page has 50 items by default.
-- `/deadlines` and `/reorders` take a `limit` of up to 50,000. Each page works out every plan, so ask
-  for large ones: 1,000 designs with five claims in 25 markets then take a second or two in all.
-- Those two get 504 if a page takes 30 seconds. That's at roughly 3,000 such designs if each claim
-  has 200 links in each market, or when designs × markets × claims × links nears 75 million. With one
-  link each, 10,000 designs take about a second a page. `/plans` only works out the plans on its page.
+- A list has `items` and `next`. Pass that as `?from=` for the next page, and up to 200 as
+  `?limit=`. The next page goes on after the last item shown, even if that has since gone, so you
+  can place each page's orders as you go. A page has 50 items by default.
+- `/deadlines` and `/reorders` give 400 for a malformed `from`, and take a `limit` of up to 50,000.
+  Each page works out every plan, so ask for large ones: 1,000 designs with five claims in 25
+  markets then take a second or two in all.
+- Those two get 504 if a page takes 30 seconds. That's at roughly 2,000 to 4,000 such designs if
+  each claim has 200 links in each market, so when designs × markets × claims × links is 50 to 100
+  million. With one link each, 10,000 designs take about a second a page. `/plans` only works out
+  the plans on its page.
 - `POST /login` takes `name` and `password`, `POST /password` takes `password` and `new_password`,
   and `POST /logout` ends a session. The third role, `reader`, changes nothing.
 - An error has `error` and `message`. A change that doesn't fit the other records gets 409.
@@ -174,7 +176,8 @@ that covers the recipe. All of it that's on record is found.
 - `next_order` is null only if even one pallet would add to the stranded boxes, on every day after
   the count that an order can still reach. With a pallet size of 1, that means none of those days is
   short. With larger pallets, the boxes may still run out.
-- `needs_recount` is true just when the records show such a change on a day after the count.
+- `needs_recount` is true just when a time that's on record, for a change to the design's evidence
+  in that market, is on a day after the count.
 - Each page of `/reorders` is cut from one list, with each plan's next order once, by `order_by`,
   then design, then market. `next` is null only at its end.
 - If you follow `next` to the end of either list, you see each item that stayed in it unchanged
@@ -182,11 +185,11 @@ that covers the recipe. All of it that's on record is found.
   only tested.
 
 **Proved for every route:** only a legal reviewer changes markets, claims, studies or links, only a
-brand manager changes recipes, products, designs, stock or orders, and only the admin changes people.
-A study that's added or changed gets the name of the reviewer who did that, and the time. That's
-always later than the last `saved_at` of its id, by a millisecond if the clock hasn't passed that.
-The time is also kept whenever a link is added or removed, and no later change loses one of those
-times without leaving one that's at least as late.
+brand manager changes recipes, products, designs, stock or orders, and only the admin changes
+people. A study that's added or changed gets the name of the reviewer who did that, and the time.
+That's always later than the last `saved_at` of its id, by a millisecond if the clock hasn't passed
+that. The time is also kept whenever a link is added or removed, and no later change loses one of
+those times without leaving one that's at least as late.
 
 **Proved of the function that saves a study:** it refuses a study just when that has a `saved_at`
 other than the stored one. Since no two versions share one, a copy that has its `saved_at` never
@@ -219,10 +222,10 @@ last check reads only the rows that changed, and it's proved that this covers ev
 NOTES.md says what it can't see.
 
 **Only tested:** that the checks refuse what they should and let valid changes through, that a route
-reads the current records and saves what it was sent, that the pages of
-`/plans` and the other lists leave nothing out, the JSON, signing in and looking up a role, and that
-saved changes survive crashes. So are reading `correct_past` and today's date for a product or for
-stock, the wording of those refusals, that an unchanged study keeps its reviewer, that older data opens, that a
-body's `id` is checked, that a missing pallet size is 1, and all of replacing an admin, including crashes during that start. Plans,
-deadlines and reorders are also compared with a model that follows each day's boxes forward, both
-directly and through the server.
+reads the current records and saves what it was sent, that the pages of `/plans` and the other lists
+leave nothing out, the JSON, signing in and looking up a role, and that saved changes survive
+crashes. So are reading `correct_past` and today's date for a product or for stock, the wording of
+those refusals, that an unchanged study keeps its reviewer, that older data opens, that a body's
+`id` is checked, that a missing pallet size is 1, and all of replacing an admin, including crashes
+during that start. Plans, deadlines and reorders are also compared with a model that follows each
+day's boxes forward, both directly and through the server.
