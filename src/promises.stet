@@ -121,7 +121,7 @@ pub spec fn are_right_orders(state: State, offer: Offer, found: [OrderUse]) -> B
     }
 }
 
-// Rules 3 and 11 to 14, which usage.stet spells out.
+// Rules 3, 11 and 12, which usage.stet spells out.
 pub spec fn is_right_outlook(state: State, offer: Offer, found: Outlook, today: Int) -> Bool {
   opaque
   sales = usage.sales_for(offer.stock, day => may_fill(state, offer, day))
@@ -202,7 +202,7 @@ pub spec fn is_change_time(state: State, claim_id: Code, market: Code, moment: M
   }
 }
 
-// Rule 16: the evidence for one of the design's claims changed on a day after the count.
+// Rule 14: the evidence for one of the design's claims changed on a day after the count.
 pub spec fn needs_recount(state: State, offer: Offer) -> Bool {
   opaque
   any claim_id in offer.claims {
