@@ -11,124 +11,14 @@ import ./fields
 import ./model { Today, World, on_day }
 import ./recipe_changes { Changes }
 import ./samples
+import ./scenes/steps {
+  SmallPage, add, all_pages, conflict, designs_on, hire, items_on, log_in, new_person,
+  with_january_server, with_server, with_server_on,
+}
 import ./state { Claim, Design, Listing, Product }
 import ./stock { Stock }
 
 with scenarios
-
-fn with_server(scene: fn()) {
-  scenarios.run(main, settings: ["ADMIN_NAME=admin", "ADMIN_PASSWORD=admin password"], scene)
-}
-
-fn try_password(name: Str, password: Str) -> Reply {
-  anonymous().post("/login", json.object().put("name", name).put("password", password).finish())
-}
-
-fn log_in(name: Str) -> TestClient {
-  as_user(name).with_login(try_password(name, "{name} password"))
-}
-
-fn new_person(name: Str, role: Str) -> Text {
-  json.object().put("name", name).put("password", "{name} password").put("role", role).finish()
-}
-
-fn hire(name: Str, role: Str) -> TestClient {
-  expect log_in("admin").post("/people", new_person(name, role)).status() == 201
-  log_in(name)
-}
-
-test "only the admin adds people, and a role decides what they may change" {
-  with_server(() => {
-    (admin, lee) = (log_in("admin"), hire("lee", "legal_reviewer"))
-    expect lee.post("/people", new_person("bo", "reader")).status() == 403
-    expect admin.post("/people", new_person("lee", "reader")).status() == 409
-    expect admin.put("/markets/us", `{"name":"USA"}`).status() == 403
-    expect lee.put("/markets/us", `{"name":"USA"}`).status() == 201
-
-    id = lee.get("/people").text_at("items.0.id")
-    expect admin.put("/people/{id}/role", `{"role":"brand_manager"}`).status() == 200
-    expect lee.delete("/markets/us").text_at("message") == "only a legal_reviewer may do that"
-    expect lee.get("/markets/us").status() == 200
-
-    expect admin.delete("/people/{id}").status() == 204
-    expect lee.get("/markets/us").status() == 401
-    expect admin.get("/markets/us").status() == 200
-  })
-}
-
-test "people replace the password that the admin gave them" {
-  with_server(() => {
-    lee = hire("lee", "reader")
-    expect lee.post("/password", `{"password":"wrong one","new_password":"only I know it"}`)
-        .status()
-      == 403
-    expect lee.post("/password", `{"password":"lee password","new_password":"only I know it"}`)
-        .status()
-      == 200
-    expect try_password("lee", "lee password").status() == 401
-    expect try_password("lee", "only I know it").status() == 200
-  })
-}
-
-fn restart_with_admin(name: Str) {
-  start(["ADMIN_NAME={name}", "ADMIN_PASSWORD={name} password"])
-}
-
-test "a new admin replaces the earlier one for good, and the people stay" {
-  with_server(() => {
-    (admin, lee, bo) = (log_in("admin"), hire("lee", "legal_reviewer"), hire("bo", "brand_manager"))
-    restart_with_admin("root2")
-    expect admin.post("/people", new_person("kim", "legal_reviewer")).status() == 401
-    expect admin.get("/plans").status() == 401
-    expect try_password("admin", "admin password").status() == 401
-
-    root = log_in("root2")
-    expect root.post("/people", new_person("ann", "reader")).status() == 201
-    add(lee, "/markets/us", `{"name":"USA"}`)
-    add(bo, "/recipes/old", `{"formula":"12% soap"}`)
-
-    for at, name in ["admin", "Admin", "root2"] {
-      start(["ADMIN_NAME={name}", "ADMIN_PASSWORD=admin password"])
-      expect try_password(name, "admin password").status() == 401
-      expect admin.get("/plans").status() == 401
-      expect root.post("/people", new_person("reader-{at}", "reader")).status() == 201
-    }
-  })
-}
-
-test "a start that adds no admin removes none" {
-  with_server(() => {
-    (admin, lee) = (log_in("admin"), hire("lee", "legal_reviewer"))
-    for at, (name, password) in [
-      ("", "a good password"),
-      ("admin", "a good password"),
-      ("lee", "a good password"),
-      ("root2", "x"),
-      ("root2", ""),
-    ] {
-      start(["ADMIN_NAME={name}", "ADMIN_PASSWORD={password}"])
-      expect lee.post("/people", new_person("reader-{at}", "reader")).status() == 403
-      expect admin.post("/people", new_person("reader-{at}", "reader")).status() == 201
-    }
-
-    // A refused password doesn't use up the name.
-    restart_with_admin("root2")
-    expect log_in("root2").get("/plans").status() == 200 and admin.get("/plans").status() == 401
-  })
-}
-
-test "whatever fails while an admin is replaced, just one of the two is left" {
-  with_server(() => {
-    admin = log_in("admin")
-    simulate(() => restart_with_admin("root2"))
-
-    // This start can't finish the job.
-    power_loss()
-    start(["ADMIN_NAME="])
-    statuses = [admin.get("/people").status(), try_password("root2", "root2 password").status()]
-    expect statuses == [401, 200] or statuses == [200, 401]
-  })
-}
 
 test "a market is checked, saved and survives a crash" {
   with_server(() => {
@@ -162,12 +52,6 @@ test "markets are shown, listed in pages and removed" {
     expect lee.delete("/markets/us").status() == 404
     expect lee.get("/markets/us").status() == 404
   })
-}
-
-// Returns the message of a 409.
-fn conflict(reply: Reply) -> Text {
-  expect reply.status() == 409
-  reply.text_at("message")
 }
 
 const one_recipe = `{"name":"Suds","recipes":[{"from":"2027-01-01","recipe":"old"}]}`
@@ -223,9 +107,6 @@ test "a study needs real recipes and dates, and keeps its recipes from being rep
     expect conflict(bo.delete("/recipes/old")).contains("still has")
   })
 }
-
-// Fails unless the record is new.
-fn add(client: TestClient, path: Str, body: Str) { expect client.put(path, body).status() == 201 }
 
 // Enters a claim, and a study of the recipe "old" that's not linked to it yet. Returns a legal
 // reviewer and a brand manager.
@@ -558,17 +439,6 @@ test "plans are listed by design, and deadlines by when their studies must start
     expect lee.get("/deadlines?from={from}").body == `{"items":[],"next":null}`
   })
 }
-
-// Starts the server at about 09:00 on that day.
-fn with_server_on(today: Str, scene: fn()) {
-  scenarios.run(main, autostart: false, () => {
-    move_clock(day * (samples.day(today) - samples.day("2027-03-01")))
-    start(["ADMIN_NAME=admin", "ADMIN_PASSWORD=admin password"])
-    scene()
-  })
-}
-
-fn with_january_server(scene: fn()) { with_server_on("2027-01-07", scene) }
 
 // Each pair is a first day and a recipe.
 fn suds(changes: [(Str, Str)]) -> Text {
@@ -1264,19 +1134,6 @@ fn with_recount(object: Str, is_needed: Bool) -> Text {
   object[..object.size - 1] + `,"needs_recount":` + "{is_needed}}"
 }
 
-// Follows `next` to the end of a list, and returns each item's JSON.
-fn all_pages(client: TestClient, path: Str) -> List<Text> {
-  var found = List<Text>(), from = ""
-  loop {
-    page = client.get("{path}&from={from}")
-    for at in 0..page.int_at("items.size") { found.push(page.json_at("items.{at}")) }
-    if page.json_at("next") == "null" { return found }
-    from = page.text_at("next")
-  }
-}
-
-type SmallPage = Int where 1 <= it <= 4
-
 test "the server's plans, deadlines and reorders agree with the model" (
   world: World,
   today: Today,
@@ -1327,10 +1184,6 @@ fn set_up_many_designs() -> TestClient {
   }
 
   bo
-}
-
-fn designs_on(page: Reply) -> List<Text> {
-  List.filled_by(page.int_at("items.size"), at => page.text_at("items.{at}.design"))
 }
 
 fn place_advised_orders(bo: TestClient, page: Reply) {
@@ -1460,10 +1313,6 @@ fn make_change(lee: TestClient, bo: TestClient, change: Meanwhile) {
       expect lee.put("/studies/wool", wash_trial.replace("12-31", "10-31")).status() == 200
     :next_day => move_clock(day)
   }
-}
-
-fn items_on(page: Reply) -> List<Text> {
-  List.filled_by(page.int_at("items.size"), at => page.json_at("items.{at}"))
 }
 
 test "following next shows each unchanged item just once, whatever else changes" (
