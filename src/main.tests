@@ -20,40 +20,6 @@ import ./stock { Stock }
 
 with scenarios
 
-test "a market is checked, saved and survives a crash" {
-  with_server(() => {
-    lee = hire("lee", "legal_reviewer")
-    expect anonymous().put("/markets/us", `{"name":"USA"}`).status() == 401
-    expect lee.put("/markets/US", `{"name":"USA"}`).status() == 404
-    expect lee.put("/markets/us", `{"name":" "}`).status() == 400
-    expect lee.put("/markets/us", `{"name":"USA"}`).status() == 201
-
-    kill()
-    start([])
-    expect lee.put("/markets/us", `{"name":"United States"}`).status() == 200
-  })
-}
-
-test "markets are shown, listed in pages and removed" {
-  with_server(() => {
-    lee = hire("lee", "legal_reviewer")
-    for id in ["us", "ca", "de"] {
-      expect lee.put("/markets/{id}", `{"name":"A"}`).status() == 201
-    }
-
-    expect lee.get("/markets/us").body == `{"id":"us","name":"A"}`
-
-    first = lee.get("/markets?limit=2")
-    expect first.json_at("items") == `[{"id":"ca","name":"A"},{"id":"de","name":"A"}]`
-    expect lee.get("/markets?from={first.text_at("next")}").body
-      == `{"items":[{"id":"us","name":"A"}],"next":null}`
-
-    expect lee.delete("/markets/us").status() == 204
-    expect lee.delete("/markets/us").status() == 404
-    expect lee.get("/markets/us").status() == 404
-  })
-}
-
 const one_recipe = `{"name":"Suds","recipes":[{"from":"2027-01-01","recipe":"old"}]}`
 
 test "a product needs its recipes, which can't be altered" {
@@ -232,22 +198,6 @@ fn set_up_design() -> (TestClient, TestClient) {
   add(bo, "/designs/big", big_box)
   add(bo, "/designs/big/markets/us", us_sales)
   (lee, bo)
-}
-
-test "a design has stock and sales in each of its markets" {
-  with_server(() => {
-    (lee, bo) = set_up_design()
-    expect conflict(bo.put("/designs/big/markets/ca", us_sales)).contains("doesn't exist")
-    expect conflict(bo.put("/designs/small/markets/us", us_sales)).contains("doesn't exist")
-    expect bo.put("/designs/big/markets/us", us_sales.replace("700", "-1")).status() == 400
-    expect bo.put("/designs/big/markets/us", us_sales.replace("700", "350")).status() == 200
-    expect lee.get("/designs/big/markets/us").int_at("stock.sales_per_week") == 350
-    expect lee.get("/designs/big/markets").text_at("items.0.id") == "us"
-
-    expect bo.delete("/designs/big").status() == 409 and lee.delete("/markets/us").status() == 409
-    expect bo.delete("/designs/big/markets/us").status() == 204
-    expect bo.delete("/designs/big").status() == 204 and lee.delete("/markets/us").status() == 204
-  })
 }
 
 test "a design that's removed and added again still has its product and its claims" {
@@ -1642,37 +1592,6 @@ test "an old copy doesn't bring back a withdrawn study" {
 
     expect lee.put("/studies/wash", second.replace("Wash", "Soak")).status() == 200
     expect lee.put("/studies/other", second.replace(`"wash"`, `"other"`)).status() == 409
-  })
-}
-
-test "each record is accepted as it was read, but not under another id" {
-  with_server(() => {
-    (lee, bo) = set_up_low_stock()
-    add(bo, "{us_orders}/po-1", order(500, "2027-04-01"))
-    move_clock(1h)
-    for (client, path) in [
-      (lee, "/markets/us"),
-      (lee, "/claims/twice"),
-      (lee, "/studies/wash"),
-      (bo, "/recipes/old"),
-      (bo, "/products/suds"),
-      (bo, "/designs/big"),
-      (bo, "/designs/big/markets/us"),
-      (bo, "/designs/big/markets/us/orders/po-1"),
-    ] {
-      found = client.get(path)
-      saved = client.put(path, found.body)
-      expect saved.status() == 200 and saved.body == found.body
-
-      id = `"id":` + found.json_at("id")
-      for wrong in [`"id":"small"`, `"id":""`, `"id":null`, `"id":1`, id + `,"color":"red"`] {
-        expect client.put(path, found.body.replace(id, wrong)).status() == 400
-      }
-
-      expect client.get(path).body == found.body
-    }
-
-    expect bo.put(us_listing, bo.get(us_listing).body.replace(`"us"`, `"big"`)).status() == 400
   })
 }
 

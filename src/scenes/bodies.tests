@@ -39,14 +39,14 @@ pub fn design(
   print_days: Int = 20,
   boxes_per_pallet: Int? = none,
 ) -> Text {
-  body = json.object()
+  var body = json.object()
     .put("name", "Big box")
     .put("product", product_id)
     .put("claims", claims)
     .put("print_days", print_days)
     .put("fill_days", 5)
-    .finish()
-  if boxes_per_pallet is some(size) { with_field(body, "boxes_per_pallet", size) } else { body }
+  if boxes_per_pallet is some(size) { body = body.put("boxes_per_pallet", size) }
+  body.finish()
 }
 
 pub fn listing(
