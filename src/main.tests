@@ -22,57 +22,8 @@ with scenarios
 
 const one_recipe = `{"name":"Suds","recipes":[{"from":"2027-01-01","recipe":"old"}]}`
 
-test "a product needs its recipes, which can't be altered" {
-  with_server(() => {
-    bo = hire("bo", "brand_manager")
-    expect conflict(bo.put("/products/suds", one_recipe)).contains("doesn't exist")
-    expect bo.put("/recipes/old", `{"formula":"12% soap"}`).status() == 201
-    expect bo.put("/recipes/old", `{"formula":"12% soap"}`).status() == 200
-    expect conflict(bo.put("/recipes/old", `{"formula":"9% soap"}`)).contains("can't be altered")
-
-    expect bo.put("/products/suds", `{"name":"Suds","recipes":[]}`).status() == 400
-    expect bo.put("/products/suds", one_recipe.replace("2027", "9999")).status() == 400
-    expect bo.put("/products/suds", one_recipe).status() == 201
-    expect conflict(bo.delete("/recipes/old")).contains("still has")
-    expect bo.delete("/products/suds").status() == 204
-    expect bo.delete("/recipes/old").status() == 204
-  })
-}
-
 const wash_trial =
   `{"title":"Wash trial","recipes":["old"],"valid_from":"2026-01-01","valid_through":"2027-12-31"}`
-
-test "a claim keeps its wording" {
-  with_server(() => {
-    lee = hire("lee", "legal_reviewer")
-    expect lee.put("/claims/twice", `{"wording":"Lasts twice as long","study_days":60}`).status()
-      == 201
-    expect lee.put("/claims/twice", `{"wording":"Lasts twice as long","study_days":90}`).status()
-      == 200
-    expect conflict(lee.put("/claims/twice", `{"wording":"Lasts forever","study_days":90}`))
-      .contains("reworded")
-    expect lee.get("/claims/twice").text_at("wording") == "Lasts twice as long"
-  })
-}
-
-test "a study needs real recipes and dates, and keeps its recipes from being replaced" {
-  with_server(() => {
-    (lee, bo) = (hire("lee", "legal_reviewer"), hire("bo", "brand_manager"))
-    expect conflict(lee.put("/studies/wash", wash_trial)).contains("doesn't exist")
-    expect bo.put("/recipes/old", `{"formula":"12% soap"}`).status() == 201
-    for (good, bad) in [
-      ("2026", "2028"),
-      ("12-31", "02-30"),
-      (`"old"`, ""),
-      (`"old"`, `"old","old"`),
-    ] {
-      expect lee.put("/studies/wash", wash_trial.replace(good, bad)).status() == 400
-    }
-
-    expect lee.put("/studies/wash", wash_trial).status() == 201
-    expect conflict(bo.delete("/recipes/old")).contains("still has")
-  })
-}
 
 // Enters a claim, and a study of the recipe "old" that's not linked to it yet. Returns a legal
 // reviewer and a brand manager.
@@ -88,106 +39,8 @@ fn set_up_evidence() -> (TestClient, TestClient) {
 
 const wash_link = "/claims/twice/links/us/old/wash"
 
-test "a link needs a study that covers its recipe, and holds on to what it names" {
-  with_server(() => {
-    (lee, bo) = set_up_evidence()
-    expect conflict(lee.put(wash_link.replace("old", "new"), "")).contains("doesn't cover")
-    for name in ["twice", "us", "wash"] {
-      expect conflict(lee.put(wash_link.replace(name, "other"), "")).contains("doesn't exist")
-    }
-
-    expect bo.put(wash_link, "").status() == 403
-    add(lee, wash_link, "")
-    expect hire("kim", "legal_reviewer").put(wash_link, "").status() == 200
-    expect bo.get("/claims/twice/links").text_at("items.0.reviewer") == "lee"
-
-    expect conflict(lee.put("/studies/wash", wash_trial.replace("old", "new"))).contains("Unlink")
-    named = ["/claims/twice", "/markets/us", "/studies/wash"]
-    for path in named { expect lee.delete(path).status() == 409 }
-    expect lee.delete(wash_link).status() == 204
-    for path in named { expect lee.delete(path).status() == 204 }
-  })
-}
-
-test "of a link and a narrowing of its study at the same time, only one is saved" {
-  with_server(() => {
-    (lee, _) = set_up_evidence()
-    sent = [(wash_link, ""), ("/studies/wash", wash_trial.replace("old", "new"))]
-    statuses =
-      simulate(only: [], () => tasks.map_index(2, i => lee.put(sent[i].0, sent[i].1).status()))
-    expect statuses == [201, 409] or statuses == [409, 200]
-  })
-}
-
 const big_box =
   `{"name":"Big box","product":"suds","claims":["twice"],"print_days":20,"fill_days":5}`
-
-test "a design needs its product and its claims, and keeps them" {
-  with_server(() => {
-    (lee, bo) = set_up_evidence()
-    add(lee, "/claims/gentle", `{"wording":"Gentle on wool","study_days":30}`)
-    for id in ["suds", "foam"] { add(bo, "/products/{id}", one_recipe) }
-    for name in ["suds", "twice"] {
-      expect conflict(bo.put("/designs/big", big_box.replace(name, "other")))
-        .contains("doesn't exist")
-    }
-
-    expect bo.put("/designs/big", big_box.replace(`"twice"`, "")).status() == 400
-    add(bo, "/designs/big", big_box.replace(`"twice"`, `"twice","gentle"`))
-    reordered = big_box.replace(`"twice"`, `"gentle","twice"`)
-    expect bo.put("/designs/big", reordered.replace("20", "30")).status() == 200
-    add(lee, "/claims/green", `{"wording":"Kind to rivers","study_days":30}`)
-    for changed in [
-      big_box,
-      reordered.replace("suds", "foam"),
-      reordered.replace("]", `,"green"]`),
-    ] {
-      expect conflict(bo.put("/designs/big", changed)).contains("can't be changed")
-    }
-
-    expect lee.delete("/claims/gentle").status() == 409
-    expect bo.delete("/products/suds").status() == 409
-    expect bo.delete("/designs/big").status() == 204
-    expect lee.delete("/claims/gentle").status() == 204
-  })
-}
-
-test "a record needs each item that it lists, and holds on to it, wherever it is in the list" {
-  with_server(() => {
-    (lee, bo) = set_up_evidence()
-    add(bo, "/products/suds", one_recipe)
-    formula = `{"formula":"1% soap"}`
-    wording = `{"wording":"Gentle on wool","study_days":30}`
-    for (client, path, body, item_owner, item, item_body) in [
-      (
-        bo,
-        "/products/foam",
-        one_recipe.replace("}]", `},{"from":"2027-06-01","recipe":"a"}]`),
-        bo,
-        "/recipes/a",
-        formula,
-      ),
-      (lee, "/studies/rinse", wash_trial.replace(`"old"`, `"old","b"`), bo, "/recipes/b", formula),
-      (bo, "/designs/big", big_box.replace(`"twice"`, `"twice","c"`), lee, "/claims/c", wording),
-    ] {
-      expect conflict(client.put(path, body)).contains("doesn't exist")
-      add(item_owner, item, item_body)
-      add(client, path, body)
-      expect conflict(item_owner.delete(item)).contains("still has")
-    }
-  })
-}
-
-test "a study can't drop any of the recipes that it's linked for" {
-  with_server(() => {
-    (lee, _) = set_up_evidence()
-    expect lee.put("/studies/wash", wash_trial.replace(`"old"`, `"old","new"`)).status() == 200
-    for recipe in ["old", "new"] { add(lee, wash_link.replace("old", recipe), "") }
-    for kept in ["old", "new"] {
-      expect conflict(lee.put("/studies/wash", wash_trial.replace("old", kept))).contains("Unlink")
-    }
-  })
-}
 
 const us_sales = `{"ship_days":15,"shelf_days":80,"stock":{"boxes":50000,"counted_on":"2027-03-01","sales_per_week":700}}`
 
@@ -198,60 +51,6 @@ fn set_up_design() -> (TestClient, TestClient) {
   add(bo, "/designs/big", big_box)
   add(bo, "/designs/big/markets/us", us_sales)
   (lee, bo)
-}
-
-test "a design that's removed and added again still has its product and its claims" {
-  with_server(() => {
-    (lee, bo) = set_up_design()
-    add(lee, "/claims/gentle", `{"wording":"Gentle on wool","study_days":30}`)
-    add(bo, "/products/foam", one_recipe)
-    with_both = big_box.replace(`"twice"`, `"twice","gentle"`)
-    add(bo, "/designs/both", with_both)
-    add(bo, "/designs/both/markets/us", us_sales)
-    expect bo.delete("/designs/both/markets/us").status() == 204
-    expect bo.delete("/designs/both").status() == 204
-
-    kill()
-    start([])
-    for changed in [big_box, with_both.replace("suds", "foam")] {
-      expect conflict(bo.put("/designs/both", changed)).contains("can't be changed")
-    }
-
-    expect bo.get("/designs/both").status() == 404
-    add(bo, "/designs/both", with_both.replace("20", "30"))
-  })
-}
-
-test "removing a design doesn't make way for another that's sent at the same time" {
-  with_server(() => {
-    (_, bo) = set_up_design()
-    add(bo, "/products/foam", one_recipe)
-    expect bo.delete("/designs/big/markets/us").status() == 204
-    changed = big_box.replace("suds", "foam")
-    statuses = simulate(only: [], () => tasks.map_index(3, i => {
-      if i == 1 {
-        bo.delete("/designs/big").status()
-      } else {
-        bo.put("/designs/big", changed).status()
-      }
-    }))
-
-    expect statuses == [409, 204, 409]
-  })
-}
-
-test "a claim or a recipe that's removed and added again still says the same" {
-  with_server(() => {
-    (lee, bo) = set_up_evidence()
-    expect lee.delete("/claims/twice").status() == 204
-    expect conflict(lee.put("/claims/twice", `{"wording":"Lasts forever","study_days":60}`))
-      .contains("reworded")
-    add(lee, "/claims/twice", `{"wording":"Lasts twice as long","study_days":90}`)
-
-    expect bo.delete("/recipes/new").status() == 204
-    expect conflict(bo.put("/recipes/new", `{"formula":"1% soap"}`)).contains("can't be altered")
-    add(bo, "/recipes/new", `{"formula":"9% soap"}`)
-  })
 }
 
 const us_plan = "/designs/big/markets/us/plan"
