@@ -55,113 +55,6 @@ fn set_up_design() -> (TestClient, TestClient) {
 
 const us_plan = "/designs/big/markets/us/plan"
 
-// Every scene begins on 2027-03-01.
-test "a plan has the last dates, the stranded boxes and the deadline for a study" {
-  with_server(() => {
-    (lee, bo) = set_up_design()
-    add(lee, wash_link, "")
-    expected = [
-      `{"design":"big","market":"us","on":"2027-03-01","recipe":"old","is_usable":true,`,
-      `"can_fill":true,`,
-      `"filling":{"last_print":"2027-09-02","first_fill":"2027-01-01","last_fill":"2027-09-22"},`,
-      `"shipping":[{"recipe":"old","first_ship":"2027-01-01","last_ship":"2027-09-27"}],`,
-      `"stock":{"boxes":50000,"used":20600,"stranded":29400},`,
-      `"deadlines":[{"claim":"twice","recipe":"old","needed_from":"2028-01-01",`,
-      `"needed_through":null,"filling_stops_on":"2027-09-23","due_on":"2027-09-03",`,
-      `"start_by":"2027-07-05","is_late":false}],"orders":[],"runs_out_on":null,"next_order":null,`,
-      `"needs_recount":false}`,
-    ]
-
-    expect bo.get(us_plan).body == expected.join("")
-    expect bo.get("{us_plan}?on=2027-12-31").json_at("is_usable") == "true"
-    expect bo.get("{us_plan}?on=2028-01-01").json_at("is_usable") == "false"
-    expect bo.get("{us_plan}?on=soon").status() == 400
-    expect bo.get("/designs/big/markets/ca/plan").status() == 404
-  })
-}
-
-test "evidence in one market does nothing for another" {
-  with_server(() => {
-    (lee, bo) = set_up_design()
-    add(lee, "/markets/us-west", `{"name":"West"}`)
-    add(lee, wash_link.replace("us", "us-west"), "")
-    found = bo.get(us_plan)
-    expect found.json_at("is_usable") == "false" and found.json_at("filling") == "null"
-    expect found.int_at("stock.stranded") == 50_000
-    expect found.json_at("deadlines.0.is_late") == "true"
-  })
-}
-
-test "a plan follows a recipe change, a new study and a withdrawal at once" {
-  with_server(() => {
-    (lee, bo) = set_up_design()
-    add(lee, wash_link, "")
-    two_recipes = one_recipe.replace("}]", `},{"from":"2027-06-01","recipe":"new"}]`)
-    expect bo.put("/products/suds", two_recipes).status() == 200
-    expect bo.get(us_plan).text_at("filling.last_fill") == "2027-05-31"
-    expect bo.get(us_plan).int_at("stock.used") == 9_200
-
-    // Covering a recipe isn't enough, until a reviewer links the study for it.
-    expect lee.put("/studies/wash", wash_trial.replace(`"old"`, `"old","new"`)).status() == 200
-    expect bo.get(us_plan).text_at("filling.last_fill") == "2027-05-31"
-    add(lee, wash_link.replace("old", "new"), "")
-    expect bo.get(us_plan).text_at("filling.last_fill") == "2027-09-22"
-
-    add(lee, "/studies/next", wash_trial.replace("old", "new").replace("2027", "2029"))
-    add(lee, "/claims/twice/links/us/new/next", "")
-    expect bo.get(us_plan).text_at("filling.last_fill") == "2029-09-22"
-    expect bo.get(us_plan).int_at("stock.stranded") == 0
-
-    expect lee.delete(wash_link).status() == 204
-    expect bo.get(us_plan).json_at("is_usable") == "false"
-    expect bo.get(us_plan).text_at("filling.first_fill") == "2027-06-01"
-  })
-}
-
-test "a product can go back to an earlier recipe" {
-  with_server(() => {
-    (lee, bo) = set_up_design()
-    add(lee, wash_link, "")
-    later = `},{"from":"2027-04-01","recipe":"new"},{"from":"2027-05-01","recipe":"old"}]`
-    expect bo.put("/products/suds", one_recipe.replace("}]", later)).status() == 200
-    expect bo.get(us_plan).text_at("filling.last_fill") == "2027-03-31"
-    expect bo.get(us_plan).int_at("shipping.size") == 1
-    expect bo.get(us_plan).int_at("stock.used") == 20_600 - 3_000
-  })
-}
-
-test "a coming recipe's shipping dates are for boxes that can exist" {
-  with_server(() => {
-    (lee, bo) = set_up_design()
-    add(lee, wash_link, "")
-    two_recipes = one_recipe.replace("}]", `},{"from":"2027-09-01","recipe":"new"}]`)
-    expect bo.put("/products/suds", two_recipes).status() == 200
-
-    // The pilot study runs out before the first box of the new recipe is filled.
-    of_new = wash_trial.replace("old", "new")
-    add(lee, "/studies/pilot", of_new.replace("2027-12-31", "2027-07-31"))
-    add(lee, "/claims/twice/links/us/new/pilot", "")
-    expect bo.get(us_plan).int_at("shipping.size") == 1
-
-    add(lee, "/studies/full", of_new.replace("2027", "2029").replace("2026-01", "2027-09"))
-    add(lee, "/claims/twice/links/us/new/full", "")
-    expect bo.get(us_plan).json_at("shipping.1")
-      == `{"recipe":"new","first_ship":"2027-09-01","last_ship":"2029-09-27"}`
-  })
-}
-
-test "a plan ages with the clock" {
-  with_server(() => {
-    (lee, _) = set_up_design()
-    add(lee, wash_link, "")
-    move_clock(day * 205)
-    expect log_in("bo").get(us_plan).json_at("can_fill") == "true"
-    move_clock(day)
-    found = log_in("bo").get(us_plan)
-    expect found.text_at("on") == "2027-09-23" and found.json_at("can_fill") == "false"
-  })
-}
-
 test "plans are listed by design, and deadlines by when their studies must start" {
   with_server(() => {
     (lee, bo) = set_up_design()
@@ -1494,20 +1387,6 @@ test "a copy of a study is saved just when nothing has changed since it was read
       found = clients[0].get("/studies/wash")
       expect if stored is some(body) { found.body == body } else { found.status() == 404 }
     }
-  })
-}
-
-test "whatever fails, an acknowledged withdrawal of evidence is kept" {
-  with_server(() => {
-    (lee, bo) = set_up_design()
-    add(lee, wash_link, "")
-    withdrawal = lee.with_header("idempotency-key", "withdrawal")
-    reply = simulate(() => withdrawal.delete(wash_link))
-    if reply.end is :status(204) { expect bo.get(us_plan).json_at("is_usable") == "false" }
-
-    // Whether or not the first try was saved, a retry succeeds.
-    expect withdrawal.delete(wash_link).status() == 204
-    expect bo.get(us_plan).int_at("stock.stranded") == 50_000
   })
 }
 

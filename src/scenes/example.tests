@@ -42,3 +42,13 @@ pub fn add_design(bo: TestClient, id: Str, body: Text = design(), stock: Text = 
   add(bo, "/designs/{id}", body)
   add(bo, "/designs/{id}/markets/us", stock)
 }
+
+// Adds a study of one recipe, and links it to "twice" in the market us.
+pub fn add_linked_study(lee: TestClient, id: Str, of: Str, valid_from: Str, valid_through: Str) {
+  add(
+    lee,
+    "/studies/{id}",
+    study(recipes: [of], valid_from: valid_from, valid_through: valid_through),
+  )
+  add(lee, "/claims/twice/links/us/{of}/{id}")
+}

@@ -71,6 +71,17 @@ pub fn designs_on(page: Reply) -> List<Text> {
   List.filled_by(page.int_at("items.size"), at => page.text_at("items.{at}.design"))
 }
 
+// Returns a date that may be null, as "2027-03-01" or "null".
+pub fn date_at(reply: Reply, path: Str) -> Text { reply.json_at(path).trim_chars(`"`) }
+
+// Returns the recipe of each deadline on a page, and its first and last needed day.
+pub fn needed_days(page: Reply) -> List<Text> {
+  List.filled_by(page.int_at("items.size"), at => {
+    days = ["needed_from", "needed_through"].map(field => date_at(page, "items.{at}.{field}"))
+    "{page.text_at("items.{at}.recipe")} {days.join(" ")}"
+  })
+}
+
 // Follows `next` to the end of a list, and returns each item's JSON.
 pub fn all_pages(client: TestClient, path: Str) -> List<Text> {
   var found = List<Text>(), from = ""
