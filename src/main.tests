@@ -329,148 +329,11 @@ fn order(boxes: Int, arrives_on: Str) -> Text {
   json.object().put("boxes", boxes).put("arrives_on", arrives_on).finish()
 }
 
-test "orders are saved, shown, listed by id and removed" {
-  with_server(() => {
-    (lee, bo) = set_up_low_stock()
-    expect lee.get(us_orders).body == `{"items":[],"next":null}`
-    for id in ["c", "a", "b"] { add(bo, "{us_orders}/{id}", order(500, "2027-04-01")) }
-    changed = bo.put("{us_orders}/a", order(1_000_000_000_000, "2999-12-31"))
-    expect changed.status() == 200
-    expect changed.body == `{"id":"a","boxes":1000000000000,"arrives_on":"2999-12-31"}`
-
-    // This market's id begins with the other's.
-    add(lee, "/markets/us-west", `{"name":"West"}`)
-    add(bo, "/designs/big/markets/us-west", us_sales)
-    add(bo, "/designs/big/markets/us-west/orders/a", order(7, "2027-04-01"))
-
-    kill()
-    start([])
-    expect lee.get("{us_orders}/a").body == changed.body
-    expect lee.get("{us_orders}?limit=2").int_at("items.size") == 2
-    expect all_pages(lee, "{us_orders}?limit=2")
-      == ["a", "b", "c"].map(id => lee.get("{us_orders}/{id}").body)
-
-    expect lee.delete("{us_orders}/a").status() == 403
-    expect bo.delete("{us_orders}/a").status() == 204
-    expect bo.delete("{us_orders}/a").status() == 404
-    expect bo.get("{us_orders}/a").status() == 404
-    expect bo.get("/designs/big/markets/us-west/orders/a").int_at("boxes") == 7
-  })
-}
-
-test "an order needs a brand manager, some boxes, a date and a design that's in its market" {
-  with_server(() => {
-    (lee, bo) = set_up_low_stock()
-    good = order(500, "2027-04-01")
-    expect lee.put("{us_orders}/po-1", good).status() == 403
-    expect bo.put("{us_orders}/PO-1", good).status() == 404
-    for bad in [
-      order(0, "2027-04-01"),
-      order(1_000_000_000_001, "2027-04-01"),
-      order(500, "3000-01-01"),
-      `{"boxes":500}`,
-    ] {
-      expect bo.put("{us_orders}/po-1", bad).status() == 400
-    }
-
-    add(lee, "/markets/ca", `{"name":"Canada"}`)
-    for listing in ["big/markets/ca", "big/markets/de", "small/markets/us"] {
-      expect conflict(bo.put("/designs/{listing}/orders/po-1", good)).contains("isn't in")
-      expect bo.get("/designs/{listing}/orders").status() == 404
-    }
-  })
-}
-
-test "a design has at most 200 orders in a market, even if two are sent at the same time" {
-  with_server(() => {
-    (lee, bo) = set_up_low_stock()
-    body = order(500, "2027-04-01")
-    for id in 0..199 { add(bo, "{us_orders}/{id}", body) }
-    statuses = simulate(only: [], () => {
-      tasks.map_index(2, i => bo.put("{us_orders}/last-{i}", body).status())
-    })
-
-    expect statuses.sorted() == [201, 409]
-    expect conflict(bo.put("{us_orders}/extra", body)).contains("at most 200")
-    expect bo.put("{us_orders}/0", order(600, "2027-04-02")).status() == 200
-
-    add(lee, "/markets/ca", `{"name":"Canada"}`)
-    add(bo, "/designs/big/markets/ca", us_sales)
-    add(bo, "/designs/big/markets/ca/orders/extra", body)
-  })
-}
-
-test "an order outlasts a recount, and keeps its design in the market" {
-  with_server(() => {
-    (_, bo) = set_up_low_stock()
-    add(bo, "{us_orders}/po-1", order(15_600, "2027-04-20"))
-    count_stock(bo, 15_000, "2027-04-20", 700)
-    expect bo.get(us_orders).text_at("items.0.id") == "po-1"
-    expect bo.get(us_plan).json_at("orders") == "[]"
-    expect advice(bo, "2027-03-01") == "2027-09-17 (2027-08-28, 2027-09-17, 600)"
-
-    expect conflict(bo.delete("/designs/big/markets/us")).contains("still has orders")
-    expect bo.delete("{us_orders}/po-1").status() == 204
-    expect bo.delete("/designs/big/markets/us").status() == 204
-  })
-}
-
-test "of an order and its design's removal from the market at the same time, only one is saved" {
-  with_server(() => {
-    (_, bo) = set_up_low_stock()
-    statuses = simulate(only: [], () => tasks.map_index(2, i => {
-      if i == 0 {
-        bo.put("{us_orders}/po-1", order(500, "2027-04-01")).status()
-      } else {
-        bo.delete("/designs/big/markets/us").status()
-      }
-    }))
-
-    expect statuses == [201, 409] or statuses == [409, 204]
-  })
-}
-
 // Returns each order's id, with its used and stranded boxes.
 fn order_uses(plan: Reply) -> List<Text> {
   List.filled_by(plan.int_at("orders.size"), at => {
     (used, stranded) = (plan.int_at("orders.{at}.used"), plan.int_at("orders.{at}.stranded"))
     "{plan.text_at("orders.{at}.id")} {used} {stranded}"
-  })
-}
-
-test "an order is used once the stock is gone, and what's too much or too late is stranded" {
-  with_server(() => {
-    (_, bo) = set_up_low_stock()
-    add(bo, "{us_orders}/po-1", order(15_600, "2027-04-20"))
-    expect bo.get(us_plan).json_at("orders")
-      == `[{"id":"po-1","arrives_on":"2027-04-20","boxes":15600,"used":15600,"stranded":0}]`
-    expect bo.get(us_plan).json_at("stock") == `{"boxes":5000,"used":5000,"stranded":0}`
-    expect advice(bo, "2027-03-01") == "null null"
-
-    expect bo.put("{us_orders}/po-1", order(15_601, "2027-04-20")).status() == 200
-    expect order_uses(bo.get(us_plan)) == ["po-1 15600 1"]
-
-    expect bo.put("{us_orders}/po-1", order(15_600, "2027-04-30")).status() == 200
-    expect order_uses(bo.get(us_plan)) == ["po-1 14600 1000"]
-    expect advice(bo, "2027-03-01") == "2027-04-20 (2027-03-31, 2027-04-20, 1000)"
-    expect order_uses(bo.get("{us_plan}?on=2028-01-01")) == ["po-1 14600 1000"]
-  })
-}
-
-test "orders are used by their day and then their id, and follow the evidence" {
-  with_server(() => {
-    (lee, bo) = set_up_low_stock()
-    for id in ["c", "b"] { add(bo, "{us_orders}/{id}", order(10_000, "2027-04-01")) }
-    add(bo, "{us_orders}/a", order(500, "2027-09-23"))
-    expect order_uses(bo.get(us_plan)) == ["b 10000 0", "c 5600 4400", "a 0 500"]
-
-    expect lee.put("/studies/wash", wash_trial.replace("12-31", "10-31")).status() == 200
-    shortened = bo.get(us_plan)
-    expect order_uses(shortened) == ["b 9500 500", "c 0 10000", "a 0 500"]
-
-    kill()
-    start([])
-    expect bo.get(us_plan).body == shortened.body
   })
 }
 

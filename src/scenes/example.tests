@@ -1,9 +1,9 @@
 // The records that most scenes start from. The design big holds suds, which is made from powder-1,
 // and says "twice" in the market us. The study wash backs that through 2027. So filling is allowed
 // through 2027-09-22, which is 206 days from the count, at 100 boxes a day.
-import server/scenarios { TestClient }
+import server/scenarios { Reply, TestClient }
 import ./bodies { ad_claim, design, listing, market, product, recipe, study }
-import ./steps { add, hire }
+import ./steps { add, date_at, hire }
 
 pub const wash_link = "/claims/twice/links/us/powder-1/wash"
 pub const us_listing = "/designs/big/markets/us"
@@ -51,4 +51,23 @@ pub fn add_linked_study(lee: TestClient, id: Str, of: Str, valid_from: Str, vali
     study(recipes: [of], valid_from: valid_from, valid_through: valid_through),
   )
   add(lee, "/claims/twice/links/us/{of}/{id}")
+}
+
+// Returns the plan's `runs_out_on`, and then its `next_order` as (order_by, arrives_on, most_boxes,
+// pallets).
+pub fn advice(client: TestClient, on: Str = "2027-03-01") -> Text {
+  plan = client.get("{us_plan}?on={on}")
+  runs_out_on = date_at(plan, "runs_out_on")
+  if plan.json_at("next_order") == "null" { return "{runs_out_on} null" }
+  dates = ["order_by", "arrives_on"].map(field => plan.text_at("next_order.{field}"))
+  (boxes, pallets) = (plan.int_at("next_order.most_boxes"), plan.int_at("next_order.pallets"))
+  "{runs_out_on} ({dates.join(", ")}, {boxes}, {pallets})"
+}
+
+// Returns each order's id, with its used and stranded boxes.
+pub fn order_uses(plan: Reply) -> List<Text> {
+  List.filled_by(plan.int_at("orders.size"), at => {
+    (used, stranded) = (plan.int_at("orders.{at}.used"), plan.int_at("orders.{at}.stranded"))
+    "{plan.text_at("orders.{at}.id")} {used} {stranded}"
+  })
 }
