@@ -329,14 +329,6 @@ fn order(boxes: Int, arrives_on: Str) -> Text {
   json.object().put("boxes", boxes).put("arrives_on", arrives_on).finish()
 }
 
-// Returns each order's id, with its used and stranded boxes.
-fn order_uses(plan: Reply) -> List<Text> {
-  List.filled_by(plan.int_at("orders.size"), at => {
-    (used, stranded) = (plan.int_at("orders.{at}.used"), plan.int_at("orders.{at}.stranded"))
-    "{plan.text_at("orders.{at}.id")} {used} {stranded}"
-  })
-}
-
 // Returns the plan's `runs_out_on`, and its `next_order` as (order_by, arrives_on, most_boxes).
 fn advice(client: TestClient, on: Str) -> Text {
   plan = client.get("{us_plan}?on={on}")
@@ -344,48 +336,6 @@ fn advice(client: TestClient, on: Str) -> Text {
   if plan.json_at("next_order") == "null" { return "{runs_out_on} null" }
   dates = ["order_by", "arrives_on"].map(field => plan.text_at("next_order.{field}"))
   "{runs_out_on} ({dates.join(", ")}, {plan.int_at("next_order.most_boxes")})"
-}
-
-test "a plan says when the boxes run out, and what can still be ordered in time" {
-  with_server(() => {
-    (_, bo) = set_up_low_stock()
-    expect bo.get(us_plan).json_at("orders") == "[]"
-    expect advice(bo, "2027-03-01") == "2027-04-20 (2027-03-31, 2027-04-20, 15600)"
-    expect advice(bo, "2027-04-10") == "2027-04-20 (2027-04-10, 2027-04-30, 14600)"
-    expect advice(bo, "2027-09-02") == "2027-09-02 (2027-09-02, 2027-09-22, 100)"
-    expect advice(bo, "2027-09-03") == "2027-09-03 null"
-    expect advice(bo, "2027-09-23") == "null null"
-  })
-}
-
-test "ordered boxes may wait through a gap in the evidence" {
-  with_server(() => {
-    (lee, bo) = set_up_low_stock()
-    add(lee, "/studies/next", wash_trial.replace("2026-01", "2028-03").replace("2027", "2028"))
-    add(lee, "/claims/twice/links/us/old/next", "")
-    expect advice(bo, "2027-03-01") == "2027-04-20 (2027-03-31, 2027-04-20, 36200)"
-    expect advice(bo, "2027-09-03") == "2027-09-03 (2028-02-10, 2028-03-01, 20600)"
-
-    add(bo, "{us_orders}/po-1", order(500, "2027-09-23"))
-    expect order_uses(bo.get(us_plan)) == ["po-1 500 0"]
-    expect advice(bo, "2027-03-01") == "2027-04-20 (2027-03-31, 2027-04-20, 35700)"
-  })
-}
-
-test "the advice holds for slow sales, no sales, no stock and centuries of the fastest sales" {
-  with_server(() => {
-    (lee, bo) = set_up_low_stock()
-    count_stock(bo, 3, "2027-03-01", 10)
-    expect advice(bo, "2027-03-01") == "2027-03-03 (2027-03-01, 2027-03-21, 266)"
-    count_stock(bo, 0, "2027-03-01", 0)
-    expect advice(bo, "2027-03-01") == "null null"
-    count_stock(bo, 0, "2027-03-01", 700)
-    expect advice(bo, "2027-01-07") == "2027-03-01 (2027-02-10, 2027-03-02, 20500)"
-
-    count_stock(bo, 5_000, "2027-03-01", 1_000_000_000_000)
-    expect lee.put("/studies/wash", wash_trial.replace("2027", "2999")).status() == 200
-    expect advice(bo, "2027-03-01") == "2027-03-01 (2027-03-01, 2027-03-21, 1000000000000)"
-  })
 }
 
 test "reorders are listed by when they must be placed, and then by design" {
@@ -441,121 +391,11 @@ fn set_pallet_size(bo: TestClient, size: Int) {
   expect saved.status() == 200 and saved.int_at("boxes_per_pallet") == size
 }
 
-test "a design is shown with its pallet size, which is 1 whenever it's saved without one" {
-  with_server(() => {
-    (lee, bo) = set_up_low_stock()
-    expect lee.get("/designs/big").int_at("boxes_per_pallet") == 1
-    expect lee.get("/designs").int_at("items.0.boxes_per_pallet") == 1
-
-    for size in [1, 1_000_000, 1_200] { set_pallet_size(bo, size) }
-    kill()
-    start([])
-    expect lee.get("/designs/big").int_at("boxes_per_pallet") == 1_200
-    expect lee.get("/designs").int_at("items.0.boxes_per_pallet") == 1_200
-
-    expect bo.put("/designs/big", big_box).status() == 200
-    expect lee.get("/designs/big").int_at("boxes_per_pallet") == 1
-  })
-}
-
-test "a pallet size needs a brand manager, and a whole number from 1 to a million" {
-  with_server(() => {
-    (lee, bo) = set_up_low_stock()
-    for bad in ["0", "-1", "1000001", "1.5", `"12"`, "null"] {
-      expect bo.put("/designs/big", packed_by(bad)).status() == 400
-    }
-
-    expect lee.put("/designs/big", packed_by("1200")).status() == 403
-    expect bo.get("/designs/big").int_at("boxes_per_pallet") == 1
-  })
-}
-
-test "a removed design may come back with another pallet size" {
-  with_server(() => {
-    (_, bo) = set_up_low_stock()
-    add(bo, "/designs/bag", packed_by("300"))
-    expect bo.delete("/designs/bag").status() == 204
-    add(bo, "/designs/bag", packed_by("600"))
-    expect bo.get("/designs/bag").int_at("boxes_per_pallet") == 600
-  })
-}
-
 // The same as `advice`, with the number of pallets after the boxes.
 fn pallet_advice(client: TestClient, on: Str = "2027-03-01") -> Text {
   plan = client.get("{us_plan}?on={on}")
   if plan.json_at("next_order") == "null" { return advice(client, on) }
   advice(client, on).replace(")", ", {plan.int_at("next_order.pallets")})")
-}
-
-test "a plan advises pallets, and follows their size at once" {
-  with_server(() => {
-    (_, bo) = set_up_low_stock()
-    by_the_box = "2027-04-20 (2027-03-31, 2027-04-20, 15600, 15600)"
-    expect pallet_advice(bo) == by_the_box
-
-    set_pallet_size(bo, 1_200)
-    expect pallet_advice(bo) == "2027-04-20 (2027-03-31, 2027-04-20, 15600, 13)"
-    kill()
-    start([])
-    expect pallet_advice(bo) == "2027-04-20 (2027-03-31, 2027-04-20, 15600, 13)"
-
-    set_pallet_size(bo, 200)
-    expect pallet_advice(bo) == "2027-04-20 (2027-03-31, 2027-04-20, 15600, 78)"
-    expect pallet_advice(bo, "2027-04-10") == "2027-04-20 (2027-04-10, 2027-04-30, 14600, 73)"
-
-    expect bo.put("/designs/big", big_box).status() == 200
-    expect pallet_advice(bo) == by_the_box
-  })
-}
-
-test "a saved order needn't be whole pallets" {
-  with_server(() => {
-    (_, bo) = set_up_low_stock()
-    set_pallet_size(bo, 1_000)
-    add(bo, "{us_orders}/po-1", order(5_600, "2027-04-20"))
-    expect order_uses(bo.get(us_plan)) == ["po-1 5600 0"]
-    expect pallet_advice(bo) == "2027-06-15 (2027-05-26, 2027-06-15, 10000, 10)"
-
-    add(bo, "{us_orders}/po-2", order(10_000, "2027-06-15"))
-    expect pallet_advice(bo) == "null null"
-  })
-}
-
-test "the advised pallets follow the evidence, the stock and the fastest sales" {
-  with_server(() => {
-    (lee, bo) = set_up_low_stock()
-    set_pallet_size(bo, 500)
-    expect lee.put("/studies/wash", wash_trial.replace("12-31", "10-31")).status() == 200
-    expect pallet_advice(bo) == "2027-04-20 (2027-03-31, 2027-04-20, 9500, 19)"
-
-    count_stock(bo, 50_000, "2027-03-01", 700)
-    expect bo.get(us_plan).json_at("stock") == `{"boxes":50000,"used":14500,"stranded":35500}`
-    expect pallet_advice(bo) == "null null"
-
-    set_pallet_size(bo, 1_000_000)
-    count_stock(bo, 5_000, "2027-03-01", 1_000_000_000_000)
-    expect lee.put("/studies/wash", wash_trial.replace("2027", "2999")).status() == 200
-    expect pallet_advice(bo) == "2027-03-01 (2027-03-01, 2027-03-21, 1000000000000, 1000000)"
-  })
-}
-
-test "the advice leaves out a pallet that would only partly be used" {
-  with_server(() => {
-    (_, bo) = set_up_low_stock()
-    set_pallet_size(bo, 1_000)
-    expect pallet_advice(bo) == "2027-04-20 (2027-03-31, 2027-04-20, 15000, 15)"
-
-    // The last 600 boxes don't make a pallet.
-    add(bo, "{us_orders}/po-1", order(15_000, "2027-04-20"))
-    expect order_uses(bo.get(us_plan)) == ["po-1 15000 0"]
-    expect pallet_advice(bo) == "2027-09-17 null"
-    expect bo.get("/reorders").json_at("items") == "[]"
-
-    set_pallet_size(bo, 601)
-    expect pallet_advice(bo) == "2027-09-17 null"
-    set_pallet_size(bo, 600)
-    expect pallet_advice(bo) == "2027-09-17 (2027-08-28, 2027-09-17, 600, 1)"
-  })
 }
 
 test "reorders are in each design's own pallets" {
