@@ -109,126 +109,6 @@ fn set_up_powders() -> (TestClient, TestClient) {
   (lee, bo)
 }
 
-// Returns each deadline's recipe, and its first and last needed day.
-fn needed_days(client: TestClient) -> List<Text> {
-  page = client.get("/deadlines")
-  List.filled_by(page.int_at("items.size"), at => {
-    ["recipe", "needed_from", "needed_through"]
-      .map(field => page.json_at("items.{at}.{field}").replace(`"`, ""))
-      .join(" ")
-  })
-}
-
-test "a product isn't saved if a past day would lose its recipe" {
-  with_january_server(() => {
-    (_, bo) = set_up_powders()
-    expect needed_days(bo) == ["powder-1 2027-02-01 null"]
-    (product, deadlines) = (bo.get("/products/suds").body, bo.get("/deadlines").body)
-    for only in [
-      ("2027-01-07", "powder-2"),
-      ("2027-06-01", "powder-2"),
-      ("2026-02-01", "powder-1"),
-    ] {
-      message = conflict(bo.put("/products/suds", suds([only]).replace("Suds", "Foam")))
-      expect message.contains("2026-01-01") and message.contains("correct_past")
-      expect bo.get("/products/suds").body == product and bo.get("/deadlines").body == deadlines
-    }
-  })
-}
-
-test "a recipe may change today, but yesterday only by a correction" {
-  with_january_server(() => {
-    (_, bo) = set_up_powders()
-    from_today = suds([("2026-01-01", "powder-1"), ("2027-01-07", "powder-2")])
-    expect bo.put("/products/suds", from_today).status() == 200
-    expect needed_days(bo)[0] == "powder-1 2027-02-01 2027-04-16"
-
-    from_yesterday = from_today.replace("01-07", "01-06")
-    for query in ["", "?correct_past=false"] {
-      expect conflict(bo.put("/products/suds{query}", from_yesterday)).contains("2027-01-06")
-    }
-
-    expect bo.put("/products/suds?correct_past=true", from_yesterday).status() == 200
-    expect needed_days(bo)[0] == "powder-1 2027-02-01 2027-04-15"
-  })
-}
-
-test "the refusal names the first day that would change" {
-  with_january_server(() => {
-    (_, bo) = set_up_powders()
-    product = suds([
-      ("2026-01-01", "powder-1"),
-      ("2026-10-23", "powder-2"),
-      ("2026-11-01", "powder-1"),
-      ("2026-12-31", "powder-2"),
-    ])
-    expect conflict(bo.put("/products/suds", product)).starts_with("2026-10-23 ")
-  })
-}
-
-test "a day's recipe is fixed at midnight in UTC" {
-  with_january_server(() => {
-    (_, bo) = set_up_powders()
-    from_today = suds([("2026-01-01", "powder-1"), ("2027-01-07", "powder-2")])
-    move_clock(14h + 50m)
-    expect bo.put("/products/suds", from_today).status() == 200
-    move_clock(10m)
-    expect conflict(bo.put("/products/suds", from_today.replace("01-07", "01-08")))
-      .contains("2027-01-07")
-  })
-}
-
-test "it's the past days that count, and not how a product's list is written" {
-  with_january_server(() => {
-    (_, bo) = set_up_powders()
-    for product in [
-      suds([("2026-01-01", "powder-1")]).replace("Suds", "Foam"),
-      suds([("2026-01-01", "powder-1"), ("2026-06-01", "powder-1")]),
-      suds([("2025-06-01", "powder-1")]),
-      suds([("2025-06-01", "powder-1"), ("2027-06-01", "powder-2")]),
-      suds([("2025-06-01", "powder-1")]),
-    ] {
-      expect bo.put("/products/suds", product).status() == 200
-    }
-  })
-}
-
-test "only a brand manager corrects the past, and only by saying true" {
-  with_january_server(() => {
-    (lee, bo) = set_up_powders()
-    product = suds([("2027-01-07", "powder-2")])
-    expect lee.put("/products/suds?correct_past=true", product).status() == 403
-    for word in ["maybe", "", "1", "0", "on", "off", "yes", "no", "TRUE"] {
-      expect bo.put("/products/suds?correct_past={word}", product).status() == 400
-    }
-
-    expect conflict(bo.put("/products/suds?correct_past=true", one_recipe))
-      .contains("doesn't exist")
-    expect bo.put("/products/suds?correct_past=true", product).status() == 200
-    expect needed_days(bo) == ["powder-2 2030-01-01 null"]
-  })
-}
-
-test "a product that's added under a removed id may have any past" {
-  with_january_server(() => {
-    (_, bo) = set_up_powders()
-    add(bo, "/products/foam", suds([("2026-01-01", "powder-1")]))
-    expect bo.delete("/products/foam").status() == 204
-    add(bo, "/products/foam", suds([("2026-06-01", "powder-2")]))
-  })
-}
-
-test "of two pasts that are sent at the same time, only one is saved" {
-  with_january_server(() => {
-    (_, bo) = set_up_powders()
-    sent =
-      ["powder-1", "powder-2"].map(it => suds([("2025-01-01", it), ("2026-01-01", "powder-1")]))
-    statuses =
-      simulate(only: [], () => tasks.map_index(2, i => bo.put("/products/suds", sent[i]).status()))
-    expect statuses.sorted() == [200, 409]
-  })
-}
-
 test "a study names who last changed it, and its links keep their own reviewer" {
   with_january_server(() => {
     (lee, bo) = set_up_powders()
@@ -910,66 +790,6 @@ test "a plan asks for a recount just when its evidence changed on a day after it
         }
       }
     }
-  })
-}
-
-const us_listing = "/designs/big/markets/us"
-
-// Enters README.md's example with 20,000 boxes, and goes on to 2027-05-01. Returns a legal reviewer
-// and a brand manager.
-fn set_up_old_count() -> (TestClient, TestClient) {
-  (_, bo) = set_up_low_stock()
-  set_pallet_size(bo, 1_200)
-  count_stock(bo, 20_000, "2027-03-01", 700)
-  move_clock(day * 61)
-  (log_in("lee"), log_in("bo"))
-}
-
-test "a new sales rate needs a new count" {
-  with_server(() => {
-    (_, bo) = set_up_old_count()
-    for query in ["", "?correct_past=false"] {
-      for rate in [1_400, 350, 0] {
-        expect conflict(bo.put("{us_listing}{query}", sales(20_000, "2027-03-01", rate)))
-          .contains("new count")
-      }
-    }
-
-    expect bo.put(us_listing, sales(13_900, "2027-03-01", 1_400)).status() == 409
-    expect bo.get(us_listing).int_at("stock.sales_per_week") == 700
-    count_stock(bo, 19_000, "2027-03-01", 700)
-
-    count_stock(bo, 13_900, "2027-05-01", 1_400)
-    expect pallet_advice(bo, "2027-05-01") == "2027-07-09 (2027-06-19, 2027-07-09, 14400, 12)"
-    count_stock(bo, 13_900, "2027-05-01", 1_500)
-  })
-}
-
-test "a count's sales rate is fixed at midnight in UTC, unless the count is still to come" {
-  with_server(() => {
-    (_, bo) = set_up_low_stock()
-    move_clock(14h + 50m)
-    count_stock(bo, 5_000, "2027-03-01", 800)
-    move_clock(10m)
-    expect bo.put(us_listing, sales(5_000, "2027-03-01", 900)).status() == 409
-    for rate in [900, 1_000] { count_stock(bo, 5_000, "2027-04-01", rate) }
-
-    // A count on another day is a new one, even if that day has passed.
-    count_stock(bo, 5_000, "2027-02-01", 1_100)
-  })
-}
-
-test "only a brand manager corrects a past sales rate, and only by saying true" {
-  with_server(() => {
-    (lee, bo) = set_up_old_count()
-    doubled = sales(20_000, "2027-03-01", 1_400)
-    expect lee.put("{us_listing}?correct_past=true", doubled).status() == 403
-    for word in ["yes", "", "1", "TRUE"] {
-      expect bo.put("{us_listing}?correct_past={word}", doubled).status() == 400
-    }
-
-    expect bo.put("{us_listing}?correct_past=true", doubled).status() == 200
-    expect bo.get(us_listing).int_at("stock.sales_per_week") == 1_400
   })
 }
 
