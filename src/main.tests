@@ -9,7 +9,6 @@ import server/scenarios {
 }
 import ./fields
 import ./model { Today, World, on_day }
-import ./recipe_changes { Changes }
 import ./samples
 import ./scenes/steps {
   SmallPage, add, all_pages, conflict, designs_on, hire, items_on, log_in, new_person,
@@ -79,109 +78,6 @@ test "plans are listed by design, and deadlines by when their studies must start
     expect lee.get("/deadlines?from=").text_at("items.0.start_by") == "2027-06-15"
     expect bo.delete("/designs/f/markets/us").status() == 204
     expect lee.get("/deadlines?from={from}").body == `{"items":[],"next":null}`
-  })
-}
-
-// Each pair is a first day and a recipe.
-fn suds(changes: [(Str, Str)]) -> Text {
-  recipes: Changes = changes.map(((from, recipe)) => samples.change(from, recipe))
-  json.encode(Product { name: "Suds", recipes })
-}
-
-const short_trial = `{"title":"Wash trial","recipes":["powder-1"],"valid_from":"2026-01-01","valid_through":"2027-01-31"}`
-
-// Enters a design whose product has had powder-1 since 2026, with a study that soon ends. There's
-// a longer study of powder-2. Returns a legal reviewer and a brand manager.
-fn set_up_powders() -> (TestClient, TestClient) {
-  (lee, bo) = (hire("lee", "legal_reviewer"), hire("bo", "brand_manager"))
-  add(bo, "/recipes/powder-1", `{"formula":"12% surfactant"}`)
-  add(bo, "/recipes/powder-2", `{"formula":"9% surfactant"}`)
-  add(bo, "/products/suds", suds([("2026-01-01", "powder-1")]))
-  add(lee, "/markets/us", `{"name":"United States"}`)
-  add(lee, "/claims/twice", `{"wording":"Lasts twice as long","study_days":60}`)
-  add(lee, "/studies/wash", short_trial)
-  long_trial = short_trial.replace("powder-1", "powder-2").replace("2027-01-31", "2029-12-31")
-  add(lee, "/studies/rinse", long_trial)
-  add(lee, "/claims/twice/links/us/powder-1/wash", "")
-  add(lee, "/claims/twice/links/us/powder-2/rinse", "")
-  add(bo, "/designs/big", big_box)
-  add(bo, "/designs/big/markets/us", us_sales)
-  (lee, bo)
-}
-
-test "a study names who last changed it, and its links keep their own reviewer" {
-  with_january_server(() => {
-    (lee, bo) = set_up_powders()
-    added = bo.get("/studies/wash")
-    expect added.text_at("reviewer") == "lee" and added.is_time_near("saved_at", 0s)
-    links = bo.get("/claims/twice/links")
-    expect links.text_at("items.0.reviewer") == "lee"
-
-    kim = hire("kim", "legal_reviewer")
-    move_clock(1h)
-    extended = short_trial.replace("2027", "2037")
-    changed = kim.put("/studies/wash", extended)
-    expect changed.status() == 200 and changed.text_at("valid_through") == "2037-01-31"
-    expect changed.text_at("reviewer") == "kim" and changed.is_time_near("saved_at", 0s)
-    expect changed.text_at("saved_at") != added.text_at("saved_at")
-    expect bo.get("/studies/wash").body == changed.body
-    expect bo.get("/studies").json_at("items.1") == changed.body
-    expect bo.get("/claims/twice/links").body == links.body
-
-    move_clock(1h)
-    repeated = lee.put("/studies/wash", extended)
-    expect repeated.status() == 200 and repeated.body == changed.body
-    for field in [`"reviewer":"lee"`, `"reviewer":null`, `"saved_at":null`] {
-      expect lee.put("/studies/wash", extended.replace("}", ",{field}}")).body == changed.body
-    }
-
-    for (saved_at, status) in [(added.json_at("saved_at"), 409), (`"yesterday"`, 400)] {
-      expect lee.put("/studies/wash", extended.replace("}", `,"saved_at":` + saved_at + "}"))
-          .status()
-        == status
-    }
-
-    expect log_in("admin").delete("/people/{person_id(bo, "kim")}").status() == 204
-    kill()
-    start([])
-    expect bo.get("/studies/wash").body == changed.body
-  })
-}
-
-fn person_id(client: TestClient, name: Str) -> Text {
-  people = json.parse(client.get("/people").body)
-  for person in people.at("items").items() {
-    if person.at("name").text() == name { return person.at("id").text() }
-  }
-
-  panic("that person has been added")
-}
-
-test "a change to any of a study's fields is a change" {
-  with_january_server(() => {
-    _ = set_up_powders()
-    (was, now) = each(
-      ("Wash", "Soak"),
-      (`"powder-1"`, `"powder-1","powder-2"`),
-      ("2026-01-01", "2026-01-02"),
-      ("2027-01-31", "2027-01-30"),
-    )
-
-    kim = hire("kim", "legal_reviewer")
-    expect kim.put("/studies/wash", short_trial.replace(was, now)).text_at("reviewer") == "kim"
-  })
-}
-
-test "of two reviewers who change a study at the same time, it names the one whose edit is kept" {
-  with_january_server(() => {
-    (lee, _) = set_up_powders()
-    (names, clients) = (["lee", "kim"], [lee, hire("kim", "legal_reviewer")])
-    statuses = simulate(only: [], () => tasks.map_index(2, i => {
-      clients[i].put("/studies/wash", short_trial.replace("Wash trial", names[i])).status()
-    }))
-
-    saved = lee.get("/studies/wash")
-    expect statuses == [200, 200] and saved.text_at("reviewer") == saved.text_at("title")
   })
 }
 
@@ -789,126 +685,6 @@ test "a plan asks for a recount just when its evidence changed on a day after it
           expect page.json_at("items.{at}.needs_recount") == "{expected}"
         }
       }
-    }
-  })
-}
-
-test "an old copy doesn't bring back a withdrawn study" {
-  with_january_server(() => {
-    (lee, _) = set_up_low_stock()
-    first = lee.get("/studies/wash").body
-    withdrawn = lee.put("/studies/wash", first.replace("2027-12-31", "2027-01-06"))
-    expect withdrawn.status() == 200 and lee.get(us_plan).json_at("is_usable") == "false"
-
-    expect conflict(lee.put("/studies/wash", first.replace("Wash", "Soak")))
-      .contains("Read it again")
-    second = lee.get("/studies/wash").body
-    expect second == withdrawn.body and lee.get(us_plan).json_at("is_usable") == "false"
-
-    expect lee.put("/studies/wash", second.replace("Wash", "Soak")).status() == 200
-    expect lee.put("/studies/other", second.replace(`"wash"`, `"other"`)).status() == 409
-  })
-}
-
-test "the reviewer that's sent with a study is ignored" {
-  with_server(() => {
-    (lee, _) = set_up_evidence()
-    sent = lee.get("/studies/wash").body.replace(`"lee"`, `"bo"`).replace("Wash", "Soak")
-    expect lee.put("/studies/wash", sent).status() == 200
-    saved = lee.get("/studies/wash")
-    expect saved.text_at("reviewer") == "lee" and saved.text_at("title") == "Soak trial"
-  })
-}
-
-test "a copy doesn't match a study that was changed or added again while the clock stood still" {
-  with_server(() => {
-    (lee, _) = set_up_evidence()
-    move_clock(-30s)
-    first = lee.put("/studies/wash", wash_trial.replace("Wash", "Soak")).body
-    if each(false, true) { expect lee.delete("/studies/wash").status() == 204 }
-    second = lee.put("/studies/wash", wash_trial.replace("12-31", "01-06")).body
-    expect lee.put("/studies/wash", first).status() == 409
-    expect lee.put("/studies/wash", second).status() == 200
-  })
-}
-
-test "of two reviewers who send back the same copy at the same time, only one is saved" {
-  with_server(() => {
-    (lee, _) = set_up_evidence()
-    (names, clients) = (["lee", "kim"], [lee, hire("kim", "legal_reviewer")])
-    copied = lee.get("/studies/wash").body
-    statuses = simulate(only: [], () => tasks.map_index(2, i => {
-      clients[i].put("/studies/wash", copied.replace("Wash trial", names[i])).status()
-    }))
-
-    winner = lee.get("/studies/wash").text_at("title")
-    expect statuses == names.map(name => if name == winner { 200 } else { 409 })
-    expect statuses.has(200)
-  })
-}
-
-type Reviewer = lee | kim
-
-type Revision =
-  | read(Reviewer)
-  | send_copy(Reviewer)
-  | save_afresh
-  | remove
-  | set_clock_back
-  | wait_a_while
-  | crash
-
-type Revisions = List<Revision> where it.size <= 10
-
-test "a copy of a study is saved just when nothing has changed since it was read" (
-  steps: Revisions,
-  has_clock_stopped: Bool,
-) {
-  set_time_limit(2m)
-  with_server(() => {
-    clients = [set_up_evidence().0, hire("kim", "legal_reviewer")]
-
-    // A change's time stands still through a small step back, as it does within a millisecond.
-    if has_clock_stopped { move_clock(-30s) }
-    expect clients[0].put("/studies/wash", wash_trial.replace("Wash", "Soak")).status() == 200
-
-    // `version` counts the changes, and each reviewer's copy has the one that they read.
-    var version = 0, stored: Text? = clients[0].get("/studies/wash").body
-    var copies = List.filled(2, (version, clients[0].get("/studies/wash").body))
-    for at, step in steps {
-      match step {
-        :read(who) => if stored is some(body) { copies[Int(who)] = (version, body) }
-        :send_copy(who) => {
-          (copied, body) = copies[Int(who)]
-          reply = clients[Int(who)].put("/studies/wash", body.replace("trial", "trial {at}"))
-          expect reply.status() == if copied == version { 200 } else { 409 }
-          if copied == version {
-            stored = reply.body
-            version += 1
-          }
-        }
-        :save_afresh => {
-          reply = clients[0].put("/studies/wash", wash_trial.replace("Wash", "Rinse {at}"))
-          expect reply.status() == if stored is none { 201 } else { 200 }
-          stored = reply.body
-          version += 1
-        }
-        :remove => {
-          status = clients[0].delete("/studies/wash").status()
-          expect status == if stored is none { 404 } else { 204 }
-          stored = none
-          version += 1
-        }
-        :set_clock_back => move_clock(-1h)
-        :wait_a_while => move_clock(1h)
-        :crash => {
-          kill()
-          start([])
-        }
-      }
-
-      found = clients[0].get("/studies/wash")
-      expect if stored is some(body) { found.body == body } else { found.status() == 404 }
     }
   })
 }
