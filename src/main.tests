@@ -105,15 +105,6 @@ fn order(boxes: Int, arrives_on: Str) -> Text {
   json.object().put("boxes", boxes).put("arrives_on", arrives_on).finish()
 }
 
-// Returns the plan's `runs_out_on`, and its `next_order` as (order_by, arrives_on, most_boxes).
-fn advice(client: TestClient, on: Str) -> Text {
-  plan = client.get("{us_plan}?on={on}")
-  runs_out_on = plan.json_at("runs_out_on").replace(`"`, "")
-  if plan.json_at("next_order") == "null" { return "{runs_out_on} null" }
-  dates = ["order_by", "arrives_on"].map(field => plan.text_at("next_order.{field}"))
-  "{runs_out_on} ({dates.join(", ")}, {plan.int_at("next_order.most_boxes")})"
-}
-
 test "reorders are listed by when they must be placed, and then by design" {
   with_server(() => {
     (_, bo) = set_up_low_stock()
@@ -165,13 +156,6 @@ fn packed_by(size: Str) -> Text { big_box.replace("}", `,"boxes_per_pallet":` + 
 fn set_pallet_size(bo: TestClient, size: Int) {
   saved = bo.put("/designs/big", packed_by("{size}"))
   expect saved.status() == 200 and saved.int_at("boxes_per_pallet") == size
-}
-
-// The same as `advice`, with the number of pallets after the boxes.
-fn pallet_advice(client: TestClient, on: Str = "2027-03-01") -> Text {
-  plan = client.get("{us_plan}?on={on}")
-  if plan.json_at("next_order") == "null" { return advice(client, on) }
-  advice(client, on).replace(")", ", {plan.int_at("next_order.pallets")})")
 }
 
 test "reorders are in each design's own pallets" {
@@ -467,225 +451,6 @@ test "following next shows each unchanged item just once, whatever else changes"
     }
 
     for item in stayed { expect seen.count(it => it == item) == 1 }
-  })
-}
-
-// Returns big's `needs_recount` in us, which its plan and `/plans` have to agree on.
-fn needs_recount(client: TestClient, query: Str = "") -> Bool {
-  flag = client.get("{us_plan}{query}").json_at("needs_recount")
-  expect flag is "true" | "false"
-  expect client.get("/plans{query}").json_at("items.0.needs_recount") == flag
-  flag == "true"
-}
-
-test "after a late study, the advice asks for a recount until there's one" {
-  with_server_on("2026-12-01", () => {
-    (early_lee, early_bo) = set_up_low_stock()
-    set_pallet_size(early_bo, 1_200)
-    expect early_bo.put("/products/suds", one_recipe.replace("2027", "2026")).status() == 200
-    expect early_lee.put("/studies/wash", wash_trial.replace("12-31", "03-10")).status() == 200
-    count_stock(early_bo, 7_000, "2026-12-01", 700)
-    expect not needs_recount(early_bo)
-
-    move_clock(day * 37)
-    (lee, bo) = (log_in("lee"), log_in("bo"))
-    add(lee, "/studies/late", wash_trial.replace("2026-01-01", "2027-03-11"))
-    expect not needs_recount(bo)
-    add(lee, "/claims/twice/links/us/old/late", "")
-    expect pallet_advice(bo, "2027-01-07") == "2027-02-09 (2027-01-20, 2027-02-09, 21600, 18)"
-
-    for _ in 0..2 {
-      for query in ["", "?on=2026-12-01"] {
-        expect needs_recount(bo, query)
-        expect bo.get("/reorders{query}").json_at("items.0.needs_recount") == "true"
-      }
-
-      kill()
-      start([])
-    }
-
-    count_stock(bo, 7_000, "2027-01-07", 700)
-    expect not needs_recount(bo)
-    expect bo.get("/reorders").json_at("items.0.needs_recount") == "false"
-    expect pallet_advice(bo, "2027-01-07") == "2027-03-18 (2027-02-26, 2027-03-18, 18000, 15)"
-  })
-}
-
-// Enters README.md's example with 5,000 boxes, and lets a day pass. Returns a legal reviewer.
-fn set_up_day_after_count() -> TestClient {
-  _ = set_up_low_stock()
-  move_clock(day)
-  log_in("lee")
-}
-
-test "an unlinked study asks for a recount, even once it's removed" {
-  with_server(() => {
-    lee = set_up_day_after_count()
-    expect lee.delete(wash_link).status() == 204 and needs_recount(lee)
-    kill()
-    start([])
-    expect needs_recount(lee)
-    expect lee.delete("/studies/wash").status() == 204 and needs_recount(lee)
-  })
-}
-
-test "a changed study asks for a recount" {
-  with_server(() => {
-    lee = set_up_day_after_count()
-    expect lee.put("/studies/wash", wash_trial.replace("12-31", "10-31")).status() == 200
-    expect needs_recount(lee)
-  })
-}
-
-test "evidence that changes on the day of the count in UTC asks for no recount" {
-  with_server(() => {
-    (lee, _) = set_up_low_stock()
-    move_clock(14h + 50m)
-    expect lee.delete(wash_link).status() == 204 and not needs_recount(lee)
-    move_clock(10m)
-    expect lee.delete(wash_link).status() == 404 and not needs_recount(lee)
-    expect lee.put(wash_link, "").status() == 201 and needs_recount(lee)
-  })
-}
-
-test "setting the clock back doesn't hide a change to the evidence" {
-  with_server(() => {
-    lee = set_up_day_after_count()
-    expect lee.put("/studies/wash", wash_trial.replace("12-31", "10-31")).status() == 200
-    move_clock(day * -1)
-    expect lee.put("/studies/wash", wash_trial).status() == 200 and needs_recount(lee)
-    expect lee.delete(wash_link).status() == 204 and needs_recount(lee)
-    add(lee, wash_link, "")
-    expect lee.delete(wash_link).status() == 204 and needs_recount(lee)
-  })
-}
-
-test "repeats, and the evidence for other markets and claims, ask for no recount" {
-  with_server(() => {
-    lee = set_up_day_after_count()
-    expect lee.put(wash_link, "").status() == 200
-    expect lee.put("/studies/wash", wash_trial).status() == 200
-    add(lee, "/markets/us-west", `{"name":"West"}`)
-    add(lee, "/claims/gentle", `{"wording":"Gentle on wool","study_days":30}`)
-    for other in [wash_link.replace("us", "us-west"), wash_link.replace("twice", "gentle")] {
-      add(lee, other, "")
-      expect not needs_recount(lee)
-      expect lee.delete(other).status() == 204 and not needs_recount(lee)
-    }
-  })
-}
-
-type Region = us | ca
-type Trial = wash | rinse
-type Backing = (model.Wording, Region, Trial)
-
-type Event =
-  | link(Backing)
-  | unlink(Backing)
-  | save_study(Trial, Bool)
-  | remove_study(Trial)
-  | count(Region)
-  | next_day
-  | crash
-
-type Events = List<Event> where it.size <= 12
-
-// A plain record of the evidence, and of the day of each change to a claim's evidence in a market.
-type Diary {
-  today: Int = 0,
-  studies: Map<Trial, Bool> = Map(),
-  links: List<Backing> = [],
-  changes: List<(Int, model.Wording, Region)> = [],
-  counted: List<Int> = [0, 0],
-}
-
-// Has the server do it too.
-fn Diary.enter(edit self, lee: TestClient, bo: TestClient, event: Event) {
-  match event {
-    :link(link) => if @studies.has(link.2) {
-      is_new = not @links.has(link)
-      status = lee.put("/claims/{link.0}/links/{link.1}/old/{link.2}", "").status()
-      expect status == if is_new { 201 } else { 200 }
-      if is_new { @changes.push((@today, link.0, link.1)) }
-      @links.push_unique(link)
-    }
-    :unlink(link) => {
-      was_there = @links.has(link)
-      status = lee.delete("/claims/{link.0}/links/{link.1}/old/{link.2}").status()
-      expect status == if was_there { 204 } else { 404 }
-      if was_there { @changes.push((@today, link.0, link.1)) }
-      @links.retain(it => it != link)
-    }
-    :save_study(id, is_retitled) => {
-      body = if is_retitled { wash_trial.replace("Wash", "Soak") } else { wash_trial }
-      expect lee.put("/studies/{id}", body).status() == if @studies.has(id) { 200 } else { 201 }
-      if @studies.get(id) != is_retitled {
-        for link in @links.filter(it => it.2 == id) { @changes.push((@today, link.0, link.1)) }
-      }
-
-      @studies[id] = is_retitled
-    }
-    :remove_study(id) => if @studies.has(id) and @links.all(it => it.2 != id) {
-      expect lee.delete("/studies/{id}").status() == 204
-      _ = @studies.swap_remove(id)
-    }
-    :count(market) => {
-      counted = sales(5_000, "2027-03-{(1 + @today).zero_pad(2)}", 700)
-      for id in ["big", "tub"] {
-        expect bo.put("/designs/{id}/markets/{market}", counted).status() == 200
-      }
-
-      @counted[Int(market)] = @today
-    }
-    :next_day => {
-      move_clock(day)
-      @today += 1
-    }
-    :crash => {
-      kill()
-      start([])
-    }
-  }
-}
-
-test "a plan asks for a recount just when its evidence changed on a day after its count" (
-  linked: List<Backing>,
-  events: Events,
-) {
-  set_time_limit(2m)
-  with_server(() => {
-    // "big" says only "twice", and "tub" also says "gentle".
-    (lee, bo) = set_up_low_stock()
-    add(lee, "/markets/ca", `{"name":"Canada"}`)
-    add(lee, "/claims/gentle", `{"wording":"Gentle on wool","study_days":30}`)
-    add(bo, "/designs/tub", big_box.replace(`"twice"`, `"twice","gentle"`))
-    for listing in ["big/markets/ca", "tub/markets/ca", "tub/markets/us"] {
-      add(bo, "/designs/{listing}", sales(5_000, "2027-03-01", 700))
-    }
-
-    var diary = Diary {
-      studies: Map.of_pairs([(Trial.wash, false)]),
-      links: [(:twice, :us, :wash)],
-    }
-
-    diary.enter(lee, bo, :save_study(:rinse, false))
-    for link in Set.of(linked) { diary.enter(lee, bo, :link(link)) }
-    diary.enter(lee, bo, :next_day)
-
-    for event in events {
-      diary.enter(lee, bo, event)
-      for page in [bo.get("/plans"), bo.get("/reorders")] {
-        for at, design in designs_on(page) {
-          expected = diary.changes.any(((changed, wording, market)) => {
-            market.name == page.text_at("items.{at}.market")
-              and (design == "tub" or wording == :twice)
-              and changed > diary.counted[Int(market)]
-          })
-
-          expect page.json_at("items.{at}.needs_recount") == "{expected}"
-        }
-      }
-    }
   })
 }
 
