@@ -3,9 +3,11 @@ import tasks
 import server/scenarios { TestClient, day, move_clock }
 import ./bodies { design, listing, product, study }
 import ./example { add_linked_study, advice, set_up_example, us_listing }
-import ./steps { add, conflict, log_in, needed_days, update, with_january_server, with_server }
+import ./steps { add, conflict, log_in, needed_days, update, with_server, with_server_on }
 
 with scenarios
+
+fn with_january_server(scene: fn()) { with_server_on("2027-01-07", scene) }
 
 // Enters the example, but suds has had powder-1 since 2026, and wash ends on 2027-01-31. There's a
 // longer study of powder-2.

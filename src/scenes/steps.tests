@@ -18,8 +18,6 @@ pub fn with_server_on(today: Str, scene: fn()) {
   })
 }
 
-pub fn with_january_server(scene: fn()) { with_server_on("2027-01-07", scene) }
-
 pub fn start_with_admin(name: Str) {
   start(["ADMIN_NAME={name}", "ADMIN_PASSWORD={name} password"])
 }
