@@ -4,7 +4,7 @@ import tasks
 import server/scenarios { TestClient, move_clock }
 import ./bodies { study, with_field }
 import ./example { set_up_evidence, set_up_example, us_plan }
-import ./steps { conflict, crash_and_restart, hire, log_in, update, with_server }
+import ./steps { add, conflict, crash_and_restart, hire, log_in, update, with_server }
 
 with scenarios
 
@@ -20,6 +20,7 @@ fn person_id(client: TestClient, name: Str) -> Text {
 test "a study names who last changed it, and its links keep their own reviewer" {
   with_server(() => {
     (lee, bo) = set_up_example()
+    add(lee, "/studies/rinse", study(title: "Rinse trial"))
     added = bo.get("/studies/wash")
     expect added.text_at("reviewer") == "lee" and added.is_time_near("saved_at", 0s)
     links = bo.get("/claims/twice/links")
@@ -33,7 +34,7 @@ test "a study names who last changed it, and its links keep their own reviewer" 
     expect changed.text_at("reviewer") == "kim" and changed.is_time_near("saved_at", 0s)
     expect changed.text_at("saved_at") != added.text_at("saved_at")
     expect bo.get("/studies/wash").body == changed.body
-    expect bo.get("/studies").json_at("items.0") == changed.body
+    expect bo.get("/studies").json_at("items.1") == changed.body
     expect bo.get("/claims/twice/links").body == links.body
 
     move_clock(1h)
