@@ -1,4 +1,6 @@
 // The stored data, and the rules that every change to it has to keep.
+part state/rows, state/indexes
+
 import json { Json }
 import server/saved_state { Tx }
 import server/store
@@ -10,92 +12,6 @@ import ./supply { Order }
 
 // The admin, who adds people, is a member with this role in server/members, and isn't a Person.
 pub const admin_role = 1
-
-pub type Role = legal_reviewer | brand_manager | reader
-
-pub data Person is Json { name: Text, role: Role }
-
-pub data Market is Json { name: Words }
-
-// The wording never changes, since that's what its studies were judged against. `study_days` is how
-// long a new study takes, from ordering it to linking it.
-pub data Claim is Json { wording: Words, study_days: Days }
-
-pub data StudyIndexes { recipe: store.Index<Code> }
-
-pub StudyIndexes is store.Indexes<Code, Study> {
-  fn add_keys(edit self, _id: Code, study: Study) {
-    for recipe in study.recipes { @recipe.add(recipe) }
-  }
-}
-
-// The claim, the market, the recipe and the study.
-pub type LinkKey = (Code, Code, Code, Code)
-
-// A reviewer's judgment that the study backs the claim. It has their name, which outlasts their
-// account.
-pub data Link { reviewer: Text, linked_at: Moment }
-
-pub data LinkIndexes { market: store.Index<Code>, study: store.Index<Code> }
-
-pub LinkIndexes is store.Indexes<LinkKey, Link> {
-  fn add_keys(edit self, key: LinkKey, _link: Link) {
-    (_, market, _, study) = key
-    @market.add(market)
-    @study.add(study)
-  }
-}
-
-// A recipe never changes, since its studies would then cover something that they didn't test.
-pub data Recipe is Json { formula: Words }
-
-// What goes into the boxes, and its recipes over time.
-pub data Product is Json { name: Words, recipes: Changes }
-
-pub data ProductIndexes { recipe: store.Index<Code> }
-
-pub ProductIndexes is store.Indexes<Code, Product> {
-  fn add_keys(edit self, _id: Code, product: Product) {
-    for change in product.recipes { @recipe.add(change.recipe) }
-  }
-}
-
-// One artwork for a product's box. Its product and its claims never change, since they're printed.
-pub data Design is Json {
-  name: Words,
-  product: Code,
-  claims: Codes,
-  print_days: Days,
-  fill_days: Days,
-  boxes_per_pallet: PalletSize = 1,
-}
-
-pub data DesignIndexes { product: store.Index<Code>, claim_id: store.Index<Code> }
-
-pub DesignIndexes is store.Indexes<Code, Design> {
-  fn add_keys(edit self, _id: Code, design: Design) {
-    @product.add(design.product)
-    for id in design.claims { @claim_id.add(id) }
-  }
-}
-
-// The design and the market.
-pub type ListingKey = (Code, Code)
-
-// How a design is sold in one market.
-pub data Listing is Json { ship_days: Days, shelf_days: Days, stock: Stock }
-
-pub data ListingIndexes { market: store.Index<Code> }
-
-pub ListingIndexes is store.Indexes<ListingKey, Listing> {
-  fn add_keys(edit self, key: ListingKey, _listing: Listing) {
-    (_, market) = key
-    @market.add(market)
-  }
-}
-
-// The design, the market and the order's own id.
-pub type OrderKey = (Code, Code, Code)
 
 pub type State {
   pub people: store.Table<Text, Person> = store.Table(),
