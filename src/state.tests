@@ -92,6 +92,31 @@ test "only legal reviewers change the evidence" {
   expect was_allowed == (who == "lee")
 }
 
+type Packaging =
+  | recipes
+  | products
+  | designs
+  | listings
+  | orders
+  | removed_recipes
+  | removed_designs
+
+test "only brand managers change designs and stock" {
+  (who, kind) = (each("lee", "bo", ""), each(Packaging.all))
+  order = Order { boxes: 9, arrives_on: samples.date("2027-04-01") }
+  was_allowed = is_allowed(who, state => match kind {
+    :recipes => state.recipes.put("new", Recipe { formula: "B" })
+    :products => state.products.put("foam", suds())
+    :designs => state.designs.put("small", big_box())
+    :listings => state.listings.put(("big", "us"), listing())
+    :orders => state.orders.put(("tub", "de", "po-1"), order)
+    :removed_recipes => state.removed_recipes.put("new", Recipe { formula: "B" })
+    :removed_designs => state.removed_designs.put("small", big_box())
+  })
+
+  expect was_allowed == (who == "bo")
+}
+
 test "a study that's added or changed has its reviewer's name and the time" {
   id = each("wash", "rinse")
   renamed = Study { ..wash_trial(), title: "Rinse trial" }
@@ -150,47 +175,6 @@ test "no change hides an earlier one to a link" {
   expect not is_allowed("lee", state => state.unlinked.put(("gone", "de"), Moment.from_ms(-1)))
 }
 
-type Packaging =
-  | recipes
-  | products
-  | designs
-  | listings
-  | orders
-  | removed_recipes
-  | removed_designs
-
-test "only brand managers change designs and stock" {
-  (who, kind) = (each("lee", "bo", ""), each(Packaging.all))
-  order = Order { boxes: 9, arrives_on: samples.date("2027-04-01") }
-  was_allowed = is_allowed(who, state => match kind {
-    :recipes => state.recipes.put("new", Recipe { formula: "B" })
-    :products => state.products.put("foam", suds())
-    :designs => state.designs.put("small", big_box())
-    :listings => state.listings.put(("big", "us"), listing())
-    :orders => state.orders.put(("tub", "de", "po-1"), order)
-    :removed_recipes => state.removed_recipes.put("new", Recipe { formula: "B" })
-    :removed_designs => state.removed_designs.put("small", big_box())
-  })
-
-  expect was_allowed == (who == "bo")
-}
-
-fn add_links(edit state: State, count: Int) {
-  state.claims.put("twice", Claim { wording: "Lasts twice as long", study_days: 60 })
-  for i in 0..count {
-    state.studies.put("s{i}", wash_trial())
-    state.links.put(("twice", "us", "old", "s{i}"), Link {
-      reviewer: "lee",
-      linked_at: Moment.epoch(),
-    })
-  }
-}
-
-test "a claim has at most 1,000 links in a market" {
-  expect is_allowed("lee", state => add_links(edit state, 1_000))
-  expect not is_allowed("lee", state => add_links(edit state, 1_001))
-}
-
 test "no change forgets what an id stood for" {
   expect is_allowed("bo", state => {
     state.removed_designs.put("big", big_box())
@@ -208,4 +192,20 @@ test "no change forgets what an id stood for" {
   expect not is_allowed("lee", state => state.removed_claims.remove("gone"))
   expect not is_allowed("bo", state => state.removed_recipes.remove("gone"))
   expect not is_allowed("bo", state => state.removed_recipes.put("gone", Recipe { formula: "C" }))
+}
+
+fn add_links(edit state: State, count: Int) {
+  state.claims.put("twice", Claim { wording: "Lasts twice as long", study_days: 60 })
+  for i in 0..count {
+    state.studies.put("s{i}", wash_trial())
+    state.links.put(("twice", "us", "old", "s{i}"), Link {
+      reviewer: "lee",
+      linked_at: Moment.epoch(),
+    })
+  }
+}
+
+test "a claim has at most 1,000 links in a market" {
+  expect is_allowed("lee", state => add_links(edit state, 1_000))
+  expect not is_allowed("lee", state => add_links(edit state, 1_001))
 }
