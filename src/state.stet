@@ -78,7 +78,9 @@ pub State is saved_state.Stored {
     proved require kept_dated
 
     // The rest have messages, so a request that breaks one gets 409 and routes needn't test them.
-    guard_approved(before, after, edit tx)
+    guard_approved(before.known_claims(), after.known_claims(), edit tx)
+    guard_approved(before.known_recipes(), after.known_recipes(), edit tx)
+    guard_approved(before.known_designs(), after.known_designs(), edit tx)
     guard_references(before, after, edit tx)
     guard_links(before, after, edit tx)
     guard_orders(before, after, edit tx)

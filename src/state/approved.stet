@@ -1,85 +1,77 @@
 // What was approved stays what it was, even if it's removed and added again.
 part of state
 
-// What an id stands for, whether or not its record has been removed.
-fn State.known_claim(self, id: Code) -> Claim? { @claims.get(id) else @removed_claims.get(id) }
-fn State.known_recipe(self, id: Code) -> Recipe? { @recipes.get(id) else @removed_recipes.get(id) }
-fn State.known_design(self, id: Code) -> Design? { @designs.get(id) else @removed_designs.get(id) }
-
-fn keeps_wording(before: State, after: State, id: Code) -> Bool {
-  approved = before.known_claim(id) else return true
-  after.known_claim(id)?.wording == approved.wording
+// A kind of record whose id always stands for the same thing.
+trait Approved: Copy + Owned + Equal {
+  const rule: Literal
+  const refusal: Literal
+  may_become(self, edited: Self) -> Bool uses nothing
 }
 
-fn keeps_formula(before: State, after: State, id: Code) -> Bool {
-  approved = before.known_recipe(id) else return true
-  after.known_recipe(id) == approved
+Claim is Approved {
+  rule = "a claim's wording is fixed"
+  refusal = "A claim can't be reworded, even after it's removed. Add one with a new id, and link it to its evidence."
+
+  fn may_become(self, edited: Claim) -> Bool { edited.wording == @wording }
 }
 
-fn keeps_artwork(before: State, after: State, id: Code) -> Bool {
-  printed = before.known_design(id) else return true
-  after.known_design(id) is some(edited)
-    and edited.product == printed.product
-    and printed.claims.all(claim_id => edited.claims.has(claim_id))
-    and edited.claims.all(claim_id => printed.claims.has(claim_id))
+Recipe is Approved {
+  rule = "a recipe is fixed"
+  refusal = "A recipe can't be altered, even after it's removed. Add one with a new id, and change the product to it."
+
+  fn may_become(self, edited: Recipe) -> Bool { edited == self }
 }
 
-inline fn guard_approved(before: State, after: State, edit tx: Tx) {
-  same_wordings = after.claims.all_changes(
-    before.claims,
-    (id, _, _) => keeps_wording(before, after, id),
-  )
-    and after.removed_claims.all_changes(
-      before.removed_claims,
-      (id, _, _) => keeps_wording(before, after, id),
-    )
-  tx.guard_rule(
-    "a claim's wording is fixed",
-    same_wordings,
-    message: "A claim can't be reworded, even after it's removed. Add one with a new id, and link it to its evidence.",
-  )
+Design is Approved {
+  rule = "a design's product and claims are fixed"
+  refusal = "A design's product and claims can't be changed, even after it's removed. Add one with a new id."
 
-  same_formulas = after.recipes.all_changes(
-    before.recipes,
-    (id, _, _) => keeps_formula(before, after, id),
-  )
-    and after.removed_recipes.all_changes(
-      before.removed_recipes,
-      (id, _, _) => keeps_formula(before, after, id),
-    )
-  tx.guard_rule(
-    "a recipe is fixed",
-    same_formulas,
-    message: "A recipe can't be altered, even after it's removed. Add one with a new id, and change the product to it.",
-  )
+  fn may_become(self, edited: Design) -> Bool {
+    edited.product == @product
+      and @claims.all(claim_id => edited.claims.has(claim_id))
+      and edited.claims.all(claim_id => @claims.has(claim_id))
+  }
+}
 
-  same_artwork = after.designs.all_changes(
-    before.designs,
-    (id, _, _) => keeps_artwork(before, after, id),
-  )
-    and after.removed_designs.all_changes(
-      before.removed_designs,
-      (id, _, _) => keeps_artwork(before, after, id),
-    )
-  tx.guard_rule(
-    "a design's product and claims are fixed",
-    same_artwork,
-    message: "A design's product and claims can't be changed, even after it's removed. Add one with a new id.",
-  )
+// The records of one kind, whether or not they've been removed.
+type Known<V: Approved, By: store.Indexes<Code, V> = store.NoIndexes> {
+  rows: read store.Table<Code, V, store.InMemory, By>,
+  removed: read store.Table<Code, V>,
+}
 
-  // Those tests read only the rows that changed, but no id at all loses or changes its meaning. So
+fn State.known_claims(self) -> Known<Claim> { Known { rows: @claims, removed: @removed_claims } }
+
+fn State.known_recipes(self) -> Known<Recipe> {
+  Known { rows: @recipes, removed: @removed_recipes }
+}
+
+fn State.known_designs(self) -> Known<Design, DesignIndexes> {
+  Known { rows: @designs, removed: @removed_designs }
+}
+
+fn Known.get(self, id: Code) -> V? { @rows.get(id) else @removed.get(id) }
+
+// The id still stands for whatever it did before.
+fn Known.keeps(self, before: Known<V, By>, id: Code) -> Bool {
+  approved = before.get(id) else return true
+  @get(id) is some(edited) and approved.may_become(edited)
+}
+
+// Call this from `State.rules` itself, or its `proved require` won't reach the routes.
+inline fn guard_approved<V: Approved, By: store.Indexes<Code, V>>(
+  before: Known<V, By>,
+  after: Known<V, By>,
+  edit tx: Tx,
+) {
+  is_kept = after.rows.all_changes(before.rows, (id, _, _) => after.keeps(before, id))
+    and after.removed.all_changes(before.removed, (id, _, _) => after.keeps(before, id))
+  tx.guard_rule(V.rule, is_kept, message: V.refusal)
+
+  // That test reads only the rows that changed, but no id at all loses or changes its meaning. So
   // what holds of one change holds of any number of them.
   if not tx.skips_proof {
-    proved require if same_wordings {
-      every id: Code { keeps_wording(before, after, id) }
-    }
-
-    proved require if same_formulas {
-      every id: Code { keeps_formula(before, after, id) }
-    }
-
-    proved require if same_artwork {
-      every id: Code { keeps_artwork(before, after, id) }
+    proved require if is_kept {
+      every id: Code { after.keeps(before, id) }
     }
   }
 }
