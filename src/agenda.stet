@@ -8,7 +8,7 @@ import ./deadlines { Deadline }
 import ./fields { Code, Day }
 import ./gather
 import ./promises { offer_for }
-import ./ranking { Draft, PageSize, Ranked, is_page_of }
+import ./ranking { Draft, RankPaging, Ranked, is_page_of }
 import ./records { Page }
 import ./state { Listing, ListingKey, State }
 
@@ -112,9 +112,9 @@ spec fn is_right_list(views: [DeadlineView], state: State, on: Day) -> Bool {
 }
 
 // Returns the first deadlines that rank after `from`.
-pub fn page(state: State, on: Day, from: Rank?, limit: PageSize) -> Page<DeadlineView, Rank> {
+pub fn page(state: State, on: Day, paging: RankPaging<Rank>) -> Page<DeadlineView, Rank> {
   claim is_right_list(whole_list(state, on), state, on)
-  claim is_page_of(result, whole_list(state, on), from, limit)
+  claim is_page_of(result, whole_list(state, on), paging.from, paging.limit)
   claim every j in 0..result.items.size {
     every i in 0..j {
       result.items[i].deadline.value.start_by <= result.items[j].deadline.value.start_by
@@ -126,14 +126,14 @@ pub fn page(state: State, on: Day, from: Rank?, limit: PageSize) -> Page<Deadlin
     every i in 0..j { keys[i] < keys[j] }
   }
 
-  var draft = Draft<DeadlineView>.new(from, limit)
+  var draft = Draft<DeadlineView>.new(paging.from, paging.limit)
   spec var seen: [DeadlineView] = []
   spec var at = 0
   for row in state.listings.all() {
     invariant every i in 0..at { _rest.rows_left().get(keys[i]) is none }
     invariant every i in at..keys.size { _rest.rows_left().get(keys[i]) is not none }
     invariant seen == all_views(state, keys[..at], on)
-    invariant draft.offered == seen and draft.from == from and draft.limit == limit
+    invariant draft.offered == seen and draft.from == paging.from and draft.limit == paging.limit
 
     // What has been seen is right for the listings so far.
     invariant (every view in seen { view.is_real(state, on) })

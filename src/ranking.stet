@@ -1,9 +1,14 @@
 // Cuts pages from a list that's worked out, and not stored. A page is a stretch of ranks and not of
 // positions, so an item that comes or goes moves no other to another page.
+import server/http
 import ./records { Page }
 
 // Each page takes as long as working out the whole list, so a long list needs few pages.
-pub type PageSize = Int where 1 <= it <= 50_000
+pub type LongPageSize = Int where 1 <= it <= 50_000
+
+// `from` is the `next` of the page before.
+pub data RankPaging<Rank> { from: Rank?, limit: LongPageSize = 50 }
+pub RankPaging<Rank: http.Query> is http.Query
 
 // A rank has to come from its item alone, and no two items of a list may share one.
 pub trait Ranked: Copy + Owned + Equal {
@@ -85,7 +90,7 @@ pub proof fn shown_when_passed<T: Ranked>(
 // A page in the making. It holds about two pages' items, however long the list is.
 pub type Draft<T: Ranked> {
   pub readonly from: T.Rank?,
-  pub readonly limit: PageSize,
+  pub readonly limit: LongPageSize,
   pub readonly offered: ProofOnly<List<T>> = proof_only([]),
   items: List<T> = [],
   next: T.Rank? = none,
@@ -99,7 +104,7 @@ pub type Draft<T: Ranked> {
       }
   }
 
-pub fn Draft.new<T: Ranked>(take from: T.Rank?, limit: PageSize) -> Draft<T> {
+pub fn Draft.new<T: Ranked>(take from: T.Rank?, limit: LongPageSize) -> Draft<T> {
   claim result.from == from and result.limit == limit and result.offered.is_empty()
 
   Draft { from, limit }

@@ -5,12 +5,17 @@ import time { Date }
 import ./fields { Code, Day }
 import ./gather
 import ./promises { offer_for }
-import ./ranking { Draft, PageSize, Ranked, is_page_of }
+import ./ranking { Draft, RankPaging, Ranked, is_page_of }
 import ./records { Page }
+import ./recount
 import ./state { Listing, ListingKey, State }
 import ./supply { NextOrder, Outlook }
 
 pub data Reorder is Json { design: Code, market: Code, runs_out_on: Date, order: Flat<NextOrder> }
+
+// Finding `needs_recount` takes nearly as long as finding the order, so it's only added to the
+// reorders that are on a page.
+pub data ReorderView is Json { reorder: Flat<Reorder>, needs_recount: Bool }
 
 // A reorder's place in the list. Its text is a page's `next`.
 pub data Rank is Ordered { order_by: Date, design: Code, market: Code }
@@ -36,7 +41,7 @@ pub Reorder is Ranked {
   }
 }
 
-pub spec fn Reorder.key(self) -> ListingKey { (@design, @market) }
+spec fn Reorder.key(self) -> ListingKey { (@design, @market) }
 
 spec fn is_outlook_of(state: State, key: ListingKey, on: Day, outlook: Outlook) -> Bool {
   state.listings.row(key) is some(listing)
@@ -112,10 +117,10 @@ fn whole_list(state: State, on: Day) -> List<Reorder> {
 }
 
 // Returns the first reorders that rank after `from`.
-pub fn page(state: State, on: Day, from: Rank?, limit: PageSize) -> Page<Reorder, Rank> {
+fn cut_page(state: State, on: Day, paging: RankPaging<Rank>) -> Page<Reorder, Rank> {
   spec all = whole_list(state, on)
   claim is_right_list(all, state, on)
-  claim is_page_of(result, all, from, limit)
+  claim is_page_of(result, all, paging.from, paging.limit)
   claim every j in 0..result.items.size {
     every i in 0..j {
       (result.items[i].order.value.order_by, result.items[i].design, result.items[i].market)
@@ -123,9 +128,30 @@ pub fn page(state: State, on: Day, from: Rank?, limit: PageSize) -> Page<Reorder
     }
   }
 
-  var draft = Draft<Reorder>.new(from, limit)
+  var draft = Draft<Reorder>.new(paging.from, paging.limit)
   draft.offer(whole_list(state, on))
   draft.finish()
+}
+
+fn reorder_view(state: State, reorder: Reorder) -> ReorderView {
+  claim result.reorder.value == reorder
+  claim state.listings.row(reorder.key()) is some(listing)
+    and if offer_for(state, reorder.key(), listing) is some(offer) {
+      result.needs_recount == promises.needs_recount(state, offer)
+    }
+
+  key: ListingKey = (reorder.design, reorder.market)
+  listing = state.listings.get(key) else panic("a reorder's listing exists")
+  ReorderView { reorder: Flat(reorder), needs_recount: recount.is_needed(state, key, listing) }
+}
+
+pub fn page(state: State, on: Day, paging: RankPaging<Rank>) -> Page<ReorderView, Rank> {
+  spec cut = cut_page(state, on, paging)
+  claim result.next == cut.next and result.items.size == cut.items.size
+  claim every at, view in result.items { view == reorder_view(state, cut.items[at]) }
+
+  found = cut_page(state, on, paging)
+  Page { items: found.items.map(reorder => reorder_view(state, reorder)), next: found.next }
 }
 
 // Following `next` to the end shows a reorder that stays in the list just once.

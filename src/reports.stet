@@ -10,10 +10,10 @@ import ./fields { Code, Day }
 import ./gather
 import ./plan { Plan }
 import ./promises { is_right_plan, is_supported, offer_for }
-import ./ranking
+import ./ranking { RankPaging }
 import ./records { Page, Paging }
 import ./recount
-import ./reorders { Reorder }
+import ./reorders { ReorderView }
 import ./state { database, Listing, ListingKey, State }
 
 pub fn add_routes(edit router: http.Router<Text>) {
@@ -113,10 +113,6 @@ fn list_plans(_: SignedIn<Text>, request: Request, as_of: AsOf, paging: Paging) 
   database.read(request, state => page_of_plans(state, paging, on))
 }
 
-// `from` is the `next` of the page before.
-data RankPaging<Rank> { from: Rank?, limit: ranking.PageSize = 50 }
-RankPaging<Rank: http.Query> is http.Query
-
 fn list_deadlines(
   _: SignedIn<Text>,
   request: Request,
@@ -124,45 +120,13 @@ fn list_deadlines(
   paging: RankPaging<agenda.Rank>,
 ) -> Page<DeadlineView, agenda.Rank> {
   claim if succeeds {
-    any agenda.page(_, day, from, limit) returned found {
-      found == result
-        and from == paging.from
-        and limit == paging.limit
-        and day_to_use(as_of.on) returned day
+    any agenda.page(_, day, asked) returned found {
+      found == result and asked == paging and day_to_use(as_of.on) returned day
     }
   }
 
   on = day_to_use(as_of.on)
-  database.read(request, state => agenda.page(state, on, paging.from, paging.limit))
-}
-
-data ReorderView is Json { reorder: Flat<Reorder>, needs_recount: Bool }
-
-fn reorder_view(state: State, reorder: Reorder) -> ReorderView {
-  claim result.reorder.value == reorder
-  claim state.listings.row(reorder.key()) is some(listing)
-    and if offer_for(state, reorder.key(), listing) is some(offer) {
-      result.needs_recount == promises.needs_recount(state, offer)
-    }
-
-  key: ListingKey = (reorder.design, reorder.market)
-  listing = state.listings.get(key) else panic("a reorder's listing exists")
-  ReorderView { reorder: Flat(reorder), needs_recount: recount.is_needed(state, key, listing) }
-}
-
-// Finding `needs_recount` takes nearly as long as finding the order, so it's only done for the
-// reorders that are on the page.
-fn page_of_reorders(
-  state: State,
-  on: Day,
-  paging: RankPaging<reorders.Rank>,
-) -> Page<ReorderView, reorders.Rank> {
-  spec cut = reorders.page(state, on, paging.from, paging.limit)
-  claim result.next == cut.next and result.items.size == cut.items.size
-  claim every at, view in result.items { view == reorder_view(state, cut.items[at]) }
-
-  page = reorders.page(state, on, paging.from, paging.limit)
-  Page { items: page.items.map(reorder => reorder_view(state, reorder)), next: page.next }
+  database.read(request, state => agenda.page(state, on, paging))
 }
 
 fn list_reorders(
@@ -172,11 +136,11 @@ fn list_reorders(
   paging: RankPaging<reorders.Rank>,
 ) -> Page<ReorderView, reorders.Rank> {
   claim if succeeds {
-    any page_of_reorders(_, day, asked) returned found {
+    any reorders.page(_, day, asked) returned found {
       found == result and asked == paging and day_to_use(as_of.on) returned day
     }
   }
 
   on = day_to_use(as_of.on)
-  database.read(request, state => page_of_reorders(state, on, paging))
+  database.read(request, state => reorders.page(state, on, paging))
 }
