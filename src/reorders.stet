@@ -2,10 +2,11 @@
 import format { Flat }
 import json { Json }
 import time { Date }
+import ./catalog { is_right_list, whole_list }
 import ./fields { Code, Day }
 import ./gather
-import ./promises { offer_for }
-import ./ranking { Draft, RankPaging, Ranked, is_page_of }
+import ./promises { Offer, offer_for }
+import ./ranking { RankPaging, Ranked, is_page_of }
 import ./records { Page }
 import ./recount
 import ./state { Listing, ListingKey, State }
@@ -41,84 +42,34 @@ pub Reorder is Ranked {
   }
 }
 
-spec fn Reorder.key(self) -> ListingKey { (@design, @market) }
+pub Reorder is catalog.Item {
+  spec fn key(self) -> ListingKey { (@design, @market) }
 
-spec fn is_outlook_of(state: State, key: ListingKey, on: Day, outlook: Outlook) -> Bool {
-  state.listings.row(key) is some(listing)
-    and offer_for(state, key, listing) is some(offer)
-    and promises.is_right_outlook(state, offer, outlook, on.day_number())
-}
-
-// It says what a right plan says, for the stored listing that it names.
-spec fn Reorder.is_right(self, state: State, on: Day) -> Bool {
-  opaque
-  any outlook: Outlook {
-    is_outlook_of(state, @key(), on, outlook)
-      and outlook.runs_out_on == @runs_out_on
-      and outlook.next_order == @order.value
-  }
-}
-
-spec fn needs_no_order(state: State, key: ListingKey, on: Day) -> Bool {
-  opaque
-  any outlook: Outlook {
-    is_outlook_of(state, key, on, outlook) and outlook.next_order is none
-  }
-}
-
-// The list has no repeats, its items are right, and it leaves out no next order.
-spec fn is_right_list(all: [Reorder], state: State, on: Day) -> Bool {
-  all.all_distinct(reorder => reorder.key())
-    and (every reorder in all { reorder.is_right(state, on) })
-    and every key: ListingKey {
-      state.listings.row(key) is none
-        or needs_no_order(state, key, on)
-        or any reorder in all { reorder.key() == key }
+  // There's one that says what a right plan says, or none if that has no next order.
+  spec fn are_right(items: [Reorder], state: State, offer: Offer, on: Day) -> Bool {
+    opaque
+    any outlook: Outlook {
+      promises.is_right_outlook(state, offer, outlook, on.day_number())
+        and if outlook.next_order is some(order) {
+          items.size == 1
+            and items[0].order.value == order
+            and items[0].runs_out_on == outlook.runs_out_on
+        } else {
+          items.is_empty()
+        }
     }
-}
-
-// Returns none if the listing's plan has no next order.
-fn reorder_for(state: State, key: ListingKey, listing: Listing, on: Day) -> Reorder? {
-  proved require state.listings.row(key) == listing
-
-  claim if result is some(reorder) {
-    reorder.key() == key and reorder.is_right(state, on)
-  } else {
-    needs_no_order(state, key, on)
   }
 
-  outlook = gather.outlook_for(state, key, listing, on)
-  order = try outlook.next_order
-  runs_out_on = outlook.runs_out_on else panic("the next order arrives on a short day")
-  Reorder { design: key.0, market: key.1, runs_out_on, order: Flat(order) }
-}
-
-fn whole_list(state: State, on: Day) -> List<Reorder> {
-  claim is_right_list(result, state, on)
-
-  var found = List<Reorder>()
-  for row in state.listings.all() {
-    invariant found.all_distinct(reorder => reorder.key())
-    invariant every reorder in found {
-      reorder.is_right(state, on) and _rest.rows_left().get(reorder.key()) is none
-    }
-
-    invariant every key: ListingKey {
-      state.listings.row(key) is none
-        or _rest.rows_left().get(key) is not none
-        or needs_no_order(state, key, on)
-        or any reorder in found { reorder.key() == key }
-    }
-
-    if reorder_for(state, row.key(), row.value(), on) is some(reorder) { found.push(reorder) }
+  fn for_listing(state: State, key: ListingKey, listing: Listing, on: Day) -> List<Reorder> {
+    outlook = gather.outlook_for(state, key, listing, on)
+    order = outlook.next_order else return []
+    runs_out_on = outlook.runs_out_on else panic("the next order arrives on a short day")
+    [Reorder { design: key.0, market: key.1, runs_out_on, order: Flat(order) }]
   }
-
-  found
 }
 
-// Returns the first reorders that rank after `from`.
 fn cut_page(state: State, on: Day, paging: RankPaging<Rank>) -> Page<Reorder, Rank> {
-  spec all = whole_list(state, on)
+  spec all = whole_list<Reorder>(state, on)
   claim is_right_list(all, state, on)
   claim is_page_of(result, all, paging.from, paging.limit)
   claim every j in 0..result.items.size {
@@ -128,9 +79,7 @@ fn cut_page(state: State, on: Day, paging: RankPaging<Rank>) -> Page<Reorder, Ra
     }
   }
 
-  var draft = Draft<Reorder>.new(paging.from, paging.limit)
-  draft.offer(whole_list(state, on))
-  draft.finish()
+  catalog.page<Reorder>(state, on, paging)
 }
 
 fn reorder_view(state: State, reorder: Reorder) -> ReorderView {
