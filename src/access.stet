@@ -27,3 +27,8 @@ pub inline fn write_as_brand(caller: SignedIn<Text>, request: Request, change: C
     change(edit state, edit tx)
   })
 }
+
+// The name of the person who is making one of those changes.
+pub fn caller_name(state: State, tx: Tx) -> Text {
+  state.people.get(tx.user_id)?.name else panic("whoever has a role is a person")
+}

@@ -82,6 +82,13 @@ type TrueOrFalse = Text where it == "true" or it == "false", "must be true or fa
 
 data Correction is http.Query { correct_past: TrueOrFalse = "false" }
 
+fn Correction.corrects_past(self) -> Bool { @correct_past == "true" }
+
+// `reason` ends with what to send instead.
+fn past_changed(reason: error.Sentence) -> error.Error {
+  error.conflict("{reason}, or add ?correct_past=true to correct the past.", code: "past_changed")
+}
+
 fn put_product(
   caller: SignedIn<Text>,
   request: Request,
@@ -91,7 +98,7 @@ fn put_product(
 ) -> Response {
   product = sent.row_for(id)
   write_as_brand(caller, request, (state, tx) => {
-    save_product(edit state, id, product, asked.correct_past == "true", fields.day_of(tx.now))
+    save_product(edit state, id, product, asked.corrects_past(), fields.day_of(tx.now))
   })
 }
 
@@ -124,20 +131,15 @@ fn save_product(
   if not corrects_past
       and state.products.get(id) is some(stored)
       and recipe_changes.first_rewritten(stored.recipes, sent.recipes, today) is some(first) {
-    fail past_changed(first)
+    // A message can hold numbers, but not a date or other text.
+    time.Date { year, month, day } = first
+    date: error.Sentence = "{year}-{month / 10}{month % 10}-{day / 10}{day % 10}"
+    fail past_changed(
+      "{date} has passed, and would get another recipe or none. Keep the earlier recipes in the list"
+    )
   }
 
   records.put(edit state.products, id, sent)
-}
-
-fn past_changed(first: time.Date) -> error.Error {
-  // A message can hold numbers, but not a date or other text.
-  time.Date { year, month, day } = first
-  date: error.Sentence = "{year}-{month / 10}{month % 10}-{day / 10}{day % 10}"
-  error.conflict(
-    "{date} has passed, and would get another recipe or none. Keep the earlier recipes in the list, or add ?correct_past=true to correct the past.",
-    code: "past_changed",
-  )
 }
 
 fn remove_product(caller: SignedIn<Text>, request: Request, id: Code) -> Response {
@@ -174,9 +176,7 @@ fn list_listings(
 ) -> Page<Entry<Listing>> {
   database.read(request, state => {
     if not state.designs.has(id) { fail error.not_found() }
-    rows = state.listings.all().under(id)
-    page = rows.page(paging.from, paging.limit, ((_, market), row) => Entry(market, row))
-    Page { items: page.items, next: page.next }
+    records.page(state.listings.all().under(id), paging, ((_, market), row) => Entry(market, row))
   })
 }
 
@@ -194,13 +194,7 @@ fn put_listing(
 ) -> Response {
   listing = sent.row_for(market)
   write_as_brand(caller, request, (state, tx) => {
-    save_listing(
-      edit state,
-      (id, market),
-      listing,
-      asked.correct_past == "true",
-      fields.day_of(tx.now),
-    )
+    save_listing(edit state, (id, market), listing, asked.corrects_past(), fields.day_of(tx.now))
   })
 }
 
@@ -236,15 +230,12 @@ fn save_listing(
       and sent.stock.sales_per_week != stored.stock.sales_per_week
       and sent.stock.counted_on == stored.stock.counted_on
       and sent.stock.counted_on < today {
-    fail error.conflict(
-      "A new sales_per_week would apply to every day since counted_on. Send a new count with it, or add ?correct_past=true to correct the past.",
-      code: "past_changed",
+    fail past_changed(
+      "A new sales_per_week would apply to every day since counted_on. Send a new count with it"
     )
   }
 
-  status: u16 = if state.listings.has(key) { 200 } else { 201 }
-  state.listings.put(key, sent)
-  http.json_of(status, Entry(key.1, sent))
+  records.put_as(edit state.listings, key, key.1, sent)
 }
 
 fn remove_listing(caller: SignedIn<Text>, request: Request, id: Code, market: Code) -> Response {
@@ -261,8 +252,7 @@ fn list_orders(
   database.read(request, state => {
     if not state.listings.has((id, market)) { fail error.not_found() }
     rows = state.orders.all().under((id, market))
-    page = rows.page(paging.from, paging.limit, ((_, _, order), row) => Entry(order, row))
-    Page { items: page.items, next: page.next }
+    records.page(rows, paging, ((_, _, order), row) => Entry(order, row))
   })
 }
 
@@ -280,9 +270,7 @@ fn put_order(
 ) -> Response {
   row = sent.row_for(order)
   write_as_brand(caller, request, (state, _) => {
-    status: u16 = if state.orders.has((id, market, order)) { 200 } else { 201 }
-    state.orders.put((id, market, order), row)
-    http.json_of(status, Entry(order, row))
+    records.put_as(edit state.orders, (id, market, order), order, row)
   })
 }
 

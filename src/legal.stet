@@ -4,7 +4,7 @@ import error
 import json { Json }
 import server/http { Request, Response, SignedIn }
 import server/verbs { Verbs }
-import ./access { write_as_legal }
+import ./access { caller_name, write_as_legal }
 import ./evidence { Study }
 import ./fields { Code, Codes, Day, Words }
 import ./records { Entry, Page, Paging, Sent }
@@ -100,8 +100,7 @@ fn put_study(
 ) -> Response {
   study = sent.row_for(id)
   write_as_legal(caller, request, (state, tx) => {
-    reviewer = state.people.get(tx.user_id) else panic("whoever has a role is a person")
-    save_study(edit state, id, study, reviewer.name, tx.now)
+    save_study(edit state, id, study, caller_name(state, tx), tx.now)
   })
 }
 

@@ -3,7 +3,7 @@ import error
 import json { Json }
 import server/http { Request, Response, SignedIn }
 import server/verbs { Verbs }
-import ./access { write_as_legal }
+import ./access { caller_name, write_as_legal }
 import ./fields { Code }
 import ./records { Page, Paging }
 import ./recount
@@ -43,8 +43,7 @@ fn link(
     key: LinkKey = (id, market, recipe, study)
     if state.links.get(key) is some(earlier) { return http.json_of(200, view(key, earlier)) }
 
-    reviewer = state.people.get(tx.user_id) else panic("whoever has a role is a person")
-    added = Link { reviewer: reviewer.name, linked_at: tx.now }
+    added = Link { reviewer: caller_name(state, tx), linked_at: tx.now }
     state.links.insert(key, added)
     http.json_of(201, view(key, added))
   })

@@ -32,23 +32,44 @@ pub fn Sent.row_for<T: Copy>(self, path_id: Str) -> T {
   @row.value
 }
 
+// Returns one page of these rows, with each as `to_item` shows it.
+pub fn page<K: store.SavedKey, V: Copy + Owned, Item: Owned>(
+  take rows: store.Iter<K, V>,
+  paging: Paging,
+  to_item: fn(K, V) -> Item,
+) -> Page<Item> {
+  require not rows.has_started
+
+  found = rows.page(paging.from, paging.limit, (key, row) => to_item(key, row))
+  Page { items: found.items, next: found.next }
+}
+
 pub fn list<K: store.SavedKey + Shown, V: Copy + Owned, By: store.Indexes<K, V>>(
   rows: store.Table<K, V, store.InMemory, By>,
   paging: Paging,
 ) -> Page<Entry<V>> {
-  page = rows.all().page(paging.from, paging.limit, (id, row) => Entry("{id}", row))
-  Page { items: page.items, next: page.next }
+  page(rows.all(), paging, (id, row) => Entry("{id}", row))
 }
 
-// Responds with 201 if the row is new, and 200 if it replaces another.
+// Responds with 201 if the row is new, and 200 if it replaces another. It's shown with this id.
+pub fn put_as<K: store.SavedKey, V: Copy + Owned + Json, By: store.Indexes<K, V>>(
+  edit rows: store.Table<K, V, store.InMemory, By>,
+  key: K,
+  id: Str,
+  row: V,
+) -> Response {
+  status: u16 = if rows.has(key) { 200 } else { 201 }
+  rows.put(key, row)
+  http.json_of(status, Entry(id, row))
+}
+
+// The same, for a row whose id is its whole key.
 pub fn put<K: store.SavedKey + Shown, V: Copy + Owned + Json, By: store.Indexes<K, V>>(
   edit rows: store.Table<K, V, store.InMemory, By>,
   id: K,
   row: V,
 ) -> Response {
-  status: u16 = if rows.has(id) { 200 } else { 201 }
-  rows.put(id, row)
-  http.json_of(status, Entry("{id}", row))
+  put_as(edit rows, id, "{id}", row)
 }
 
 pub fn remove<K: store.SavedKey, V: Copy + Owned, By: store.Indexes<K, V>>(
