@@ -5,9 +5,9 @@ import json { Json }
 import time { Date, DayNumber }
 import ./evidence { Subject }
 import ./fields { Code, Days }
-import ./recipe_changes { Change, horizon, is_filled_with, is_in_force, is_out }
+import ./recipe_changes { Change, is_filled_with, is_in_force, is_out }
 import ./schedule { Lead, Package, can_fill }
-import ./spans { Span, is_in_any }
+import ./spans { Span, horizon, is_in_any }
 import ./stops { PrintedClaim, has_evidence }
 
 // The new study has to cover `recipe`, and be valid on the needed days. They have no end if the

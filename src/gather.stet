@@ -7,8 +7,9 @@ import ./evidence { Subject, Support, is_backed }
 import ./fields { Code, Day }
 import ./promises { Offer, is_supported, offer_for }
 import ./plan { Plan }
-import ./recipe_changes { horizon, is_in_force }
+import ./recipe_changes { is_in_force }
 import ./schedule { Lead, Package }
+import ./spans { horizon }
 import ./state { Listing, ListingKey, State }
 import ./stops { Case, PrintedClaim }
 import ./supply { Order, Outlook }

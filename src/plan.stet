@@ -7,7 +7,7 @@ import ./evidence { Subject }
 import ./fields { Code, Day }
 import ./recipe_changes { is_in_force }
 import ./schedule { Package, can_fill, can_ship }
-import ./spans { Span, are_apart, is_in_any, is_nearest_run }
+import ./spans { Span, are_apart, horizon, is_in_any, is_nearest_run }
 import ./stock { Projection, Stock, filling_days }
 import ./stops { Case, has_evidence }
 import ./supply { Order, Outlook }
@@ -211,7 +211,7 @@ pub fn make(package: Package, counted: Stock, orders: [(Code, Order)], on: Day) 
   windows = package.fill_windows()
   prove every window in windows { is_in_any(windows, window.last) }
   proof count_same(
-    range_list(counted.counted_on.day_number(), recipe_changes.horizon + 1),
+    range_list(counted.counted_on.day_number(), horizon + 1),
     day => is_in_any(windows, day),
     day => can_fill(package, day),
   )

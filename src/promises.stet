@@ -4,9 +4,9 @@ import time
 import ./deadlines { Deadline }
 import ./fields { Code, Codes, Day, PalletSize }
 import ./plan { Plan }
-import ./recipe_changes { Changes, horizon, is_in_force }
+import ./recipe_changes { Changes, is_in_force }
 import ./schedule { Lead }
-import ./spans { is_nearest_run }
+import ./spans { horizon, is_nearest_run }
 import ./state { Listing, ListingKey, State }
 import ./stock { Stock, filling_days }
 import ./supply { OrderUse, Outlook }

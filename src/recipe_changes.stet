@@ -2,7 +2,7 @@
 import json { Json }
 import time { Date, DayNumber }
 import ./fields { Code, Day }
-import ./spans { Span, is_in_any }
+import ./spans { Span, horizon, is_in_any }
 import ./stops { Period }
 
 // Boxes are filled with `recipe` from this day until the next change.
@@ -12,10 +12,6 @@ pub type Changes = List<Change>
   where 1 <= it.size <= 100
       and every i in 1..it.size { it[i - 1].from.day_number() < it[i].from.day_number() },
     "must list 1 to 100 recipes, each from a later day than the one before"
-
-// Plans look as far as 3000-01-01, which is the first day that no study can cover. So the last
-// recipe always ends in a lapse, and no last date is only the edge of the search.
-pub const horizon = 376_200
 
 // The change at this position is the latest one to have come by that day.
 pub spec fn is_in_force(changes: [Change], at: Int, day: Int) -> Bool {

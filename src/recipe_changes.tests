@@ -4,11 +4,6 @@ fn reformulated() -> Changes {
   [change("2026-01-01", "powder-1"), change("2027-06-01", "powder-2")]
 }
 
-test "the horizon is the day after the last that anyone can enter" {
-  expect horizon == day("3000-01-01")
-  expect Day.of(date("2999-12-31")) is not none and Day.of(date("3000-01-01")) is none
-}
-
 test "a recipe is in force from its day until the day before the next" {
   expect recipe_on(reformulated(), day("2025-12-31")) is none
   expect recipe_on(reformulated(), day("2027-05-31")) == "powder-1"

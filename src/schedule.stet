@@ -1,7 +1,7 @@
 // The days on which a design's boxes may be filled and shipped for one market.
 import ./fields { Code, Days, PalletSize }
-import ./recipe_changes { Changes, horizon, is_in_force }
-import ./spans { Span, are_apart, is_in_any }
+import ./recipe_changes { Changes, is_in_force }
+import ./spans { Span, are_apart, horizon, is_in_any }
 import ./stops { Case, Period, is_safe }
 
 // How long each stage of a box's way takes: from the print order until it can be filled, from then

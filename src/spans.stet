@@ -1,5 +1,9 @@
 // Runs of days, and the gaps between them. A day is a count from 1970-01-01, as in `day_number`.
 
+// Plans look as far as 3000-01-01, which is the first day that no study can cover. So the last
+// recipe always ends in a lapse, and no last date is only the edge of the search.
+pub const horizon = 376_200
+
 // The days from `first` through `last`, including both.
 pub data Span { first: Int, last: Int } where first <= last
 

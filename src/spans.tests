@@ -1,4 +1,12 @@
+import ./fields { Day }
+import ./samples { date, day }
+
 fn span(first: Int, last: Int) -> Span { Span { first, last } }
+
+test "the horizon is the day after the last that anyone can enter" {
+  expect horizon == day("3000-01-01")
+  expect Day.of(date("2999-12-31")) is not none and Day.of(date("3000-01-01")) is none
+}
 
 test "with no spans, the whole is one gap" { expect gaps(span(1, 9), []) == [span(1, 9)] }
 

@@ -3,8 +3,7 @@ part proofs/stock
 
 import json { Json }
 import ./fields { Day }
-import ./recipe_changes { horizon }
-import ./spans { Span, are_apart, is_in_any }
+import ./spans { Span, are_apart, horizon, is_in_any }
 
 pub type Boxes = Int where 0 <= it <= 1_000_000_000_000
 

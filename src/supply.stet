@@ -6,8 +6,7 @@ part proofs/supply
 import json { Json }
 import time { Date }
 import ./fields { Code, Day, Days, PalletSize }
-import ./recipe_changes { horizon }
-import ./spans { Span, are_apart, is_in_any }
+import ./spans { Span, are_apart, horizon, is_in_any }
 import ./stock { Boxes, Stock }
 import ./usage { Pile, Sales, are_by_day, is_first_short, is_never_short, missed }
 

@@ -3,7 +3,7 @@
 part proofs/usage, proofs/advice
 
 import ./fields { PalletSize }
-import ./recipe_changes { horizon }
+import ./spans { horizon }
 import ./stock { Boxes, Stock }
 import ./supply { NextOrder, OrderSize, OrderUse, Outlook }
 
