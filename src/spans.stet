@@ -1,4 +1,5 @@
 // Runs of days, and the gaps between them. A day is a count from 1970-01-01, as in `day_number`.
+part proofs/spans
 
 // Plans look as far as 3000-01-01, which is the first day that no study can cover. So the last
 // recipe always ends in a lapse, and no last date is only the edge of the search.
@@ -18,6 +19,11 @@ pub spec fn are_apart(spans: [Span]) -> Bool {
   every i in 0..spans.size {
     every j in i + 1..spans.size { spans[i].last + 1 < spans[j].first }
   }
+}
+
+// Runs of days on which boxes may be filled are like this.
+pub spec fn are_windows(windows: [Span]) -> Bool {
+  are_apart(windows) and every window in windows { window.last <= horizon }
 }
 
 // The span has only such days, and can't grow without going before `first` or after `last`.
@@ -98,4 +104,14 @@ pub fn first_day(spans: [Span], from: Int) -> Int? {
   }
 
   spans.filter(span => span.last >= from).map(span => max(span.first, from)).min()
+}
+
+// Returns how many of the days in `from..to` are in one of the windows.
+pub fn count_days(windows: [Span], from: Int, to: Int) -> Int {
+  proved require are_apart(windows)
+  claim result == range_list(from, to).count(day => is_in_any(windows, day)) by {
+    windows_add_up(windows, from, to)
+  }
+
+  windows.sum(window => max(min(window.last + 1, to) - max(window.first, from), 0))
 }

@@ -6,7 +6,7 @@ part proofs/supply
 import json { Json }
 import time { Date }
 import ./fields { Code, Day, Days, PalletSize }
-import ./spans { Span, are_apart, horizon, is_in_any }
+import ./spans { Span, are_windows, horizon, is_in_any }
 import ./stock { Boxes, Stock }
 import ./usage { Pile, Sales, are_by_day, is_first_short, is_never_short, missed }
 
@@ -33,10 +33,6 @@ pub data Outlook { orders: List<OrderUse>, runs_out_on: Date?, next_order: NextO
 
 pub Outlook is Json { writes_null = true }
 
-pub spec fn are_windows(windows: [Span]) -> Bool {
-  are_apart(windows) and every window in windows { window.last <= horizon }
-}
-
 pub spec fn sales_in(stock: Stock, windows: [Span]) -> Sales {
   opaque
   usage.sales_for(stock, day => is_in_any(windows, day))
@@ -47,9 +43,7 @@ fn calls_before(stock: Stock, windows: [Span], day: Int) -> Int {
   proved require are_windows(windows)
   claim result == sales_in(stock, windows).before(day) by { days_add_up(stock, windows, day) }
 
-  counted = stock.counted_on.day_number()
-  days = windows.sum(window => max(min(window.last + 1, day) - max(window.first, counted), 0))
-  days * stock.sales_per_week / 7
+  spans.count_days(windows, stock.counted_on.day_number(), day) * stock.sales_per_week / 7
 }
 
 // The boxes of the stock or of one order, which meet the calls from number `first` on.

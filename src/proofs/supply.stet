@@ -17,16 +17,22 @@ proof fn days_before(windows: [Span], from: Int, to: Int, day: Int) {
     == range_list(from, min(to, day)).count(it => is_in_any(windows, it))
 }
 
+proof fn none_after_horizon(windows: [Span], from: Int, day: Int) {
+  require are_windows(windows)
+
+  claim range_list(from, day).count(it => is_in_any(windows, it))
+    == range_list(from, min(horizon + 1, day)).count(it => is_in_any(windows, it))
+}
+
 proof fn days_add_up(counted: Stock, windows: [Span], day: Int) {
   require are_windows(windows)
 
   spec from = counted.counted_on.day_number()
   claim sales_in(counted, windows).before(day)
-    == windows.sum(it => max(min(it.last + 1, day) - max(it.first, from), 0))
-      * counted.sales_per_week / 7
+    == range_list(from, day).count(it => is_in_any(windows, it)) * counted.sales_per_week / 7
 
   days_before(windows, from, horizon + 1, day)
-  stock.windows_add_up(windows, from, min(horizon + 1, day))
+  none_after_horizon(windows, from, day)
 }
 
 proof fn none_before_count(counted: Stock, windows: [Span]) {

@@ -1,12 +1,12 @@
 // Why the lengths of the windows add up to the number of days that are in one.
-part of stock
+part of spans
 
 proof fn one_window(window: Span, from: Int, to: Int) {
   claim range_list(from, to).count(day => window.first <= day <= window.last)
     == max(min(window.last + 1, to) - max(window.first, from), 0)
 }
 
-pub proof fn windows_add_up(windows: [Span], from: Int, to: Int) {
+proof fn windows_add_up(windows: [Span], from: Int, to: Int) {
   require are_apart(windows)
 
   claim windows.sum(window => max(min(window.last + 1, to) - max(window.first, from), 0))
