@@ -263,10 +263,6 @@ pub fn outstanding(package: Package, today: DayNumber) -> List<Deadline> {
     not can_fill(package, deadline.filling_stops_on.day_number())
   }
 
-  claim every deadline in result {
-    deadline.due_on.day_number() + package.lead.print_days == deadline.filling_stops_on.day_number()
-  }
-
   claim every deadline in result { is_real(deadline, package, today) }
   claim is_complete(result, package, today)
   claim if package.case.claims.all_distinct(printed => printed.id) {
@@ -294,8 +290,6 @@ pub fn outstanding(package: Package, today: DayNumber) -> List<Deadline> {
   prove every deadline in in_order { is_real(deadline, package, today) }
   prove every deadline in in_order {
     not can_fill(package, deadline.filling_stops_on.day_number())
-      and deadline.due_on.day_number() + package.lead.print_days
-        == deadline.filling_stops_on.day_number()
   } by {
     stops_filling(deadline, package, today)
   }

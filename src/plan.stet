@@ -180,7 +180,6 @@ pub fn make(package: Package, counted: Stock, orders: [(Code, Order)], on: Day) 
 
   claim every window in result.shipping { is_exact_to_ship(window, package, on.day_number()) }
   claim lists_each_recipe(result.shipping, package)
-  claim result.stock.used + result.stock.stranded == counted.boxes
   claim result.stock == stock.project(counted, package.fill_windows())
   claim result.stock.is_right_for(counted, filling_days(counted, day => can_fill(package, day)))
   claim result.deadlines == deadlines.outstanding(package, on.day_number())

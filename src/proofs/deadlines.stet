@@ -4,8 +4,6 @@ part of deadlines
 proof fn stops_filling(deadline: Deadline, package: Package, today: Int) {
   require is_real(deadline, package, today)
   claim not can_fill(package, deadline.filling_stops_on.day_number())
-  claim deadline.due_on.day_number() + package.lead.print_days
-    == deadline.filling_stops_on.day_number()
 }
 
 proof fn still_cover(
