@@ -1,5 +1,6 @@
 // How the scripts start the built server, and call it. Each password is its name and " password".
 import exec
+import io
 import json { Json }
 import settings
 import web
@@ -8,6 +9,12 @@ data Login is Json { name: Text, password: Text }
 data NewPerson is Json { name: Text, password: Text, role: Text }
 data Session is Json { token: Text }
 data Created is Json { id: Text }
+
+// Puts an embedded folder's files where the server will look for its data.
+pub fn restore(files: [(Str, [u8])]) {
+  io.make_folders("data")
+  for (name, contents) in files { io.save("data/{name}", contents) }
+}
 
 // Starts the server with this ADMIN_NAME or none, and waits until it says that it's ready.
 pub fn start(admin: Str?) -> exec.Child {

@@ -38,16 +38,8 @@ fn enter_catalog(legal: web.Client, brand: web.Client) {
   }
 }
 
-// Returns the largest of some round numbers that the list takes as its `limit`.
-fn largest_page(api: web.Client, list: Str) -> Int {
-  [50_000, 25_000, 10_000, 1_000, 200].first_where(
-    limit => api.send("/{list}?limit={limit}", web.Request {}).status() == 200
-  ) else panic("every list takes 200")
-}
-
 // Follows `next` to the end, and returns how many different items there were.
-fn read_all(api: web.Client, list: Str) -> Int {
-  limit = largest_page(api, list)
+fn read_all(api: web.Client, list: Str, limit: Int) -> Int {
   began = Clock.monotonic()
   var seen = Set<Text>(), from = ""
   loop {
@@ -66,13 +58,15 @@ fn main() {
   var server = start("admin")
   admin = log_in("admin")
   enter_catalog(hire(admin, "lee", "legal_reviewer"), hire(admin, "bo", "brand_manager"))
-  for (list, size) in [
-    ("designs", 1_000),
-    ("plans", 25_000),
-    ("reorders", 25_000),
-    ("deadlines", 125_000),
+
+  // Each list is read in the largest pages that it takes.
+  for (list, limit, size) in [
+    ("designs", 200, 1_000),
+    ("plans", 200, 25_000),
+    ("reorders", 50_000, 25_000),
+    ("deadlines", 50_000, 125_000),
   ] {
-    check(read_all(admin, list) == size, "the list has every item")
+    check(read_all(admin, list, limit) == size, "the list has every item")
   }
 
   check(exec.stop(server, :term, 10s) is :exited(0), "the server stops cleanly")

@@ -1,6 +1,6 @@
 // Runs the built server on a design with the most claims and recipes that it allows, one of whose
 // claims has the most links, and on the most orders. Tests of behavior, races and faults are in
-// src/main.tests.
+// src/scenes/.
 import exec
 import json
 import time

@@ -1,8 +1,7 @@
 // Runs the built server on data_before_pallets/, which was saved before designs had a pallet size.
-// It has lee and bo, README.md's first example with 5,000 boxes, and the removed design "bag".
+// It has lee and bo, the design big with 5,000 boxes in the market us, and the removed design bag.
 import exec
-import io
-import ./helpers { check, get, log_in, put, start }
+import ./helpers { check, get, log_in, put, restore, start }
 
 const old_data = embed "data_before_pallets/"
 
@@ -12,9 +11,7 @@ const advice = `"order_by":"2027-03-31","arrives_on":"2027-04-20","most_boxes":1
 const big_plan = "/designs/big/markets/us/plan?on=2027-03-01"
 
 fn main() {
-  io.make_folders("data")
-  for (name, contents) in old_data { io.save("data/{name}", contents) }
-
+  restore(old_data)
   var server = start(none)
   bo = log_in("bo")
   by_the_box = `"boxes_per_pallet":1}`
