@@ -8,8 +8,8 @@ import ./scenes/steps { add, hire, log_in, new_person, update, with_server }
 
 with scenarios
 
-// Adds a team with a person in each role, and a record of every kind. All teams
-// work for one company, so they share everything.
+// Adds a team with a person in each role, and a record of every kind. All teams work for one
+// company, so they share everything.
 fn set_up_team(name: Str) -> Customer {
   admin = log_in("admin")
   (lee, bo) = (hire("{name}-lee", "legal_reviewer"), hire("{name}-bo", "brand_manager"))
