@@ -11,8 +11,6 @@ proof fn earlier_stay_right<T: Item>(
   require is_right_under(seen, state, key, on)
   require every item in added { item.key() != key }
   claim is_right_under(seen + added, state, key, on)
-
-  prove (seen + added).filter(item => item.key() == key) == seen.filter(item => item.key() == key)
 }
 
 proof fn added_are_right<T: Item>(seen: [T], added: [T], state: State, key: ListingKey, on: Day) {
@@ -21,6 +19,4 @@ proof fn added_are_right<T: Item>(seen: [T], added: [T], state: State, key: List
     and T.are_right(added, state, offer, on)
   require (every item in seen { item.key() != key }) and every item in added { item.key() == key }
   claim is_right_under(seen + added, state, key, on)
-
-  prove (seen + added).filter(item => item.key() == key) == added
 }
