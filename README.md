@@ -195,11 +195,12 @@ each one's first password.
 which only try some inputs. NOTES.md lists the rules that must always hold.
 
 ### Proved
-These hold of every plan, whatever records are stored. src/promises.stet states them exactly.
+These hold whatever records are stored. src/promises.stet says exactly what a plan has to mean.
 
 **The dates are safe.**
 - A plan calls a design usable just when each of its claims has evidence for that day's recipe. All
-  the evidence that's on record is found, and a study never counts for a recipe that it doesn't cover.
+  the evidence that's on record is found, and a study never counts for a recipe that it doesn't
+  cover.
 - A box that's filled or shipped within a plan's dates has evidence until it leaves the shelf, if it
   keeps to the lead times. The day before a first date is too early, and the day after a last date
   is too late. An order on the last print date arrives on the last fill date.
